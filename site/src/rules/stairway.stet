@@ -1,0 +1,71 @@
+// A stairway has one step for each event. It's kept as the gaps between its steps, in milliseconds
+// of the events' own time.
+import random
+import time
+
+// When an event happened, in milliseconds since 1970.
+pub type Instant = Int where time.min_millis <= it <= time.max_millis
+
+pub const longest_span = time.max_millis - time.min_millis
+
+pub type Gap = Int where 0 <= it <= longest_span
+
+// Simultaneous events have a gap of zero, and each of them still has its own step.
+pub type Stairway { pub readonly gaps: List<Gap>, pub readonly span: Gap }
+  claim @span == @gaps.sum()
+
+pub fn Stairway.of(instants: [Instant]) -> Stairway {
+  require not instants.is_empty()
+  proved require every i in 1..instants.size { instants[i - 1] <= instants[i] }
+  claim result.step_count() == instants.size
+  claim every i in 0..instants.size { result.gaps[..i].sum() == instants[i] - instants[0] }
+
+  var gaps = List<Gap>()
+  for i in 1..instants.size { gaps.push(instants[i] - instants[i - 1]) }
+  Stairway { gaps, span: instants[instants.size - 1] - instants[0] }
+}
+
+pub fn Stairway.step_count(self) -> Int { @gaps.size + 1 }
+
+// How far each step is from the first.
+pub fn Stairway.offsets(self) -> List<Gap> {
+  claim result.size == @step_count()
+  claim every i in 0..result.size { result[i] == @gaps[..i].sum() }
+
+  var offsets: List<Gap> = [0], reached = 0
+  for gap in @gaps {
+    reached += gap
+    offsets.push(reached)
+  }
+
+  offsets
+}
+
+// The same steps over the same span, spaced as evenly as whole milliseconds allow.
+pub fn Stairway.evened(self) -> Stairway {
+  claim result.step_count() == @step_count() and result.span == @span
+  claim every a in result.gaps {
+    every b in result.gaps { a - b <= 1 }
+  }
+
+  if @gaps.is_empty() { return self }
+  (share, spare) = (@span / @gaps.size, @span % @gaps.size)
+  var gaps = List<Gap>()
+  for i in 0..@gaps.size {
+    invariant gaps.sum() == i * share + min(i, spare)
+
+    gaps.push(if i < spare { share + 1 } else { share })
+  }
+
+  Stairway { gaps, span: @span }
+}
+
+// The same gaps, in an order that the seed picks.
+pub fn Stairway.shuffled(self, seed: Int) -> Stairway {
+  claim is_permutation(result.gaps, @gaps)
+  claim result.step_count() == @step_count() and result.span == @span
+
+  var gaps = copy @gaps, dice = random.new(seed)
+  dice.shuffle(edit gaps)
+  Stairway { gaps, span: @span }
+}
