@@ -1,0 +1,42 @@
+// A scale's pitch is always one of the piano's notes, which gives the listener a name for it.
+import ./scale { Pitch, Scale, typical_gap }
+import ./stairway { Stairway }
+
+// Semitones above the piano's lowest key, which is A0. The highest here is A7.
+pub type Note = Int where 0 <= it <= 84
+
+const names = ["C", "C♯", "D", "D♯", "E", "F", "F♯", "G", "G♯", "A", "A♯", "B"]
+
+pub fn name(note: Note) -> Text {
+  above_c0 = note + 9
+  "{names[above_c0 % 12]}{above_c0 / 12}"
+}
+
+pub fn pitch(note: Note) -> Pitch {
+  hertz = 27.5 * (F64(note) / 12.0).exp2()
+  hertz.round().to_int() else panic("every note has a finite pitch")
+}
+
+pub fn scale_at(note: Note, stairway: Stairway) -> Scale {
+  claim result.typical_gap == typical_gap(stairway)
+
+  Scale { typical_gap: typical_gap(stairway), pitch: pitch(note) }
+}
+
+// From A2 to A6, a small speaker plays a note well and it isn't shrill.
+const lowest_choice = 24
+const highest_choice = 72
+
+// An echo much longer than this is no longer heard as one answer.
+const comfortable_seconds = 0.8
+
+// The lowest note, and so the most detail, that keeps the echo to a comfortable length.
+pub fn best_for(stairway: Stairway) -> Note {
+  gap = typical_gap(stairway)
+  for note in lowest_choice..highest_choice {
+    scale = Scale { typical_gap: gap, pitch: pitch(note) }
+    if scale.seconds(stairway.span) <= comfortable_seconds { return note }
+  }
+
+  highest_choice
+}
