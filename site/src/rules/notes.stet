@@ -17,12 +17,6 @@ pub fn pitch(note: Note) -> Pitch {
   hertz.round().to_int() else panic("every note has a finite pitch")
 }
 
-pub fn scale_at(note: Note, stairway: Stairway) -> Scale {
-  claim result.typical_gap == typical_gap(stairway)
-
-  Scale { typical_gap: typical_gap(stairway), pitch: pitch(note) }
-}
-
 // From A2 to A6, a small speaker plays a note well and it isn't shrill.
 const lowest_choice = 24
 const highest_choice = 72

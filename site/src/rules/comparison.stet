@@ -1,0 +1,54 @@
+// The listener's stairway and the two that it's compared with. There's one scale for all three,
+// and it always comes from the listener's own gaps.
+import ./scale { Pitch, Scale, typical_gap }
+import ./stairway { Stairway }
+
+pub table Kind | label: Str {
+  yours        | "As it happened"
+  evened       | "Evened"
+  shuffled     | "Shuffled"
+}
+
+pub type Comparison {
+  pub readonly yours: Stairway,
+  pub readonly evened: Stairway,
+  pub readonly shuffled: Stairway,
+  pub readonly scale: Scale,
+}
+  claim @evened.step_count() == @yours.step_count() and @evened.span == @yours.span
+  claim is_permutation(@shuffled.gaps, @yours.gaps) and @shuffled.span == @yours.span
+
+pub fn Comparison.new(yours: Stairway, pitch: Pitch, seed: Int) -> Comparison {
+  claim result.yours == yours
+  claim result.scale == Scale { typical_gap: typical_gap(yours), pitch }
+  claim every a in result.evened.gaps {
+    every b in result.evened.gaps { a - b <= 1 }
+  }
+
+  scale = Scale { typical_gap: typical_gap(yours), pitch }
+  Comparison { yours, evened: yours.evened(), shuffled: yours.shuffled(seed), scale }
+}
+
+pub fn Comparison.stairway(self, kind: Kind) -> read Stairway {
+  match kind {
+    :yours => @yours
+    :evened => @evened
+    :shuffled => @shuffled
+  }
+}
+
+// When each step's echo comes back, in ticks after the first.
+pub fn Comparison.delays(self, kind: Kind) -> List<Int> {
+  spec gaps = @stairway(kind).gaps
+  claim result.size == @yours.step_count()
+  claim every i in 0..result.size {
+    result[i] == gaps[..i].sum() * scale.ticks_per_second / (@scale.typical_gap * @scale.pitch)
+  }
+
+  // No stairway seems slower or faster than another: they all start and end together.
+  claim result[0] == 0
+  claim result[result.size - 1]
+    == @yours.span * scale.ticks_per_second / (@scale.typical_gap * @scale.pitch)
+
+  @stairway(kind).offsets().map(offset => @scale.ticks(offset))
+}
