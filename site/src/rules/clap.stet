@@ -1,0 +1,57 @@
+// The clap is made from scratch. It's a pocket of air ringing between two palms, and the crackle of
+// skin, each of which is a handful of sine waves that die away within milliseconds.
+import math { tau }
+import random
+import ./scale { ticks_per_second }
+
+// A clap's pressure at each tick.
+pub type Clap = List<i16>
+
+pub const clap_ticks = ticks_per_second * 16 / 1000
+
+// The clap's highest pressure, either way.
+pub const full_level = 30_000
+
+// `fade` is the seconds that it takes to fall to about a third.
+data Ring { hertz: F64, strength: F64, fade: F64, phase: F64 = 0.0 }
+
+// The low ring matters most, since it's what gives a row of echoes a clear pitch.
+const palms = [
+  Ring { hertz: 290.0, strength: 0.35, fade: 0.0022 },
+  Ring { hertz: 780.0, strength: 0.8, fade: 0.0014 },
+  Ring { hertz: 1450.0, strength: 1.0, fade: 0.0009 },
+]
+
+fn crackle() -> List<Ring> {
+  var dice = random.new(1998)
+  List.filled_by(48, _ => Ring {
+    hertz: 900.0 * (3.0 * dice.float()).exp2(),
+    strength: 0.07,
+    fade: 0.0008 + 0.002 * dice.float(),
+    phase: tau * dice.float(),
+  })
+}
+
+fn Ring.pressure(self, seconds: F64) -> F64 {
+  @strength * (-seconds / @fade).exp() * (tau * @hertz * seconds + @phase).sin()
+}
+
+// The sound swells for a few samples and ends at zero, so neither end clicks.
+fn envelope(tick: Int) -> F64 {
+  min(F64(tick) / 40.0, 1.0) * min(F64(clap_ticks - 1 - tick) / 800.0, 1.0)
+}
+
+pub fn synthesize() -> Clap {
+  var rings = crackle()
+  rings.extend(palms)
+  pressures = List.filled_by(clap_ticks, tick => {
+    seconds = F64(tick) / F64(ticks_per_second)
+    envelope(tick) * math.sum_of(rings, ring => ring.pressure(seconds))
+  })
+
+  peak = pressures.map(pressure => pressure.abs()).max() else panic("a clap has some length")
+  pressures.map(pressure => {
+    level = (pressure / peak * F64(full_level)).round().to_int() else panic("a clap isn't silent")
+    i16(level)
+  })
+}
