@@ -1,0 +1,62 @@
+// Reads the time of day that may follow a date. Fractions of a second are dropped.
+import time { TimeOfDay }
+import ./scanner { Scanner }
+
+// `zone_minutes` is how far east of UTC the time says that it is, if it says.
+pub data WallClock { time: TimeOfDay, zone_minutes: Int = 0 }
+
+// Reads a time such as "T14:05:09+02:00", ", 14:05" or " at 2pm", if one comes next.
+pub fn read_clock(edit line: Scanner) -> WallClock? {
+  var ahead = copy line
+  is_timestamp = ahead.mark("T") is not none
+  ahead.skip(", \t")
+  if ahead.word(["at"]) { ahead.skip(" ") }
+  hour = try ahead.sized_number(1, 2)
+  minute = read_sixtieths(edit ahead)
+  second = read_sixtieths(edit ahead)
+  if second is not none and ahead.mark(".") is not none { _ = ahead.number() }
+  half = read_half_of_day(edit ahead)
+  if minute is none and half is none { return none }
+
+  full_hour = if half is some(offset) and hour <= 12 { hour % 12 + offset } else { hour }
+  time = try TimeOfDay.of(full_hour, minute else 0, second else 0)
+
+  // In "10:00-11:00" the second half is no time zone, so only a full timestamp can have one.
+  zone_minutes = if is_timestamp or second is not none { read_zone(edit ahead) } else { none }
+  line.at = ahead.at
+  WallClock { time, zone_minutes: zone_minutes else 0 }
+}
+
+fn read_sixtieths(edit line: Scanner) -> Int? {
+  var ahead = copy line
+  if ahead.mark(":") is none { return none }
+  value = try ahead.sized_number(2, 2)
+  line.at = ahead.at
+  value
+}
+
+// Gives the hour at which that half of the day starts.
+fn read_half_of_day(edit line: Scanner) -> Int? {
+  var ahead = copy line
+  ahead.skip(" ")
+  half = try ahead.word_among(["am", "pm"])
+  line.at = ahead.at
+  half * 12
+}
+
+// Reads a zone such as "Z", " -0800" or "+05:30", in minutes east of UTC.
+pub fn read_zone(edit line: Scanner) -> Int? {
+  var ahead = copy line
+  ahead.skip(" ")
+  if ahead.word(["z", "utc", "gmt"]) { line.at = ahead.at }
+  sign = if (try ahead.mark("+-")) == '+' { 1 } else { -1 }
+  (hours, minutes) = if ahead.sized_number(4, 4) is some(packed) {
+    (packed / 100, packed % 100)
+  } else {
+    (try ahead.sized_number(2, 2), read_sixtieths(edit ahead) else 0)
+  }
+
+  if hours > 14 or minutes > 59 or ahead.is_joined_ahead() { return none }
+  line.at = ahead.at
+  sign * (hours * 60 + minutes)
+}

@@ -1,0 +1,144 @@
+// Finds the dates in one line, in the forms that people and programs write them.
+import time
+import ./clock { read_clock, read_zone }
+import ./scanner { Scanner }
+import ./written { Written }
+
+// `start` and `end` are where the date is in its line, in bytes.
+pub data Found { date: Written, start: Int, end: Int }
+
+pub fn find_dates(text: Str) -> List<Found> {
+  if unix_time(text.trim()) is some(date) { return [Found { date, start: 0, end: text.size }] }
+
+  var found = List<Found>(), line = Scanner { text }
+  while not line.is_done() {
+    if date_at(line) is some(next) {
+      line.at = next.end
+      found.push(next)
+    } else {
+      line.pass()
+    }
+  }
+
+  found
+}
+
+type Form = numbers | day_then_month | month_then_day | month_and_year | lone_year
+
+// The forms are tried from the most precise to the least.
+fn date_at(line: Scanner) -> Found? {
+  for form in Form.all {
+    var ahead = copy line
+    var date = read_form(edit ahead, form) else continue
+    if date.precision is :day and date.clock is none { date.clock = read_clock(edit ahead) }
+    return Found { date, start: line.at, end: ahead.at }
+  }
+
+  none
+}
+
+fn read_form(edit line: Scanner, form: Form) -> Written? {
+  match form {
+    :numbers => numbers(edit line)
+    :day_then_month => day_then_month(edit line)
+    :month_then_day => month_then_day(edit line)
+    :month_and_year => month_and_year(edit line)
+    :lone_year => lone_year(edit line)
+  }
+}
+
+// Reads 2021-03-04, 3/4/2021, 03.04.21, 2021-03 or 3/2021.
+fn numbers(edit line: Scanner) -> Written? {
+  first = try line.number()
+  separator = "{Char(try line.mark("-/."))}"
+  second = try line.number()
+  third = if line.is_joined_ahead() and line.mark(separator) is not none {
+    line.number()
+  } else {
+    none
+  }
+
+  (a, b, c) = (first.value, second.value, third?.value else 0)
+  match (first.digits, second.digits, third?.digits else 0) {
+    (4, 1 | 2, 1 | 2) => Written { year: a, month: b, day: c }
+    (1 | 2, 1 | 2, 4) => Written { year: c, month: b, day: a, is_ambiguous: true }
+    // With dots, a short date is more likely a version, and two numbers are more likely a price.
+    (1 | 2, 1 | 2, 2) if separator != "." or first.digits + second.digits == 4 => Written {
+      year: full_year(c),
+      month: b,
+      day: a,
+      is_ambiguous: true,
+    }
+    (4, 2, 0) if separator != "." => Written { year: a, month: b, precision: :month }
+    (1 | 2, 4, 0) if separator == "/" => Written { year: b, month: a, precision: :month }
+    else => none
+  }
+}
+
+// Reads 4 March 2021, 4th of March, 2021 or 4-Mar-21.
+fn day_then_month(edit line: Scanner) -> Written? {
+  day = try read_day(edit line)
+  is_dashed = line.mark("-/") is not none
+  line.skip(". ")
+  if line.word(["of"]) { line.skip(" ") }
+  month = try read_month(edit line)
+  line.skip("-/., ")
+  if line.sized_number(4, 4) is some(year) { return Written { year, month, day } }
+  if not is_dashed { return none }
+  Written { year: full_year(try line.sized_number(2, 2)), month, day }
+}
+
+// Reads March 4th, 2021, or Mar 4 14:05:09 2021 as git writes it.
+fn month_then_day(edit line: Scanner) -> Written? {
+  month = try read_month(edit line)
+  line.skip("-/. ")
+  day = try read_day(edit line)
+  var clock = read_clock(edit line)
+  line.skip("-/, ")
+  year = try line.sized_number(4, 4)
+  if edit clock is some(it) and read_zone(edit line) is some(minutes) { it.zone_minutes = minutes }
+  Written { year, month, day, clock }
+}
+
+// Reads March 2021, but not the start of "Aunt May, 2021-03-04".
+fn month_and_year(edit line: Scanner) -> Written? {
+  month = try read_month(edit line)
+  line.skip("-., ")
+  year = try line.sized_number(4, 4)
+  if line.is_joined_ahead() { return none }
+  Written { year, month, precision: :month }
+}
+
+fn lone_year(edit line: Scanner) -> Written? {
+  if line.is_joined_behind() { return none }
+  year = try line.sized_number(4, 4)
+  if line.is_joined_ahead() { return none }
+  Written { year, precision: :year }
+}
+
+// Reads the seconds or the milliseconds since 1970, which have to be alone on their line.
+fn unix_time(text: Str) -> Written? {
+  if text.size != 10 and text.size != 13 { return none }
+  count = try text.parse_digits(10)
+  written.in_utc(Moment.from_ms(if text.size == 10 { count * 1000 } else { count }))
+}
+
+fn read_day(edit line: Scanner) -> Int? {
+  day = try line.sized_number(1, 2)
+  line.word(["st", "nd", "rd", "th"])
+  day
+}
+
+const short_months: [Str; 12] = [
+  "jan", "feb", "mar", "apr", "may", "jun", "jul", "aug", "sep", "oct", "nov", "dec",
+]
+
+fn read_month(edit line: Scanner) -> Int? {
+  if line.word(["sept"]) { return 9 }
+  1 + (line.word_among(time.month_names) else try line.word_among(short_months))
+}
+
+// Two digits stand for a year from 1969 to 2068, as they do in POSIX.
+fn full_year(two_digits: Int) -> Int {
+  two_digits + if two_digits < 69 { 2000 } else { 1900 }
+}
