@@ -1,0 +1,69 @@
+import time
+
+const day = 86_400_000
+
+fn whens(text: Str, choices: Choices = Choices {}) -> List<Text> {
+  read_text(text, choices).events.map(event => event.when)
+}
+
+fn faults(text: Str) -> List<(Int, Fault)> {
+  read_text(text, Choices {}).problems.map(problem => (problem.line_number, problem.fault))
+}
+
+test "events are put in order, with their notes, and repeats are kept" {
+  reading = read_text("2021-03-09 Emma\r\n\r\nDune, 2021-03-04\r\n2021-03-09 - 1984", Choices {})
+  expect reading.events.map(event => event.note) == ["Dune", "Emma", "1984"]
+  expect reading.stairway()?.gaps == [5 * day, 0]
+  expect reading.problems.is_empty() and reading.order is none and not reading.has_crowded_lines
+}
+
+test "each line that's left out is reported" {
+  text = "Title,Date\n2021-03-04\n\n2021-02-30\n3 Marhc 2021\n2021-03-05 2021-03-32"
+  expect whens(text) == ["4 Mar 2021", "5 Mar 2021"]
+  expect faults(text) == [(1, :no_date), (4, :no_such_date), (5, :only_a_year), (6, :no_such_date)]
+}
+
+test "years count when there's nothing fuller" {
+  reading = read_text("1986 seen\n1910", Choices {})
+  expect reading.has_only_years and reading.events.map(event => event.when) == ["1910", "1986"]
+}
+
+test "one telling date settles the order of day and month for all of them" {
+  expect whens("3/4/2021\n3/25/2021") == ["4 Mar 2021", "25 Mar 2021"]
+  expect whens("3/4/2021\n25/4/2021", Choices { usual_order: :month_first })
+    == ["3 Apr 2021", "25 Apr 2021"]
+}
+
+test "without a telling date the usual order holds, and the listener's choice always does" {
+  expect whens("3/4/2021", Choices { usual_order: :month_first }) == ["4 Mar 2021"]
+  expect whens("3/4/2021\n3/25/2021", Choices { order: :day_first }) == ["3 Apr 2021"]
+  expect whens("2021-03-04", Choices { order: :month_first }) == ["4 Mar 2021"]
+}
+
+test "the listener picks among a line's dates" {
+  text = "2021-03-04,2021-03-09\n2021-04-01"
+  expect read_text(text, Choices {}).has_crowded_lines
+  expect whens(text) == ["4 Mar 2021", "9 Mar 2021", "1 Apr 2021"]
+  expect whens(text, Choices { pick: :first_date }) == ["4 Mar 2021", "1 Apr 2021"]
+  expect whens(text, Choices { pick: :last_date }) == ["9 Mar 2021", "1 Apr 2021"]
+}
+
+test "no events, or too many, make no stairway" {
+  expect read_text(" \n", Choices {}).stairway() is none
+  expect read_text("2021-03-04\n".repeat(10_000), Choices {}).stairway()?.step_count() == 10_000
+  expect read_text("2021-03-04\n".repeat(10_001), Choices {}).stairway() is none
+}
+
+test "each line of a list becomes an event or a problem" (lines: List<time.Date?>) {
+  text =
+    lines.map(line => if line is some(date) { "é {date}, a note" } else { "a note" }).join("\n")
+  reading = read_text(text, Choices {})
+  expect reading.events.map(event => Int(event.at))
+    == lines.filter_map(line => line?.start_of_day().ms()).sorted()
+  expect reading.problems.size == lines.count(line => line is none)
+}
+
+test "any text can be read" (text: Text, choices: Choices) {
+  reading = read_text(text, choices)
+  expect reading.events.size + reading.problems.size >= text.lines().count(it => not it.is_blank())
+}
