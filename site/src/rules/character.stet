@@ -1,0 +1,87 @@
+// Names what a stairway sounds like, by rules of thumb about its gaps. It's a hint about what to
+// listen for, and has no effect on the sound.
+import ./scale { typical_gap }
+import ./stairway { Gap, Stairway }
+
+pub type Character =
+  | knock
+  | taps
+  // These are the mean gaps in the first third of the stairway and in the last.
+  | chirp(early: Int, late: Int)
+  // The longest `long_gaps` of the gaps take up `percent` of the span.
+  | rattle(long_gaps: Int, percent: Int)
+  | tone(gap: Gap)
+  | cycle(length: Int)
+  | rustle
+
+// With fewer gaps than this, any pattern could be luck.
+const fewest_gaps = 5
+
+pub fn character_of(stairway: Stairway) -> Character {
+  gaps = stairway.gaps.filter(gap => gap > 0)
+  if gaps.is_empty() { return :knock }
+  if gaps.size < fewest_gaps { return :taps }
+  if chirp(gaps) is some(found) { return found }
+  if rattle(gaps) is some(found) { return found }
+  if cycle(gaps) is some(found) { return found }
+  typical = typical_gap(stairway)
+  if 4 * gaps.count(gap => are_close(gap, typical)) >= 3 * gaps.size {
+    :tone(typical)
+  } else {
+    :rustle
+  }
+}
+
+// This is wide enough that calendar months count as steady.
+fn are_close(a: Int, b: Int) -> Bool { 100 * (a - b).abs() <= 15 * max(a, b) }
+
+fn chirp(gaps: [Gap]) -> Character? {
+  third = gaps.size.ceil_div(3)
+  (early, late) = (gaps[..third].sum() / third, gaps[gaps.size - third..].sum() / third)
+  if are_close(early, late) { return none }
+
+  // A short list needs a nearly perfect trend, and a long one only has to beat chance.
+  strength = if late > early { trend(gaps) } else { -trend(gaps) }
+  needed = (2.5 / F64(gaps.size - 1).sqrt()).clamp(0.5, 0.9)
+  if strength >= needed { :chirp(early, late) } else { none }
+}
+
+// Spearman's correlation of a gap's length with its place, from -1 for shrinking to 1 for growing.
+fn trend(gaps: [Gap]) -> F64 {
+  sorted = gaps.sorted()
+  var both = 0.0, ranks = 0.0, places = 0.0
+  for i, gap in gaps {
+    // Both are doubled and measured from the middle, and equal gaps share a rank.
+    (shorter, no_longer) =
+      (sorted.partition_point(it => it < gap), sorted.partition_point(it => it <= gap))
+    (rank, place) = (F64(shorter + no_longer - gaps.size), F64(2 * i + 1 - gaps.size))
+    both += rank * place
+    ranks += rank * rank
+    places += place * place
+  }
+
+  if ranks == 0.0 { 0.0 } else { both / (ranks * places).sqrt() }
+}
+
+// For events that fall at random, the longest fifth of the gaps takes up about 52% of the span.
+fn rattle(gaps: [Gap]) -> Character? {
+  long_gaps = gaps.size / 5
+  percent = 100 * gaps.sorted()[gaps.size - long_gaps..].sum() / gaps.sum()
+  if percent >= 65 { :rattle(long_gaps, percent) } else { none }
+}
+
+// Looks for a few unequal gaps that come round again and again, as a week's do.
+fn cycle(gaps: [Gap]) -> Character? {
+  for length in 1..=min(7, gaps.size / 3) {
+    var repeats = 0
+    for i in length..gaps.size {
+      if are_close(gaps[i], gaps[i - length]) { repeats += 1 }
+    }
+
+    if 10 * repeats >= 9 * (gaps.size - length) {
+      return if length > 1 { :cycle(length) } else { none }
+    }
+  }
+
+  none
+}

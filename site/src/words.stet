@@ -1,0 +1,80 @@
+// Puts the page's figures and verdicts into plain English.
+import ./rules/character { Character }
+import ./rules/scale { Scale }
+
+const units: [(F64, Str); 5] = [
+  (365.25 * 86_400.0, "year"),
+  (86_400.0, "day"),
+  (3600.0, "hour"),
+  (60.0, "minute"),
+  (1.0, "second"),
+]
+
+const zeros = ascii_set("0")
+
+// Gives a figure to about three digits, with no needless zeros after the point.
+pub fn figure(amount: F64) -> Text {
+  places = if amount < 1.0 { 2 } else if amount < 100.0 { 1 } else { 0 }
+  fixed = amount.to_fixed(places)
+  (whole, fraction) = fixed.cut('.')
+  digits = (fraction else "").trim_end_chars(zeros)
+  grouped = whole.to_int()?.with_commas() else whole
+  if digits.is_empty() { grouped } else { "{grouped}.{digits}" }
+}
+
+pub fn duration(seconds: F64) -> Text {
+  (size, unit) =
+    units.first_where(it => seconds >= it.0) else return "{figure(seconds * 1000.0)} ms"
+  amount = figure(seconds / size)
+  if amount == "1" { "1 {unit}" } else { "{amount} {unit}s" }
+}
+
+// A length of the events' own time.
+pub fn period(milliseconds: Int) -> Text { duration(F64(milliseconds) / 1000.0) }
+
+pub fn distance(meters: F64) -> Text {
+  if meters >= 1000.0 { return "{figure(meters / 1000.0)} km" }
+  if meters >= 1.0 { "{figure(meters)} m" } else { "{figure(meters * 100.0)} cm" }
+}
+
+pub fn frequency(hertz: F64) -> Text {
+  if hertz >= 10_000.0 { return "{figure(hertz / 1000.0)} kHz" }
+  "{figure(if hertz >= 20.0 { hertz.round() } else { hertz })} Hz"
+}
+
+pub data Verdict { name: Text, reason: Text }
+
+// Echoes that come more slowly than this many a second are heard one by one.
+const lowest_tone = 20.0
+
+pub fn verdict(character: Character, scale: Scale) -> Verdict {
+  (name, reason): (Text, Text) = match character {
+    :knock => ("One knock", "Everything happened at once, so it all comes back at once.")
+    :taps => ("A few taps", "There are too few gaps for a pattern. Try a dozen dates or more.")
+    :chirp(early, late) if late < early => (
+      "A rising chirp",
+      "The pace quickens, from one every {period(early)} to one every {period(late)}.",
+    )
+    :chirp(early, late) => (
+      "A falling chirp",
+      "The pace slackens, from one every {period(early)} to one every {period(late)}.",
+    )
+    :rattle(long_gaps, percent) => (
+      "A rattle",
+      "The events come in bursts, and {long_gaps.with_noun("long silence fills", "long silences fill")} {percent}% of the time.",
+    )
+    :tone(gap) if scale.hertz(gap) < lowest_tone => (
+      "A slow ticking",
+      "One comes every {period(gap)}, which at this scale is too slow for a tone.",
+    )
+    :tone(gap) => (
+      "A steady tone",
+      "One comes about every {period(gap)}, which rings at {frequency(scale.hertz(gap))}.",
+    )
+    :cycle(length) =>
+      ("A buzz", "The gaps are uneven, but the same {length} come round again and again.")
+    :rustle => ("A rustle", "The gaps wander, with no strong beat, trend or bunching.")
+  }
+
+  Verdict { name, reason }
+}
