@@ -1,6 +1,11 @@
 import ./examples { Example }
+import ./speaker { BrowserSpeaker, Speaker }
+import ./state/echoes
 import ./state/source
+import ./views/answer { Answer }
 import ./views/stage { Stage }
+
+with Speaker = BrowserSpeaker {}
 
 view Page() {
   <main>
@@ -9,8 +14,11 @@ view Page() {
       <p>"Every date becomes a stone step. Clap, and hear the shape of the time between them."</p>
     </header>
     <section class="hall" aria-label="The stairway">
-      if source.found.stairway() is some(stairway) {
-        <div class="scene"><Stage stairway={stairway} events={source.found.events}/></div>
+      if echoes.built is some(hall) {
+        <div class="scene">
+          <Stage stairway={hall.comparison.yours} events={source.found.events}/>
+          <Answer comparison={hall.comparison}/>
+        </div>
       }
     </section>
     <section class="panel" aria-label="Dates to listen to">

@@ -1,0 +1,46 @@
+// Plays one sound at a time.
+import ../rules/scale { sample_rate }
+import ../rules/sound { Sound }
+import ../speaker { Speaker }
+import ./echoes
+
+pub var is_mute = false
+pub live is_playing = play.running
+
+pub fn clap() {
+  hall = echoes.built else return
+  play(hall.sound(echoes.facing))
+}
+
+pub fn stop() {
+  play.stop()
+  Speaker.hush()
+}
+
+action play(sound: Sound) {
+  restart if running
+
+  await perform(sound)
+}
+
+// A hidden tab's timers can be a second late, so the speaker is kept further ahead than that.
+const lead = 2s
+
+fn perform(sound: Sound) {
+  Speaker.hush()
+  @is_mute = await Speaker.wake() is not :ready
+  start = Clock.monotonic()
+  for second in 0..sound.length().ceil_div(sample_rate) {
+    await sleep_until(start + 1s * second - lead)
+    first = second * sample_rate
+    count = min(sample_rate, sound.length() - first)
+    if not @is_mute { Speaker.queue(second, sound.samples(first, count)) }
+  }
+
+  await sleep_until(start + Duration.from_ms(sound.length() / (sample_rate / 1000)))
+}
+
+fn sleep_until(time: MonotonicTime) {
+  left = time - Clock.monotonic()
+  if left > 0s { await sleep(left) }
+}
