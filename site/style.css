@@ -1,6 +1,6 @@
 @import "stet/look";
 
-@palette { color: #f2b661; gray: warm }
+@palette { color: #f2b661; gray: neutral }
 
 /* It's always dusk here, whatever the device prefers. */
 :root {
@@ -9,6 +9,9 @@
   --card: #1d1827;
   --popover: #1d1827;
   --border: #352c42;
+  --muted-foreground: #aaa1b5;
+  --yours: #f2b661;
+  --voice: var(--yours);
   --font-heading: "Iowan Old Style", "Palatino Linotype", Palatino, Georgia, serif;
 }
 
@@ -32,7 +35,10 @@ main {
 .masthead p { margin: 0; color: var(--muted-foreground); }
 
 .hall { display: grid; gap: 0.75rem; align-content: start; }
-.scene { overflow: hidden; border: 1px solid var(--border); border-radius: 14px; background: #211826; }
+.scene { position: relative; overflow: hidden; border: 1px solid var(--border); border-radius: 14px; background: #211826; }
+.invitation { position: absolute; inset: 16% 1.5rem auto; text-align: center; }
+.invitation h2 { margin: 0 0 0.5rem; font-size: 1.7rem; font-weight: 500; }
+.invitation p { max-width: 28rem; margin: 0 auto; color: #d5cde0; }
 
 @media (max-width: 60rem) {
   main { grid-template-columns: minmax(0, 1fr); padding-inline: 0.75rem; }

@@ -1,14 +1,21 @@
-import ./examples { Example }
+import widgets/toasts
+import ./dates/reading { most_events }
 import ./speaker { BrowserSpeaker, Speaker }
 import ./state/echoes
 import ./state/source
 import ./views/answer { Answer }
-import ./views/stage { Stage }
+import ./views/dates_panel { DatesPanel }
+import ./views/stage { EmptyStage, Stage }
 
 with Speaker = BrowserSpeaker {}
 
+// Dates can be pasted anywhere on the page.
+fn paste(event: TextEvent) {
+  if not event.in_text_field and not event.text.is_blank() { source.replace_text(event.text) }
+}
+
 view Page() {
-  <main>
+  <main on.paste={paste(event)}>
     <header class="masthead">
       <h1>"Clap at Your Data"</h1>
       <p>"Every date becomes a stone step. Clap, and hear the shape of the time between them."</p>
@@ -19,14 +26,27 @@ view Page() {
           <Stage stairway={hall.comparison.yours} events={source.found.events}/>
           <Answer comparison={hall.comparison}/>
         </div>
+      } else {
+        <div class="scene"><EmptyStage/><Invitation event_count={source.found.events.size}/></div>
       }
     </section>
-    <section class="panel" aria-label="Dates to listen to">
-      for example in Example.all {
-        <button aria-pressed={source.example == example} on.click={source.show_example(example)}>
-          {example.label}
-        </button>
-      }
-    </section>
+    <DatesPanel/>
+    <toasts.ToastList/>
   </main>
+}
+
+view Invitation(event_count: Int) {
+  <div class="invitation">
+    if event_count > most_events {
+      <h2>"That's too many steps"</h2>
+      <p>
+        "A stairway holds {most_events.with_commas()} events. Try a shorter stretch of your list."
+      </p>
+    } else {
+      <h2>"Nothing to echo yet"</h2>
+      <p>
+        "Paste the dates of anything that keeps happening: books finished, letters received, haircuts, commits."
+      </p>
+    }
+  </div>
 }

@@ -1,4 +1,5 @@
 // Plays one sound at a time.
+import ../rules/comparison { Comparison }
 import ../rules/scale { sample_rate }
 import ../rules/sound { Sound }
 import ../speaker { Speaker }
@@ -7,8 +8,19 @@ import ./echoes
 pub var is_mute = false
 pub live is_playing = play.running
 
+// The stairways that the latest clap was aimed at.
+var aimed_at: Comparison? = none
+
+// An echo can be long, and mustn't go on under a picture of other stairs.
+task stop_when_rebuilt {
+  run while @is_playing and @aimed_at != echoes.built?.comparison
+
+  stop()
+}
+
 pub fn clap() {
   hall = echoes.built else return
+  @aimed_at = hall.comparison
   play(hall.sound(echoes.facing))
 }
 

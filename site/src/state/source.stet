@@ -1,10 +1,74 @@
 // The text that's being listened to, and the events that are read from it.
-import ../dates/reading { Choices, read_text }
+import browser
+import json { Json }
+import storage
+import widgets/toasts
+import ../dates/reading { Choices, Pick, read_text }
+import ../dates/written { Order }
 import ../examples { Example }
 
-pub var example = Example.books
+// The listener's own list is kept apart from the examples, so that trying one loses nothing.
+data OwnList { text: Text = "", order: Order? = none, pick: Pick = :all_dates }
+OwnList is Json
 
-pub live text: Text = examples.text_of(@example)
-pub live found = read_text(@text, Choices {})
+live own = storage.slot("own-list", OwnList {})
 
-pub fn show_example(chosen: Example) { @example = chosen }
+// This is none while the listener's own list is showing.
+pub var example: Example? = if @own.value.text.is_blank() { :books } else { none }
+
+var usual_order: Order = if navigator.language == "en-US" { :month_first } else { :day_first }
+
+live showing = if @example is some(it) {
+  OwnList { text: examples.text_of(it) }
+} else {
+  @own.value
+}
+
+pub live text = @showing.text
+pub live pick = @showing.pick
+
+pub live found =
+  read_text(@text, Choices { order: @showing.order, usual_order: @usual_order, pick: @pick })
+
+pub fn show(chosen: Example?) { @example = chosen }
+
+// An example that's edited becomes the listener's own list.
+pub fn edit_text(typed: Str) {
+  if @example is none {
+    @own.set(OwnList { ..@own.value, text: typed })
+  } else {
+    replace_text(typed)
+  }
+}
+
+pub action replace_text(fresh: Text) {
+  overlap if running
+
+  earlier = @own.value
+  @own.set(OwnList { text: fresh })
+  @example = none
+  if earlier.text.is_blank() or earlier.text == fresh { return }
+  if await toasts.show_with_button("Your earlier dates are gone.", "Undo", duration: 20s) {
+    @own.set(earlier)
+    @example = none
+  }
+}
+
+pub fn set_order(order: Order) { @own.change(list => list.order = order) }
+
+pub fn set_pick(chosen: Pick) { @own.change(list => list.pick = chosen) }
+
+// This leaves room for a long row of a spreadsheet beside each of the most events.
+const largest_file = 4_000_000
+
+pub action open_file(file: File) {
+  restart if running
+
+  if Files.size(file) > largest_file {
+    toasts.show("{Files.name(file)} is too large. The most is 4 MB.", kind: :error)
+  } else if await Files.read_text(file) is some(contents) {
+    replace_text(contents)
+  } else {
+    toasts.show("{Files.name(file)} isn't a text file in UTF-8.", kind: :error)
+  }
+}

@@ -39,6 +39,14 @@ pub view Stage(stairway: Stairway, events: List<Event>) {
   </svg>
 }
 
+// The plaza with nothing built on it.
+pub view EmptyStage() {
+  <svg class="stage" viewBox="0 0 {@frame.width} {@frame.height}" aria-hidden="true">
+    <Backdrop frame={@frame}/>
+    <Listener frame={@frame}/>
+  </svg>
+}
+
 view Stones(laid: List<Step>) {
   live wall = steps.wall(laid, @frame)
 

@@ -1,0 +1,127 @@
+import test_tabs { css, open_blank_tab, open_tab, wait }
+import ./app
+import ./ears { Ears, sounds }
+import ./speaker { Speaker }
+
+with test_tabs, Speaker = Ears {}
+
+const three_days = "2026-03-09\n2026-03-04\n2026-03-05"
+
+test "an empty list invites dates, and typing them builds the stairway" {
+  tab = open_tab("/")
+  tab.click("Your own dates")
+  expect tab.is_focused("Dates") and tab.is_visible("Nothing to echo yet")
+  tab.type("Dates", three_days)
+  expect tab.texts(css(".tally")) == ["3 events"] and not tab.is_visible("Nothing to echo yet")
+  expect tab.texts(css(".dates text")) == ["4 Mar 2026", "9 Mar 2026"]
+}
+
+test "a paste takes the example's place, in the field or anywhere else" {
+  tab = open_tab("/")
+  tab.paste(each("Dates", css("h1")), three_days)
+  expect tab.value("Dates") == three_days
+  expect tab.attribute("Your own dates", "aria-pressed") == "true"
+}
+
+test "a paste into one's own list adds to it" {
+  tab = open_tab("/")
+  tab.type("Dates", three_days)
+  tab.paste("Dates", "\n2026-04-01")
+  expect tab.texts(css(".tally")) == ["4 events"]
+}
+
+test "one's own dates outlast an example and a reload" {
+  tab = open_tab("/")
+  tab.paste("Dates", three_days)
+  tab.click("Full moons")
+  expect tab.texts(css(".tally")) == ["124 events"] and sounds().size == 1
+  tab.click("Your own dates")
+  expect tab.value("Dates") == three_days
+  tab.reload()
+  expect tab.value("Dates") == three_days
+}
+
+test "editing an example, or clearing the list, can be undone" {
+  tab = open_tab("/")
+  tab.paste("Dates", three_days)
+  if each(true, false) {
+    tab.click("Clear")
+  } else {
+    tab.click("Swims")
+    tab.type("Dates", "2020-01-01")
+  }
+
+  expect tab.value("Dates") != three_days
+  tab.click("Undo")
+  expect tab.value("Dates") == three_days
+}
+
+test "dates can be heard even if they can't be saved" {
+  tab = open_tab("/")
+  tab.set_storage_full(true)
+  tab.paste("Dates", "3/4/2026\n5/4/2026")
+  expect tab.texts(css(".tally")) == ["2 events"]
+  tab.type("3/4/2026 means", "3 April")
+  expect tab.texts(css(".dates text")) == ["3 Apr 2026", "5 Apr 2026"]
+}
+
+test "lines that weren't understood are listed" {
+  tab = open_tab("/")
+  tab.paste("Dates", "2026-03-04\n2026-02-30\n\nsoon\na\nb\nc\nd\ne")
+  expect tab.texts(css(".problems strong")) == ["Check 7 lines"]
+  listed = tab.texts(css(".problems li"))
+  expect listed[0] == "Line 2 has a date that doesn't exist: 2026-02-30"
+  expect listed[1] == "Line 4 has no date: soon"
+  expect listed[5..] == ["And 2 more."]
+}
+
+test "day and month follow the browser's language until the listener says otherwise" {
+  tab = open_blank_tab()
+  tab.set_language("en-GB")
+  tab.visit("/")
+  tab.paste("Dates", "3/4/2026\n5/4/2026")
+  expect tab.texts(css(".dates text")) == ["3 Apr 2026", "5 Apr 2026"]
+  tab.type("3/4/2026 means", "March 4")
+  tab.reload()
+  expect tab.texts(css(".dates text")) == ["4 Mar 2026", "4 May 2026"]
+}
+
+test "a spreadsheet can be dropped, and one of its columns picked" {
+  tab = open_tab("/")
+  tab.add_file(
+    "books.csv",
+    "text/csv",
+    "Emma,2026/01/02,2026/01/20\nKim,2026/02/01,2026/02/09".bytes,
+  )
+  tab.drop_files("Dates", ["books.csv"])
+  expect tab.texts(css(".tally")) == ["4 events"]
+  tab.type("On a line with several dates, count", "The last")
+  expect tab.texts(css(".dates text")) == ["20 Jan 2026", "9 Feb 2026"]
+}
+
+test "a file that isn't text changes nothing" {
+  tab = open_tab("/")
+  tab.add_file("cat.png", "image/png", [0x89, 0xff, 0xfe])
+  tab.drop_files("Dates", ["cat.png"])
+  expect tab.is_visible("cat.png isn't a text file in UTF-8.")
+  expect tab.texts(css(".tally")) == ["64 events"]
+}
+
+test "too many events are refused, and not cut short" {
+  tab = open_tab("/")
+  tab.paste("Dates", "2026-03-04\n".repeat(10_001))
+  expect tab.is_visible("That's too many steps") and tab.texts(css(".tally")) == ["10,001 events"]
+}
+
+test "changing the dates cuts off a long echo" {
+  tab = open_tab("/")
+  tab.paste("Dates", "1026-03-04\n2026-03-04\n2026-03-05\n2026-03-06")
+  tab.click("Clap")
+  wait(2s)
+  expect tab.is_enabled("Stop")
+  (queued, hushed) = (Speaker.queue.calls.size, Speaker.hush.calls.size)
+  tab.paste(css("h1"), three_days)
+  wait(5s)
+  expect tab.is_disabled("Stop")
+  expect Speaker.queue.calls.size == queued and Speaker.hush.calls.size == hushed + 1
+}

@@ -1,0 +1,123 @@
+// Where the listener chooses an example, or gives their own dates and sees how they were read.
+import icons { Icon }
+import uploads
+import ../dates/reading { Pick, Problem, Reading }
+import ../dates/written { Order }
+import ../examples { Example }
+import ../state/player
+import ../state/source
+
+const placeholder =
+  "Paste or type dates, such as\n\n2026-03-04\n9 March 2026  Emma\nMar 21, 2026 at 6pm\n4/12/2026"
+
+fn try_example(example: Example) {
+  source.show(example)
+  player.clap()
+}
+
+pub fn start_own_list() {
+  source.show(none)
+  Window.focus("dates")
+}
+
+// A list that's pasted over an example takes its place, and isn't mixed into it.
+fn paste(event: TextEvent) {
+  if source.example is none or event.text.is_blank() { return }
+  event.prevent_default()
+  source.replace_text(event.text)
+}
+
+fn open_first(files: [File]) {
+  if files.first() is some(file) { source.open_file(file) }
+}
+
+pub view DatesPanel() {
+  <section class="panel" aria-label="Dates to listen to">
+    <div class="lists">
+      <button class="own" aria-pressed={source.example is none} on.click={start_own_list()}>
+        <Icon name={icons.clipboard_paste}/>"Your own dates"
+      </button>
+      for example in Example.all {
+        <button aria-pressed={source.example == example} on.click={try_example(example)}>
+          {example.label}
+        </button>
+      }
+    </div>
+    <p class="about">
+      {source.example?.about else "They're kept in this browser, and sent nowhere."}
+    </p>
+    <uploads.DropZone class="stack" on.files={open_first(value)}>
+      <textarea
+        id="dates"
+        aria-label="Dates"
+        placeholder={placeholder}
+        spellcheck="false"
+        value={source.text}
+        on.input={source.edit_text(value)}
+        on.paste={paste(event)}
+      ></textarea>
+      <div class="row">
+        <strong class="tally">{source.found.events.size.with_noun("event", "events")}</strong>
+        <uploads.FileButton
+          class="ghost small end"
+          accept=".txt,.csv,.tsv,.log,text/*"
+          multiple={false}
+          on.files={open_first(value)}
+        >
+          "Open a file"
+        </uploads.FileButton>
+        if source.example is none {
+          <button
+            class="ghost small"
+            disabled={source.text.is_empty()}
+            on.click={source.replace_text("")}
+          >
+            "Clear"
+          </button>
+        }
+      </div>
+    </uploads.DropZone>
+    <Doubts found={source.found}/>
+    if not source.found.problems.is_empty() { <Problems problems={source.found.problems}/> }
+  </section>
+}
+
+// The guesses that reading had to make, which the listener can overrule.
+view Doubts(found: Reading) {
+  if found.order is some(order) {
+    <label>
+      "3/4/2026 means"
+      <select value={order} on.change={source.set_order(value)}>
+        <option value={Order.day_first.name}>"3 April"</option>
+        <option value={Order.month_first.name}>"March 4"</option>
+      </select>
+    </label>
+  }
+  if found.has_crowded_lines {
+    <label>
+      "On a line with several dates, count"
+      <select value={source.pick} on.change={source.set_pick(value)}>
+        for pick in Pick.all { <option value={pick.name}>{pick.label}</option> }
+      </select>
+    </label>
+  }
+  if found.has_only_years {
+    <p class="about">"Only years were found, so each counts as 1 January."</p>
+  }
+}
+
+const most_problems_shown = 5
+
+view Problems(problems: List<Problem>) {
+  <div class="problems">
+    <strong>"Check {problems.size.with_noun("line", "lines")}"</strong>
+    <ul>
+      for problem in problems[..min(problems.size, most_problems_shown)] {
+        <li>"Line {problem.line_number} {problem.fault.explanation}: " <q>{problem.line}</q></li>
+      }
+      if problems.size > most_problems_shown {
+        <li>"And {(problems.size - most_problems_shown).with_commas()} more."</li>
+      }
+    </ul>
+  </div>
+}
