@@ -15,6 +15,10 @@
   --font-heading: "Iowan Old Style", "Palatino Linotype", Palatino, Georgia, serif;
 }
 
+/* Each stairway has its own color, wherever it's drawn or named. */
+.voice-evened { --voice: #7fd6c8; }
+.voice-shuffled { --voice: #f29bc1; }
+
 main {
   display: grid;
   grid-template-columns: minmax(0, 1fr) 20rem;

@@ -4,6 +4,7 @@ import ./speaker { BrowserSpeaker, Speaker }
 import ./state/echoes
 import ./state/source
 import ./views/answer { Answer }
+import ./views/cards { Cards }
 import ./views/dates_panel { DatesPanel }
 import ./views/stage { EmptyStage, Stage }
 
@@ -22,10 +23,11 @@ view Page() {
     </header>
     <section class="hall" aria-label="The stairway">
       if echoes.built is some(hall) {
-        <div class="scene">
-          <Stage stairway={hall.comparison.yours} events={source.found.events}/>
+        <div class="scene voice-{echoes.facing.name}">
+          <Stage stairway={hall.comparison.stairway(echoes.facing)} events={source.found.events}/>
           <Answer comparison={hall.comparison}/>
         </div>
+        <Cards hall={hall}/>
       } else {
         <div class="scene"><EmptyStage/><Invitation event_count={source.found.events.size}/></div>
       }

@@ -1,5 +1,5 @@
 // Plays one sound at a time.
-import ../rules/comparison { Comparison }
+import ../rules/comparison { Comparison, Kind }
 import ../rules/scale { sample_rate }
 import ../rules/sound { Sound }
 import ../speaker { Speaker }
@@ -18,10 +18,15 @@ task stop_when_rebuilt {
   stop()
 }
 
-pub fn clap() {
-  hall = echoes.built else return
-  @aimed_at = hall.comparison
-  play(hall.sound(echoes.facing))
+pub fn clap() { clap_at(echoes.facing) }
+
+pub fn clap_at(kind: Kind) { play([kind]) }
+
+pub fn clap_at_each() { play(Kind.all) }
+
+pub fn clap_at_new_shuffle() {
+  echoes.reshuffle()
+  clap_at(:shuffled)
 }
 
 pub fn stop() {
@@ -29,10 +34,19 @@ pub fn stop() {
   Speaker.hush()
 }
 
-action play(sound: Sound) {
+// The quiet between one stairway's last echo and the clap at the next.
+const rest = 700ms
+
+action play(kinds: List<Kind>) {
   restart if running
 
-  await perform(sound)
+  hall = echoes.built else return
+  @aimed_at = hall.comparison
+  for i, kind in kinds {
+    if i > 0 { await sleep(rest) }
+    echoes.face(kind)
+    await perform(hall.sound(kind))
+  }
 }
 
 // A hidden tab's timers can be a second late, so the speaker is kept further ahead than that.

@@ -12,7 +12,7 @@ const placeholder =
 
 fn try_example(example: Example) {
   source.show(example)
-  player.clap()
+  player.clap_at(:yours)
 }
 
 pub fn start_own_list() {
