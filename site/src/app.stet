@@ -7,6 +7,7 @@ import ./views/answer { Answer }
 import ./views/cards { Cards }
 import ./views/dates_panel { DatesPanel }
 import ./views/stage { EmptyStage, Stage }
+import ./views/tuning { LongSilence, Tuning }
 
 with Speaker = BrowserSpeaker {}
 
@@ -27,7 +28,9 @@ view Page() {
           <Stage stairway={hall.comparison.stairway(echoes.facing)} events={source.found.events}/>
           <Answer comparison={hall.comparison}/>
         </div>
+        <LongSilence comparison={hall.comparison} events={source.found.events}/>
         <Cards hall={hall}/>
+        if hall.comparison.yours.span > 0 { <Tuning comparison={hall.comparison}/> }
       } else {
         <div class="scene"><EmptyStage/><Invitation event_count={source.found.events.size}/></div>
       }

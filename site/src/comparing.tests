@@ -1,6 +1,6 @@
 import test_tabs { BrowserTab, css, open_tab, wait }
 import ./app
-import ./ears { Ears, sounds }
+import ./ears { Ears, echoes_in, sounds }
 import ./speaker { Speaker }
 
 with test_tabs, Speaker = Ears {}
@@ -35,8 +35,8 @@ test "the cards name each stairway's sound, and the answer explains the one that
   expect tab.texts(css(".title span")) == ["A rising chirp", "A steady tone", "A rustle"]
   tab.click("Evened")
 
-  // The books are 955 days from first to last, in 63 gaps, and 13 days is typical.
-  expect tab.texts(css(".verdict p")) == ["One comes about every 15.2 days, which rings at 94 Hz."]
+  // The books are 955 days from first to last, in 63 gaps, and the typical 13 days get 147 Hz.
+  expect tab.texts(css(".verdict p")) == ["One comes about every 15.2 days, which rings at 126 Hz."]
 }
 
 test "all three are heard in turn, and are equally long" {
@@ -44,7 +44,7 @@ test "all three are heard in turn, and are equally long" {
   tab.click("Hear all three")
   for label in ["As it happened", "Evened", "Shuffled"] {
     expect tab.texts(css(".cards [aria-pressed=true] strong")) == [label]
-    wait(1900ms)
+    wait(1700ms)
   }
 
   heard = sounds()
@@ -55,7 +55,7 @@ test "all three are heard in turn, and are equally long" {
 test "Stop, or another clap, ends the round of three" {
   tab = open_tab("/")
   tab.click("Hear all three")
-  wait(1500ms)
+  wait(1200ms)
   (button, count) = each(("Stop", 1), ("Clap", 2))
   tab.click(button)
   wait(6s)
@@ -79,4 +79,75 @@ test "new dates are shown as they happened" {
   tab.click("Evened")
   tab.paste("Dates", lopsided)
   expect tab.attribute("As it happened", "aria-pressed") == "true"
+}
+
+test "each event echoes once, simultaneous ones add up, and all three share the scale" {
+  tab = opened_with(lopsided)
+  tab.type("Pitch of the typical gap", "0")
+  for button in ["As it happened", "Evened", "Shuffled"] {
+    tab.click(button)
+    wait(1s)
+  }
+
+  // At 28 Hz the typical 22 days take 1,714 samples, so each 11 take 857.
+  [.., yours, evened, shuffled] = sounds().map(sound => {
+    echoes_in(sound).map(((place, claps)) => ((place + 2) / 857, (place + 2) % 857 <= 4, claps))
+  }) else panic("there were three claps")
+
+  expect yours == [(0, true, 1), (1, true, 2), (3, true, 1), (8, true, 1)]
+  expect evened == [(0, true, 1), (2, true, 1), (4, true, 1), (6, true, 1), (8, true, 1)]
+  expect shuffled.sum(echo => echo.2) == 5 and shuffled.last()?.0 == 8
+}
+
+test "the figures follow the scale, and don't change with the stairway" {
+  tab = opened_with(lopsided)
+  expect tab.texts(css(".pitch")) == ["A2 · 110 Hz"] and tab.is_disabled("Choose for me")
+  tab.type("Pitch of the typical gap", "36")
+  tab.click(each("As it happened", "Evened", "Shuffled"))
+  expect tab.texts(css(".pitch")) == ["A3 · 220 Hz"]
+  expect tab.texts(css(".figures dd")) == [
+    "22 days", "4.5 ms of sound", "78 cm of stone", "88 days", "18.2 ms of sound", "3.1 m of stone",
+  ]
+  tab.click("Choose for me")
+  expect tab.texts(css(".pitch")) == ["A2 · 110 Hz"]
+}
+
+test "an example is heard whole at its own scale, whatever came before" {
+  tab = open_tab("/")
+  tab.type("Pitch of the typical gap", "0")
+  tab.click("Evened")
+  tab.click("Swims")
+  expect tab.is_enabled("Stop") and tab.texts(css(".verdict h2")) == ["A buzz"]
+  wait(2s)
+
+  // The swims span 69 typical gaps, and C♯3 is the lowest note that fits them in half a second.
+  expect tab.texts(css(".pitch")) == ["C♯3 · 139 Hz"]
+  expect sounds().last()?.size == 19_200 + (69 * 48_000).ceil_div(139) + 768
+}
+
+test "an echo of many seconds arrives in order, with nothing lost at the seams" {
+  tab = opened_with("2026-01-01\n2026-01-02\n2026-01-03\n2026-01-18\n2026-01-19\n2026-06-18")
+  tab.type("Pitch of the typical gap", "0")
+  tab.click("Clap")
+  wait(8s)
+  heard = echoes_in(sounds().last() else [])
+  expect heard.map(((place, _)) => (place * 28 + 100) / 48_000) == [0, 1, 2, 17, 18, 168]
+  expect Speaker.queue.calls.last()?.args.second == 6
+}
+
+test "a mistyped year is pointed out" {
+  tab = opened_with("2026-03-05\n1026-03-04\n2026-03-04\n2026-03-06")
+
+  // That's 365,243 days, at 1,760 a second.
+  expect tab.texts(css(".alert")) == [
+    "The silence from 4 Mar 1026 to 4 Mar 2026 takes 3.5 minutes to play. If that's a surprise, check those dates.",
+  ]
+}
+
+test "events that all happened at once knock, and have no scale to set" {
+  tab = opened_with(each("2026-01-01", "2026-01-01\n2026-01-01"))
+  expect tab.texts(css(".title span")) == ["One knock", "One knock", "One knock"]
+  expect tab.count(css(".tuning")) == 0
+  tab.click("Clap")
+  expect echoes_in(sounds()[0]).size == 1
 }

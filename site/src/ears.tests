@@ -22,3 +22,23 @@ pub fn sounds() -> List<List<F32>> {
 
   heard
 }
+
+// Where each echo of a sound peaks, in samples after the first, and how many claps strong it is.
+// The echoes have to be far enough apart not to overlap, and one of them has to be a single one.
+pub fn echoes_in(sound: [F32]) -> List<(Int, Int)> {
+  var peaks = List<(Int, F32)>(), at = 1000
+  while at < sound.size {
+    if sound[at] == 0.0 {
+      at += 1
+      continue
+    }
+
+    echo = sound[at..min(at + 800, sound.size)]
+    peak = echo.max() else 0.0
+    peaks.push((at + (echo.find(peak) else 0), peak))
+    at += 800
+  }
+
+  single = peaks.map(peak => peak.1).min() else return []
+  peaks.map(((place, peak)) => (place - peaks[0].0, (peak / single).round().to_int() else 0))
+}

@@ -3,7 +3,9 @@ import ./scale { Pitch, Scale, typical_gap }
 import ./stairway { Stairway }
 
 // Semitones above the piano's lowest key, which is A0. The highest here is A7.
-pub type Note = Int where 0 <= it <= 84
+pub type Note = Int where 0 <= it <= highest
+
+pub const highest = 84
 
 const names = ["C", "C♯", "D", "D♯", "E", "F", "F♯", "G", "G♯", "A", "A♯", "B"]
 
@@ -21,8 +23,8 @@ pub fn pitch(note: Note) -> Pitch {
 const lowest_choice = 24
 const highest_choice = 72
 
-// An echo much longer than this is no longer heard as one answer.
-const comfortable_seconds = 0.8
+// An echo of about this length is heard as one answer, and is long enough to have a shape.
+const comfortable_seconds = 0.5
 
 // The lowest note, and so the most detail, that keeps the echo to a comfortable length.
 pub fn best_for(stairway: Stairway) -> Note {

@@ -14,6 +14,6 @@ test "each note is higher than the one before" {
 test "a longer stairway gets a higher note, within limits" {
   expect name(best_for(steady(0))) == "A2"
   expect name(best_for(steady(20))) == "A2"
-  expect name(best_for(steady(350))) == "A4"
+  expect name(best_for(steady(215))) == "A4"
   expect name(best_for(steady(9000))) == "A6"
 }

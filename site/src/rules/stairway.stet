@@ -41,6 +41,12 @@ pub fn Stairway.offsets(self) -> List<Gap> {
   offsets
 }
 
+// Where the longest gap is, and how long.
+pub fn Stairway.longest_gap(self) -> (Int, Gap)? {
+  longest = try @gaps.max()
+  (try @gaps.find(longest), longest)
+}
+
 // The same steps over the same span, spaced as evenly as whole milliseconds allow.
 pub fn Stairway.evened(self) -> Stairway {
   claim result.step_count() == @step_count() and result.span == @span

@@ -4,6 +4,7 @@ import uploads
 import ../dates/reading { Pick, Problem, Reading }
 import ../dates/written { Order }
 import ../examples { Example }
+import ../state/echoes
 import ../state/player
 import ../state/source
 
@@ -12,7 +13,8 @@ const placeholder =
 
 fn try_example(example: Example) {
   source.show(example)
-  player.clap_at(:yours)
+  echoes.start_over()
+  player.clap()
 }
 
 pub fn start_own_list() {
