@@ -25,7 +25,7 @@ view Page() {
     <section class="hall" aria-label="The stairway">
       if echoes.built is some(hall) {
         <div class="scene voice-{echoes.facing.name}">
-          <Stage stairway={hall.comparison.stairway(echoes.facing)} events={source.found.events}/>
+          <Stage comparison={hall.comparison} kind={echoes.facing} events={source.found.events}/>
           <Answer comparison={hall.comparison}/>
         </div>
         <LongSilence comparison={hall.comparison} events={source.found.events}/>

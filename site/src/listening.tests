@@ -27,3 +27,23 @@ test "the browser's own speaker takes claps on top of each other" with test_tabs
   wait(5s)
   expect tab.count(role(:alert)) == 0 and tab.is_disabled("Stop")
 }
+
+test "the stairs light up in step with the sound, and then rest" with test_tabs, Speaker = Ears {} {
+  tab = open_tab("/")
+
+  // This is 220 typical gaps at 440 Hz, so the echoes take from 0.4 to 0.9 seconds.
+  tab.paste("Dates", List.filled_by(221, i => "{1800 + i}-01-01").join("\n"))
+  tab.type("Pitch of the typical gap", "48")
+  tab.click(css(".stage"))
+  wait(650ms)
+  front = tab.attribute(css("#answered rect"), "width")?.to_float() else 0.0
+  expect 510.0 < front <= 540.0
+  wait(1200ms)
+  expect tab.count(css(".lit")) == 0
+}
+
+test "the sky's lines are labeled at the scale" with test_tabs, Speaker = Ears {} {
+  tab = open_tab("/")
+  tab.type("Pitch of the typical gap", "48")
+  expect tab.texts(css(".level text")) == ["220 Hz", "440 Hz", "880 Hz"]
+}

@@ -1,4 +1,5 @@
 // Plays one sound at a time.
+import ../picture/wave { fade_seconds }
 import ../rules/comparison { Comparison, Kind }
 import ../rules/scale { sample_rate }
 import ../rules/sound { Sound }
@@ -7,6 +8,26 @@ import ./echoes
 
 pub var is_mute = false
 pub live is_playing = play.running
+
+// When the latest sound began, and how long it is. This outlasts it while the picture fades.
+data Timing { start: MonotonicTime, seconds: F64 }
+
+var timing: Timing? = none
+var frame_time = Clock.monotonic()
+
+// The seconds since the clap, as of this frame.
+pub live elapsed = @timing.map(it => max(F64((@frame_time - it.start).ms()) / 1000.0, 0.0))
+
+task follow_frames {
+  run while @timing is not none
+
+  while (@elapsed else 0.0) < (@timing?.seconds else 0.0) + fade_seconds {
+    _ = await Window.next_frame()
+    @frame_time = Clock.monotonic()
+  }
+
+  @timing = none
+}
 
 // The stairways that the latest clap was aimed at.
 var aimed_at: Comparison? = none
@@ -32,6 +53,7 @@ pub fn clap_at_new_shuffle() {
 pub fn stop() {
   play.stop()
   Speaker.hush()
+  @timing = none
 }
 
 // The quiet between one stairway's last echo and the clap at the next.
@@ -56,6 +78,7 @@ fn perform(sound: Sound) {
   Speaker.hush()
   @is_mute = await Speaker.wake() is not :ready
   start = Clock.monotonic()
+  @timing = Timing { start, seconds: sound.seconds() }
   for second in 0..sound.length().ceil_div(sample_rate) {
     await sleep_until(start + 1s * second - lead)
     first = second * sample_rate

@@ -42,8 +42,12 @@ pub view Shrine(frame: Frame) {
   </g>
 }
 
-pub view Listener(frame: Frame) {
-  <g class="listener" transform="translate({listener_x(frame)} {frame.ground - 6.0})">
+pub view Listener(frame: Frame, is_clapping: Bool) {
+  <g
+    class="listener"
+    class.clapping={is_clapping}
+    transform="translate({listener_x(frame)} {frame.ground - 6.0})"
+  >
     <ellipse cx="16" cy="1" rx="28" ry="3" fill="#0d0a12" opacity="0.6"/>
     <circle cx="1" cy="-55" r="6.5"/>
     <path class="body" d="M0,-43V-25"/>
@@ -53,4 +57,7 @@ pub view Listener(frame: Frame) {
   </g>
 }
 
-pub fn listener_x(frame: Frame) -> F64 { frame.foot * 0.3 }
+fn listener_x(frame: Frame) -> F64 { frame.foot * 0.3 }
+
+// Where the listener's hands meet.
+pub fn hands(frame: Frame) -> (F64, F64) { (listener_x(frame) + 21.0, frame.ground - 47.0) }
