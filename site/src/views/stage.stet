@@ -1,11 +1,12 @@
 // The picture of a stairway, with the listener at its foot.
 import ../dates/reading { Event }
+import ../picture/caption
 import ../picture/sky { Sky }
-import ../picture/steps { Frame, Step }
+import ../picture/steps { Frame }
 import ../picture/wave { Wave }
 import ../rules/comparison { Comparison, Kind }
 import ../state/player
-import ../words
+import ./layers { Answering, Marker, Stars, Stones }
 import ./scenery { Backdrop, Listener, Shrine }
 
 fn fitting_frame() -> Frame {
@@ -31,17 +32,41 @@ pub view Stage(comparison: Comparison, kind: Kind, events: List<Event>) {
   live risers = steps.risers(@laid)
   live duration = comparison.scale.seconds(comparison.yours.span)
 
+  // The step that's pointed at may have gone, if the dates have changed since.
+  var last_pointed: Int? = none
+  live pointed = if @last_pointed is some(step) and step < @laid.size { step } else { none }
+
+  fn point_at(event: PointerEvent) {
+    @last_pointed = caption.nearest(@laid, event.x * @frame.width / event.width)
+  }
+
+  fn climb(is_upward: Bool) {
+    highest = @laid.size - 1
+    (first, last) =
+      @pointed.map(step => caption.stack_at(comparison.stairway(kind), step)) else (highest + 1, -1)
+    @last_pointed = if is_upward { min(last + 1, highest) } else { max(first - 1, 0) }
+  }
+
   <svg
     class="stage"
     class.crowded={@laid.size > most_roomy_steps}
+    class.captioned={@pointed is not none}
     viewBox="0 0 {@frame.width} {@frame.height}"
     role="img"
     aria-label="A stone stairway of {@laid.size.with_noun("step", "steps")}"
+    tabindex="0"
     on.click={player.clap()}
+    on.pointermove={point_at(event)}
+    on.pointerleave={@last_pointed = none}
+    on.keydown.right.prevent={climb(true)}
+    on.keydown.left.prevent={climb(false)}
+    on.blur={@last_pointed = none}
   >
     <Backdrop frame={@frame}/>
-    if not @stars.is_empty() { <Stars heavens={@heavens} stars={@stars}/> }
-    <Stones laid={@laid} risers={@risers}/>
+    if not @stars.is_empty() {
+      <Stars frame={@frame} heavens={@heavens} stars={@stars}/>
+    }
+    <Stones frame={@frame} laid={@laid} risers={@risers}/>
     <Shrine frame={@frame}/>
     if player.elapsed is some(elapsed) {
       <Answering
@@ -51,6 +76,7 @@ pub view Stage(comparison: Comparison, kind: Kind, events: List<Event>) {
         stars={@stars}
       />
     }
+    if @pointed is some(step) { <Marker frame={@frame} step={@laid[step]}/> }
     <Listener frame={@frame} is_clapping={(player.elapsed else 1.0) < 0.18}/>
     <g class="dates" transform="translate(0 {@frame.ground + 26.0})">
       <text x={@frame.foot}>{events.first()?.when else ""}</text>
@@ -59,6 +85,13 @@ pub view Stage(comparison: Comparison, kind: Kind, events: List<Event>) {
       }
     </g>
   </svg>
+  <p class="caption" aria-live="polite">
+    if @pointed is some(step) {
+      said = caption.describe(comparison, kind, events, step)
+      <strong>{said.title}</strong>
+      <span>{said.detail}</span>
+    }
+  </p>
 }
 
 // The plaza with nothing built on it.
@@ -67,45 +100,4 @@ pub view EmptyStage() {
     <Backdrop frame={@frame}/>
     <Listener frame={@frame} is_clapping={false}/>
   </svg>
-}
-
-view Stars(heavens: Sky, stars: Text) {
-  <text class="legend" x="18" y="27">
-    "Each star is a gap. The shorter the gap, the higher it sings."
-  </text>
-  for level in heavens.levels() {
-    <g class="level" class.typical={level.octave == 0} transform="translate(0 {level.y})">
-      <text x={@frame.foot - 16.0} y="4" text-anchor="end">{words.frequency(level.hertz)}</text>
-      <line x1={@frame.foot - 6.0} x2={@frame.head + 6.0}/>
-    </g>
-  }
-  <path class="halos" d={stars}/>
-  <path class="stars" d={stars}/>
-}
-
-view Stones(laid: List<Step>, risers: Text) {
-  live wall = steps.wall(laid, @frame)
-
-  <g class="stones">
-    <path class="treads" d={steps.treads(laid)}/>
-    <path class="risers" d={risers}/>
-    <path d={@wall} fill="url(#stone)"/>
-    <path d={@wall} fill="url(#courses)"/>
-    <path class="joints" d={steps.joints(laid, @frame)}/>
-  </g>
-}
-
-// The stairs and stars light up as their echoes are heard.
-view Answering(passing: Wave, laid: List<Step>, risers: Text, stars: Text) {
-  <clipPath id="answered"><rect width={passing.front()} height={@frame.height}/></clipPath>
-  <g class="lit" clip-path="url(#answered)" opacity={passing.glow()}>
-    <path class="lit-risers" d={risers}/>
-    <path class="lit-halos" d={stars}/>
-    <path class="lit-stars" d={stars}/>
-  </g>
-  <g class="ripples">
-    (hands_x, hands_y) = scenery.hands(@frame)
-    if passing.outgoing(hands_x, hands_y) is some(path) { <path class="outgoing" d={path}/> }
-    for ripple in passing.ripples(laid) { <path d={ripple.path} opacity={ripple.opacity}/> }
-  </g>
 }

@@ -1,0 +1,48 @@
+import test_tabs { css, open_tab }
+import ./app
+import ./ears { Ears }
+import ./speaker { Speaker }
+
+with test_tabs, Speaker = Ears {}
+
+const visits = "2026-01-01\n2026-01-12 Ann\n2026-01-12 Bo\n2026-02-03 Cy\n2026-03-30 Di"
+
+test "pointing at a step tells which event it is" {
+  tab = open_tab("/")
+  tab.paste("Dates", visits)
+  tab.point_at(css(".stage"), 420.0, 300.0)
+  expect tab.texts(css(".caption > *"))
+    == ["3 Feb 2026 · Cy", "Step 4, 22 days after the one before"]
+  tab.hover(css("h1"))
+  expect tab.texts(css(".caption > *")).is_empty()
+}
+
+test "the arrow keys climb the stairs, and stop at the ends" {
+  tab = open_tab("/")
+  tab.paste("Dates", visits)
+  tab.press_in(css(".stage"), "right")
+  tab.press("left")
+  expect tab.texts(css(".caption > *")) == ["1 Jan 2026", "Step 1, the first echo"]
+  tab.press("right")
+  expect tab.texts(css(".caption > *"))
+    == ["12 Jan 2026 · Ann; Bo", "Steps 2–3, 11 days after the one before"]
+  for _ in 0..4 { tab.press("right") }
+  expect tab.texts(css(".caption strong")) == ["30 Mar 2026 · Di"]
+}
+
+test "a step that has been moved isn't given an event's date" {
+  tab = open_tab("/")
+  tab.paste("Dates", visits)
+  tab.click("Evened")
+  tab.press_in(css(".stage"), "left")
+  expect tab.texts(css(".caption > *")) == ["Step 5", "22 days after the one before"]
+}
+
+test "the step that's pointed at can go away" {
+  tab = open_tab("/")
+  tab.press_in(css(".stage"), "left")
+  tab.paste(css(".stage"), visits)
+  expect tab.texts(css(".caption > *")).is_empty()
+  tab.press("left")
+  expect tab.texts(css(".caption strong")) == ["30 Mar 2026 · Di"]
+}
