@@ -8,6 +8,7 @@
   --background: #13101b;
   --card: #1d1827;
   --popover: #1d1827;
+  --secondary: #2a2336;
   --border: #352c42;
   --muted-foreground: #aaa1b5;
   --yours: #f2b661;
@@ -43,6 +44,7 @@ main {
 .invitation { position: absolute; inset: 16% 1.5rem auto; text-align: center; }
 .invitation h2 { margin: 0 0 0.5rem; font-size: 1.7rem; font-weight: 500; }
 .invitation p { max-width: 28rem; margin: 0 auto; color: #d5cde0; }
+.tools { --gap: 0.5rem; }
 
 @media (max-width: 60rem) {
   main { grid-template-columns: minmax(0, 1fr); padding-inline: 0.75rem; }

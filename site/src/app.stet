@@ -7,6 +7,7 @@ import ./views/answer { Answer }
 import ./views/cards { Cards }
 import ./views/dates_panel { DatesPanel }
 import ./views/stage { EmptyStage, Stage }
+import ./views/tools { Tools }
 import ./views/tuning { LongSilence, Tuning }
 
 with Speaker = BrowserSpeaker {}
@@ -30,6 +31,7 @@ view Page() {
         </div>
         <LongSilence comparison={hall.comparison} events={source.found.events}/>
         <Cards hall={hall}/>
+        <Tools hall={hall}/>
         if hall.comparison.yours.span > 0 { <Tuning comparison={hall.comparison}/> }
       } else {
         <div class="scene"><EmptyStage/><Invitation event_count={source.found.events.size}/></div>

@@ -50,5 +50,5 @@ pub fn Comparison.delays(self, kind: Kind) -> List<Int> {
   claim result[result.size - 1]
     == @yours.span * scale.ticks_per_second / (@scale.typical_gap * @scale.pitch)
 
-  @stairway(kind).offsets().map(offset => @scale.ticks(offset))
+  @scale.delays(@stairway(kind))
 }

@@ -50,6 +50,11 @@ pub fn Scale.ticks(self, length: Gap) -> Int {
   Int(i128(length) * ticks_per_second / (i128(@typical_gap) * @pitch))
 }
 
+// When each step's echo comes back, in ticks after the first.
+pub fn Scale.delays(self, stairway: Stairway) -> List<Int> {
+  stairway.offsets().map(offset => @ticks(offset))
+}
+
 // Whatever the scale, echoes that are a typical gap apart repeat from 20 to 20,000 times a second.
 pub proof fn typical_gap_is_audible(scale: Scale, start: Gap, end: Gap) {
   require end - start == scale.typical_gap

@@ -5,7 +5,7 @@ import ../rules/hall { Hall }
 import ../rules/notes { Note }
 import ./source
 
-live clap = synthesize()
+pub live clap = synthesize()
 
 pub var facing = Kind.yours
 var seed = 1

@@ -41,9 +41,12 @@ task stop_when_rebuilt {
 
 pub fn clap() { clap_at(echoes.facing) }
 
-pub fn clap_at(kind: Kind) { play([kind]) }
+pub fn clap_at(kind: Kind) { play([:at(kind)]) }
 
-pub fn clap_at_each() { play(Kind.all) }
+pub fn clap_at_each() { play(Kind.all.map(kind => :at(kind))) }
+
+// Plays a sound that isn't the picture's.
+pub fn clap_unseen(sound: Sound) { play([:unseen(sound)]) }
 
 pub fn clap_at_new_shuffle() {
   echoes.reshuffle()
@@ -59,26 +62,33 @@ pub fn stop() {
 // The quiet between one stairway's last echo and the clap at the next.
 const rest = 700ms
 
-action play(kinds: List<Kind>) {
+type Turn = at(Kind) | unseen(Sound)
+
+action play(turns: List<Turn>) {
   restart if running
 
   hall = echoes.built else return
   @aimed_at = hall.comparison
-  for i, kind in kinds {
+  for i, turn in turns {
     if i > 0 { await sleep(rest) }
-    echoes.face(kind)
-    await perform(hall.sound(kind))
+    match turn {
+      :at(kind) => {
+        echoes.face(kind)
+        await perform(hall.sound(kind), is_shown: true)
+      }
+      :unseen(sound) => await perform(sound, is_shown: false)
+    }
   }
 }
 
 // A hidden tab's timers can be a second late, so the speaker is kept further ahead than that.
 const lead = 2s
 
-fn perform(sound: Sound) {
+fn perform(sound: Sound, is_shown: Bool) {
   Speaker.hush()
   @is_mute = await Speaker.wake() is not :ready
   start = Clock.monotonic()
-  @timing = Timing { start, seconds: sound.seconds() }
+  if is_shown { @timing = Timing { start, seconds: sound.seconds() } }
   for second in 0..sound.length().ceil_div(sample_rate) {
     await sleep_until(start + 1s * second - lead)
     first = second * sample_rate

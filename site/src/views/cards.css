@@ -18,10 +18,8 @@
 .title span { color: var(--voice); }
 small { color: var(--muted-foreground); }
 
-.stairway svg { width: 100%; height: 2.3rem; }
+.stairway svg { width: 100%; height: 2rem; }
 .waveform { stroke: var(--voice); }
-
-.tools { --gap: 0.5rem; }
 
 @media (max-width: 40rem) {
   .cards { gap: 0.4rem; }

@@ -1,5 +1,4 @@
 // The three stairways side by side. Pressing one turns to face it, and claps.
-import icons { Icon }
 import ../picture/waveform { half_height }
 import ../rules/character { character_of }
 import ../rules/comparison { Kind }
@@ -17,14 +16,6 @@ table difference(kind: Kind) -> Str {
 pub view Cards(hall: Hall) {
   <div class="cards">
     for kind in Kind.all { <Card hall={hall} kind={kind}/> }
-  </div>
-  <div class="row tools">
-    <button on.click={player.clap_at_each()}>
-      <Icon name={icons.list_music}/>"Hear all three"
-    </button>
-    <button on.click={player.clap_at_new_shuffle()}>
-      <Icon name={icons.shuffle}/>"Shuffle again"
-    </button>
   </div>
 }
 

@@ -1,0 +1,60 @@
+// A blind test. The real stairway is behind one of three doors, and shuffles are behind the others.
+// Someone who keeps finding it is hearing something in the order of the gaps.
+import random
+import ./clap { Clap }
+import ./scale { Scale }
+import ./sound { Sound, outline }
+import ./stairway { Stairway }
+
+pub const door_count = 3
+
+pub type Door = Int where 0 <= it < door_count
+
+pub data Lineup { stairways: List<Stairway>, answer: Door } where stairways.size == door_count
+
+// This is none if no shuffle differs from the real stairway, as when all its gaps are equal.
+pub fn Lineup.draw(real: Stairway, seed: u32) -> Lineup? {
+  // The test is fair: just one door is right, and only the order of the gaps tells which.
+  claim if result is some(drawn) {
+    every door in 0..door_count {
+      is_permutation(drawn.stairways[door].gaps, real.gaps)
+        and (drawn.stairways[door].gaps == real.gaps) == (door == drawn.answer)
+    }
+  }
+
+  var dice = random.new(seed)
+  (first, second) = (try decoy(real, edit dice), try decoy(real, edit dice))
+  match dice.below(door_count) {
+    0 => Lineup { stairways: [real, first, second], answer: 0 }
+    1 => Lineup { stairways: [first, real, second], answer: 1 }
+    else => Lineup { stairways: [first, second, real], answer: 2 }
+  }
+}
+
+// If any two gaps differ, then so do at least half of the shuffles.
+const tries = 40
+
+fn decoy(real: Stairway, edit dice: random.Rng) -> Stairway? {
+  for _ in 0..tries {
+    shuffled = real.shuffled(dice.below(1 << 30))
+    if shuffled.gaps != real.gaps { return shuffled }
+  }
+
+  none
+}
+
+// Every door is heard at the same scale and loudness.
+pub fn Lineup.sounds(self, shared: Scale, clap: Clap) -> List<Sound> {
+  all_delays = @stairways.map(stairway => shared.delays(stairway))
+  loudest =
+    all_delays.flat_map(delays => outline(clap, delays, 1)).max() else panic("there are doors")
+  all_delays.map(delays => Sound { clap, delays, loudest })
+}
+
+// The chance of getting at least this many rounds right by guessing.
+pub fn luck(right: Int, rounds: Int) -> F64 {
+  if right <= 0 { return 1.0 }
+  if right > rounds { return 0.0 }
+  hit = 1.0 / F64(door_count)
+  hit * luck(right - 1, rounds - 1) + (1.0 - hit) * luck(right, rounds - 1)
+}
