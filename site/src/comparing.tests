@@ -1,6 +1,7 @@
 import test_tabs { BrowserTab, css, open_tab, wait }
 import ./app
 import ./ears { Ears, echoes_in, sounds }
+import ./rules/wav
 import ./speaker { Speaker }
 
 with test_tabs, Speaker = Ears {}
@@ -150,4 +151,19 @@ test "events that all happened at once knock, and have no scale to set" {
   expect tab.count(css(".tuning")) == 0
   tab.click("Clap")
   expect echoes_in(sounds()[0]).size == 1
+}
+
+test "the saved file is the sound that was heard" {
+  tab = opened_with(lopsided)
+  tab.click("Evened")
+  tab.click("Save the sound")
+  [file] = tab.downloads() else panic("one file was saved")
+  expect file.name == "echo-evened.wav" and file.body == wav.encode(sounds()[0])
+}
+
+test "an echo of minutes isn't saved" {
+  tab = opened_with("2026-03-05\n1026-03-04\n2026-03-04\n2026-03-06")
+  tab.click("Save the sound")
+  expect tab.downloads().is_empty()
+  expect tab.is_visible("This echo is too long to save. The most is a minute.")
 }
