@@ -23,6 +23,7 @@
 main {
   display: grid;
   grid-template-columns: minmax(0, 1fr) 20rem;
+  grid-template-areas: "masthead masthead" "hall panel" "guide guide";
   gap: 1rem 1.5rem;
   max-width: 86rem;
   margin-inline: auto;
@@ -30,7 +31,7 @@ main {
 }
 
 .masthead {
-  grid-column: 1 / -1;
+  grid-area: masthead;
   display: flex;
   flex-wrap: wrap;
   align-items: baseline;
@@ -47,5 +48,5 @@ main {
 .tools { --gap: 0.5rem; }
 
 @media (max-width: 60rem) {
-  main { grid-template-columns: minmax(0, 1fr); padding-inline: 0.75rem; }
+  main { grid-template-columns: minmax(0, 1fr); grid-template-areas: "masthead" "hall" "panel" "guide"; padding-inline: 0.75rem; }
 }

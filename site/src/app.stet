@@ -6,6 +6,8 @@ import ./state/source
 import ./views/answer { Answer }
 import ./views/cards { Cards }
 import ./views/dates_panel { DatesPanel }
+import ./views/guide { Guide }
+import ./views/keys
 import ./views/stage { EmptyStage, Stage }
 import ./views/tools { Tools }
 import ./views/tuning { LongSilence, Tuning }
@@ -18,7 +20,7 @@ fn paste(event: TextEvent) {
 }
 
 view Page() {
-  <main on.paste={paste(event)}>
+  <main on.paste={paste(event)} on.keydown={keys.press(event)}>
     <header class="masthead">
       <h1>"Clap at Your Data"</h1>
       <p>"Every date becomes a stone step. Clap, and hear the shape of the time between them."</p>
@@ -38,6 +40,7 @@ view Page() {
       }
     </section>
     <DatesPanel/>
+    <Guide/>
     <toasts.ToastList/>
   </main>
 }

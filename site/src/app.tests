@@ -4,7 +4,7 @@ with test_tabs
 
 test "the page opens on an example, and draws a step for each of its dates" {
   tab = open_tab("/")
-  expect tab.name_of(css(".stage")) == "A stone stairway of 64 steps"
+  expect tab.name_of(css(".stage")) == "Clap at a stone stairway of 64 steps"
   expect tab.texts(css(".dates text")) == ["14 Jan 2024", "26 Aug 2026"]
   tab.click("US states")
   expect tab.attribute(css(".joints"), "d")?.bytes.count(byte => byte == 'M') == 50

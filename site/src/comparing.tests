@@ -167,3 +167,20 @@ test "an echo of minutes isn't saved" {
   expect tab.downloads().is_empty()
   expect tab.is_visible("This echo is too long to save. The most is a minute.")
 }
+
+test "the keys do what the sheet says, but not while dates are being typed" {
+  tab = opened_with(lopsided)
+  tab.press_in("Dates", "2")
+  expect sounds().is_empty()
+  tab.focus("Clap")
+  for (key, label) in [
+    ("2", "Evened"), ("c", "Evened"), ("s", "Shuffled"), ("1", "As it happened"),
+  ] {
+    tab.press(key)
+    expect tab.texts(css(".cards [aria-pressed=true] strong")) == [label]
+  }
+
+  expect sounds().size == 4 and tab.is_enabled("Stop")
+  tab.press("escape")
+  expect tab.is_disabled("Stop")
+}

@@ -52,10 +52,12 @@ pub view Stage(comparison: Comparison, kind: Kind, events: List<Event>) {
     class.crowded={@laid.size > most_roomy_steps}
     class.captioned={@pointed is not none}
     viewBox="0 0 {@frame.width} {@frame.height}"
-    role="img"
-    aria-label="A stone stairway of {@laid.size.with_noun("step", "steps")}"
+    role="button"
+    aria-label="Clap at a stone stairway of {@laid.size.with_noun("step", "steps")}"
     tabindex="0"
     on.click={player.clap()}
+    on.keydown.enter={player.clap()}
+    on.keydown.space.prevent={player.clap()}
     on.pointermove={point_at(event)}
     on.pointerleave={@last_pointed = none}
     on.keydown.right.prevent={climb(true)}
