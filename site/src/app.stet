@@ -8,6 +8,7 @@ import ./views/cards { Cards }
 import ./views/dates_panel { DatesPanel }
 import ./views/guide { Guide }
 import ./views/keys
+import ./views/lists { Lists }
 import ./views/stage { EmptyStage, Stage }
 import ./views/tools { Tools }
 import ./views/tuning { LongSilence, Tuning }
@@ -25,6 +26,7 @@ view Page() {
       <h1>"Clap at Your Data"</h1>
       <p>"Every date becomes a stone step. Clap, and hear the shape of the time between them."</p>
     </header>
+    <Lists/>
     <section class="hall" aria-label="The stairway">
       if echoes.built is some(hall) {
         <div class="scene voice-{echoes.facing.name}">

@@ -1,10 +1,4 @@
-.panel { display: grid; grid-template-columns: minmax(0, 1fr); gap: 0.75rem; align-content: start; }
-
-.lists { display: grid; grid-template-columns: 1fr 1fr; gap: 0.4rem; }
-.lists button { border: 1px solid var(--border); background: var(--card); }
-.lists button:hover { border-color: var(--muted-foreground); }
-.lists button[aria-pressed="true"] { border-color: var(--yours); background: #f2b6611f; color: var(--yours); }
-.lists .own { grid-column: 1 / -1; min-height: 2.6rem; font-weight: 600; }
+.panel { grid-area: panel; display: grid; grid-template-columns: minmax(0, 1fr); gap: 0.75rem; align-content: start; }
 
 .about { margin: 0; color: var(--muted-foreground); font-size: 0.82rem; }
 
@@ -14,12 +8,15 @@
 textarea {
   field-sizing: fixed;
   width: 100%;
-  height: 22rem;
+  height: 31rem;
   max-height: none;
   background: var(--card);
   font: 0.82rem / 1.6 ui-monospace, Menlo, Consolas, monospace;
   white-space: pre;
 }
+
+/* This leaves room on the first screen for what's said about one's own dates. */
+textarea.own { height: 15rem; }
 
 .problems { padding: 0.6rem 0.8rem; border-left: 3px solid #f08a5d; background: #f08a5d14; font-size: 0.85rem; }
 .problems ul { display: grid; gap: 0.3rem; margin: 0.3rem 0 0; padding: 0; list-style: none; }

@@ -1,26 +1,11 @@
-// Where the listener chooses an example, or gives their own dates and sees how they were read.
-import icons { Icon }
+// Where the listener gives their dates, and sees how they were read.
 import uploads
 import ../dates/reading { Pick, Problem, Reading }
 import ../dates/written { Order }
-import ../examples { Example }
-import ../state/echoes
-import ../state/player
 import ../state/source
 
 const placeholder =
   "Paste or type dates, such as\n\n2026-03-04\n9 March 2026  Emma\nMar 21, 2026 at 6pm\n4/12/2026"
-
-fn try_example(example: Example) {
-  source.show(example)
-  echoes.start_over()
-  player.clap()
-}
-
-pub fn start_own_list() {
-  source.show(none)
-  Window.focus("dates")
-}
 
 // A list that's pasted over an example takes its place, and isn't mixed into it.
 fn paste(event: TextEvent) {
@@ -35,22 +20,13 @@ fn open_first(files: [File]) {
 
 pub view DatesPanel() {
   <section class="panel" aria-label="Dates to listen to">
-    <div class="lists">
-      <button class="own" aria-pressed={source.example is none} on.click={start_own_list()}>
-        <Icon name={icons.clipboard_paste}/>"Your own dates"
-      </button>
-      for example in Example.all {
-        <button aria-pressed={source.example == example} on.click={try_example(example)}>
-          {example.label}
-        </button>
-      }
-    </div>
     <p class="about">
       {source.example?.about else "They're kept in this browser, and sent nowhere."}
     </p>
     <uploads.DropZone class="stack" on.files={open_first(value)}>
       <textarea
         id="dates"
+        class.own={source.example is none}
         aria-label="Dates"
         placeholder={placeholder}
         spellcheck="false"
@@ -79,8 +55,8 @@ pub view DatesPanel() {
         }
       </div>
     </uploads.DropZone>
-    <Doubts found={source.found}/>
     if not source.found.problems.is_empty() { <Problems problems={source.found.problems}/> }
+    <Doubts found={source.found}/>
   </section>
 }
 
