@@ -125,3 +125,15 @@ test "changing the dates cuts off a long echo" {
   expect tab.is_disabled("Stop")
   expect Speaker.queue.calls.size == queued and Speaker.hush.calls.size == hushed + 1
 }
+
+test "an Undo doesn't lose what another tab has typed meanwhile" {
+  (tab, other) = (open_tab("/"), open_tab("/"))
+  tab.paste("Dates", three_days)
+  tab.click("Clear")
+  other.click("Your own dates")
+  other.type("Dates", "2020-01-01")
+  tab.click("Undo")
+  expect other.value("Dates") == three_days
+  tab.click("Undo")
+  expect other.value("Dates") == "2020-01-01" and tab.value("Dates") == "2020-01-01"
+}

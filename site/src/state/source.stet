@@ -44,14 +44,25 @@ pub fn edit_text(typed: Str) {
 pub action replace_text(fresh: Text) {
   overlap if running
 
-  earlier = @own.value
-  @own.set(OwnList { text: fresh })
+  earlier = swap_in(OwnList { text: fresh })
+  if earlier.text == fresh or not await is_wanted_back(earlier) { return }
+
+  // The fresh list may have been worked on since, here or in another tab, so that's offered too.
+  latest = swap_in(earlier)
+  if latest.text != fresh and await is_wanted_back(latest) { _ = swap_in(latest) }
+}
+
+// Shows a list as the listener's own, and returns the one that it displaces.
+fn swap_in(list: OwnList) -> OwnList {
+  displaced = copy @own.value
+  @own.set(list)
   @example = none
-  if earlier.text.is_blank() or earlier.text == fresh { return }
-  if await toasts.show_with_button("Your earlier dates are gone.", "Undo", duration: 20s) {
-    @own.set(earlier)
-    @example = none
-  }
+  displaced
+}
+
+fn is_wanted_back(list: OwnList) -> Bool {
+  if list.text.is_blank() { return false }
+  await toasts.show_with_button("Your earlier dates are gone.", "Undo", duration: 20s)
 }
 
 pub fn set_order(order: Order) { @own.change(list => list.order = order) }
