@@ -38,6 +38,7 @@ pub fn distance(meters: F64) -> Text {
 }
 
 pub fn frequency(hertz: F64) -> Text {
+  if hertz < 0.01 { return "< 0.01 Hz" }
   if hertz >= 10_000.0 { return "{figure(hertz / 1000.0)} kHz" }
   "{figure(if hertz >= 20.0 { hertz.round() } else { hertz })} Hz"
 }

@@ -14,6 +14,8 @@ test "so do distances and frequencies" {
     == ["2.5 Hz", "28 Hz", "1,760 Hz", "14.1 kHz"]
 }
 
+test "a pitch too low to round isn't called zero" { expect frequency(0.0004) == "< 0.01 Hz" }
+
 test "a chirp rises when the gaps shrink" {
   weekly = Scale { typical_gap: 7 * day, pitch: 220 }
   expect verdict(:chirp(30 * day, 2 * day), weekly) == Verdict {
