@@ -33,7 +33,8 @@ pub fn Sound.samples(self, first: Int, count: Size) -> List<F32> {
   List.filled_by(count, i => F32(F64(own_clap[i]) * clap_gain + F64(echoes[i]) * echo_gain))
 }
 
-const stretch_samples = 4800
+// This is enough to hold one echo, wherever it starts between two samples.
+const stretch_samples = clap_ticks / ticks_per_sample + 1
 
 // Cuts the echoes into slices of equal length, and gives the highest level in each. The delays have
 // to be in order. Silences are skipped, since one can last for days.
@@ -43,14 +44,20 @@ pub fn outline(clap: [i16], delays: [Int], slices: Size) -> List<Int> {
   for delay in delays {
     if (delay + clap_ticks).ceil_div(ticks_per_sample) <= reached { continue }
     first = max(reached, delay / ticks_per_sample)
-    for i, sample in mix(clap, delays, first, stretch_samples) {
-      if sample == 0 { continue }
-      slice = (F64(first + i) / slice_length).to_int_clamped(0, slices - 1)
+    reached = first + stretch_samples
+    start = F64(first)
+    for i, sample in mix(clap, sounding(delays, first, reached), first, stretch_samples) {
+      slice = ((start + F64(i)) / slice_length).to_int_clamped(0, slices - 1)
       levels[slice] = max(levels[slice], sample.abs())
     }
-
-    reached = first + stretch_samples
   }
 
   levels
+}
+
+// The delays whose echoes can be heard between these two samples.
+fn sounding(delays: [Int], from: Int, to: Int) -> [Int] {
+  ended = delays.partition_point(delay => delay + clap_ticks <= from * ticks_per_sample)
+  begun = delays.partition_point(delay => delay < to * ticks_per_sample)
+  delays[ended..begun]
 }
