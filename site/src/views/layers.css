@@ -11,7 +11,7 @@ text { fill: #a9a6cc; font-size: 13px; }
 
 .treads { fill: #957364; }
 .risers { fill: #e8b985; }
-.joints { stroke: #1c1420; stroke-opacity: 0.45; stroke-width: var(--joint); }
+.joints { stroke: #1c1420; stroke-opacity: 0.45; }
 .lit-risers {
   fill: #fffaf0;
   stroke: var(--voice);

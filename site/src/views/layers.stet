@@ -22,12 +22,15 @@ pub view Stars(frame: Frame, heavens: Sky, stars: Text) {
 pub view Stones(frame: Frame, laid: List<Step>, risers: Text) {
   live wall = steps.wall(laid, frame)
 
+  // The lines between the stones get thinner as they crowd, or they'd black out the wall.
+  joint_width = min(1.0, 200.0 / F64(laid.size))
+
   <g class="stones">
     <path class="treads" d={steps.treads(laid)}/>
     <path class="risers" d={risers}/>
     <path d={@wall} fill="url(#stone)"/>
     <path d={@wall} fill="url(#courses)"/>
-    <path class="joints" d={steps.joints(laid, frame)}/>
+    <path class="joints" stroke-width={joint_width} d={steps.joints(laid, frame)}/>
   </g>
 }
 

@@ -1,11 +1,11 @@
 svg { display: block; width: 100%; user-select: none; }
 
-.stage { --star: 4.5px; --joint: 1px; --glow: 3px; cursor: pointer; }
+.stage { --star: 4.5px; --glow: 3px; cursor: pointer; }
 .stage:focus-visible { border-radius: 13px 13px 0 0; outline: 2px solid var(--voice); outline-offset: -3px; }
 
 /* The stones slide into place before the first echo. A crowd of them would stutter. */
 .stage { --slide: 0.3s; }
-.stage.crowded { --star: 2px; --joint: 0.2px; --glow: 0; --slide: 0s; }
+.stage.crowded { --star: 2px; --glow: 0; --slide: 0s; }
 
 .dates { fill: #cdbfc4; font-size: 14px; }
 

@@ -22,7 +22,7 @@ task follow_window {
   }
 }
 
-// Past this many steps, the lines between the stones would hide them.
+// Past this many steps, the stars are drawn smaller and the stones don't slide.
 const most_roomy_steps = 300
 
 pub view Stage(comparison: Comparison, kind: Kind, events: List<Event>) {
