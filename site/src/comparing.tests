@@ -1,4 +1,5 @@
 import test_tabs { BrowserTab, css, open_tab, wait }
+import time
 import ./app
 import ./ears { Ears, echoes_in, sounds }
 import ./rules/wav
@@ -183,4 +184,40 @@ test "the keys do what the sheet says, but not while dates are being typed" {
   expect sounds().size == 4 and tab.is_enabled("Stop")
   tab.press("escape")
   expect tab.is_disabled("Stop")
+}
+
+test "the slider moves when the page chooses again" {
+  tab = open_tab("/")
+  tab.point_at("Pitch of the typical gap", 20.0, 8.0)
+  tab.pointer_down()
+  tab.point_at("Pitch of the typical gap", 0.0, 8.0)
+  tab.pointer_up()
+  expect tab.texts(css(".pitch")) == ["A0 · 28 Hz"] and sounds().size == 1
+  (button, note) = each(("Choose for me", "29"), ("Swims", "28"))
+  tab.click(button)
+  expect tab.value("Pitch of the typical gap") == note
+}
+
+test "the most events that fit are all heard, over the right length of time" {
+  set_time_limit(2m)
+  days = List.filled_by(10_000, day => "{time.Date.from_day_number(day)}")
+  tab = opened_with(days.join("\n"))
+  tab.set_frame_rate(2)
+  expect tab.texts(css(".verdict p")) == ["One comes about every day, which rings at 1,760 Hz."]
+  tab.click("Clap")
+  wait(7s)
+  expect sounds()[0].size == 19_200 + (9999 * 48_000).ceil_div(1760) + 768
+  expect sounds()[0].all(sample => sample.abs() <= 0.9)
+}
+
+test "a drag that ends where it began doesn't leave the slider stuck" {
+  tab = open_tab("/")
+  tab.type("Pitch of the typical gap", "0")
+  tab.point_at("Pitch of the typical gap", 4.0, 8.0)
+  tab.pointer_down()
+  tab.point_at("Pitch of the typical gap", 100.0, 8.0)
+  tab.point_at("Pitch of the typical gap", 0.0, 8.0)
+  tab.pointer_up()
+  tab.paste("Pitch of the typical gap", lopsided)
+  expect tab.value("Pitch of the typical gap") == "24"
 }

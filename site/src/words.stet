@@ -32,6 +32,11 @@ pub fn duration(seconds: F64) -> Text {
 // A length of the events' own time.
 pub fn period(milliseconds: Int) -> Text { duration(F64(milliseconds) / 1000.0) }
 
+fn how_often(milliseconds: Int) -> Text {
+  length = period(milliseconds)
+  "every {length.strip_prefix("1 ") else length}"
+}
+
 pub fn distance(meters: F64) -> Text {
   if meters >= 1000.0 { return "{figure(meters / 1000.0)} km" }
   if meters >= 1.0 { "{figure(meters)} m" } else { "{figure(meters * 100.0)} cm" }
@@ -52,25 +57,21 @@ pub fn verdict(character: Character, scale: Scale) -> Verdict {
   (name, reason): (Text, Text) = match character {
     :knock => ("One knock", "Everything happened at once, so it all comes back at once.")
     :taps => ("A few taps", "There are too few gaps for a pattern. Try a dozen dates or more.")
-    :chirp(early, late) if late < early => (
-      "A rising chirp",
-      "The pace quickens, from one every {period(early)} to one every {period(late)}.",
-    )
+    :chirp(early, late) if late < early =>
+      ("A rising chirp", "The pace quickens, from one {how_often(early)} to one {how_often(late)}.")
     :chirp(early, late) => (
       "A falling chirp",
-      "The pace slackens, from one every {period(early)} to one every {period(late)}.",
+      "The pace slackens, from one {how_often(early)} to one {how_often(late)}.",
     )
     :rattle(long_gaps, percent) => (
       "A rattle",
       "The events come in bursts, and {long_gaps.with_noun("long silence fills", "long silences fill")} {percent}% of the time.",
     )
-    :tone(gap) if scale.hertz(gap) < lowest_tone => (
-      "A slow ticking",
-      "One comes every {period(gap)}, which at this scale is too slow for a tone.",
-    )
+    :tone(gap) if scale.hertz(gap) < lowest_tone =>
+      ("A slow ticking", "One comes {how_often(gap)}, which at this scale is too slow for a tone.")
     :tone(gap) => (
       "A steady tone",
-      "One comes about every {period(gap)}, which rings at {frequency(scale.hertz(gap))}.",
+      "One comes about {how_often(gap)}, which rings at {frequency(scale.hertz(gap))}.",
     )
     :cycle(length) =>
       ("A buzz", "The gaps are uneven, but the same {length} come round again and again.")

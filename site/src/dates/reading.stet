@@ -3,7 +3,7 @@ import ../rules/stairway { Instant, Stairway }
 import ./forms { Found, find_dates }
 import ./written { Order }
 
-// Past this many, the page would lag as the listener types.
+// This many can take a second to rebuild, which happens at every key that's typed.
 pub const most_events = 10_000
 
 // `when` is the date as it was understood, and `note` is the rest of its line.
