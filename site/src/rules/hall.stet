@@ -13,12 +13,18 @@ pub type Hall {
 }
 
 pub fn Hall.new(comparison: Comparison, clap: Clap) -> Hall {
+  claim result.comparison == comparison
+
   outlines = Kind.all.map(kind => outline(clap, comparison.delays(kind), outline_slices))
   loudest = outlines.flat_map(levels => levels).max() else panic("an outline has slices")
   Hall { comparison, loudest, clap, outlines }
 }
 
 pub fn Hall.sound(self, kind: Kind) -> Sound {
+  // Each stairway is played with its own delays, and with the clap and loudness of the others.
+  claim result.delays == @comparison.delays(kind)
+  claim result.clap == @clap and result.loudest == @loudest
+
   Sound { clap: @clap, delays: @comparison.delays(kind), loudest: @loudest }
 }
 
