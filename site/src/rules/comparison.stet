@@ -49,6 +49,7 @@ pub fn Comparison.delays(self, kind: Kind) -> List<Int> {
   claim result[0] == 0
   claim result[result.size - 1]
     == @yours.span * scale.ticks_per_second / (@scale.typical_gap * @scale.pitch)
+
   // A later step never answers before an earlier one.
   claim every i in 1..result.size { result[i - 1] <= result[i] }
 

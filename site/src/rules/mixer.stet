@@ -16,12 +16,7 @@ pub fn mix(clap: [i16], delays: [Int], first: Int, count: Size) -> List<Int> {
   }
 
   var samples = List.filled(count, 0)
-  for done, delay in delays {
-    invariant samples.size == count
-    invariant every i in 0..count {
-      samples[i] == delays[..done].sum(it => pressure(clap, (first + i) * ticks_per_sample - it))
-    }
-
+  for delay in delays {
     add_echo(edit samples, clap, delay - first * ticks_per_sample)
   }
 

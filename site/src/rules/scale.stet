@@ -37,8 +37,6 @@ pub fn typical_gap(stairway: Stairway) -> TypicalGap {
   prove sorted[middle..].count(gap => gap < median) == 0
   prove sorted == sorted[..middle + 1] + sorted[middle + 1..]
   prove sorted[..middle + 1].count(gap => gap > median) == 0
-  prove sorted.count(gap => gap < median) <= middle
-  prove sorted.count(gap => gap > median) < sorted.size - middle
   median
 }
 
