@@ -221,3 +221,34 @@ test "a drag that ends where it began doesn't leave the slider stuck" {
   tab.paste("Pitch of the typical gap", lopsided)
   expect tab.value("Pitch of the typical gap") == "24"
 }
+
+// The pieces of each path that matches, which are its bars, stars or faces.
+fn pieces(tab: BrowserTab, selector: Str) -> List<Text> {
+  path = tab.attribute(css(selector), "d") else panic("it's a path")
+  path.split('M').list().filter(piece => not piece.is_empty()).map(piece => "{piece}")
+}
+
+test "the stars and the stones are the faced stairway's" {
+  tab = opened_with(lopsided)
+
+  // The sky runs from 55 days at 170 to 11 days at 50, which puts 22 days at 101.7.
+  expect pieces(tab, ".stars") == ["233.8,50.0h0", "365.0,101.7h0", "671.3,170.0h0"]
+  tab.click("Evened")
+  expect pieces(tab, ".stars")
+    == ["277.5,101.7h0", "452.5,101.7h0", "627.5,101.7h0", "802.5,101.7h0"]
+  expect pieces(tab, ".risers")[1] == "365.0,383.0L365.0,346.0L331.0,329.0L331.0,366.0Z"
+  expect pieces(tab, ".treads")[1] == "365.0,346.0L540.0,346.0L506.0,329.0L331.0,329.0Z"
+}
+
+test "each card's waveform has a burst where its own echoes fall" {
+  tab = opened_with(lopsided)
+  tab.type("Pitch of the typical gap", "0")
+
+  // The sound is 7,626 samples long in 280 slices, so each 11 days take 31.5 of them.
+  bursts = ["yours", "evened"].map(kind => {
+    slices = pieces(tab, ".voice-{kind} .waveform").filter_map(bar => bar.cut('.').0.to_int())
+    slices.filter(slice => not slices.has(slice - 1))
+  })
+
+  expect bursts[0] == [0, 31, 94, 251] and bursts[1] == [0, 62, 125, 188, 251]
+}

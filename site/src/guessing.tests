@@ -71,3 +71,18 @@ test "there's no test when every shuffle is the same" {
   tab.click("Test your ears")
   expect tab.has_text(css("dialog"), "There's nothing to tell apart.")
 }
+
+test "three right out of five could be luck" {
+  tab = start_test()
+  for round in 1..=5 {
+    door = real_door(tab)
+    tab.click(if round <= 3 { "It's {door}" } else if door == "A" { "It's B" } else { "It's A" })
+
+    // The real steps stand at 0, 1, 3 and 6 days, across 94 units.
+    expect tab.attribute(css(".real path"), "d")?.contains("L15.7,30.0L47.0,30.0") == true
+    if round < 5 { tab.click("Next round") }
+  }
+
+  expect outcome(tab)
+    .ends_with("You found 3 of 5. Guessing does as well 21% of the time, so it could be luck.")
+}

@@ -47,3 +47,12 @@ test "the sky's lines are labeled at the scale" with test_tabs, Speaker = Ears {
   tab.type("Pitch of the typical gap", "48")
   expect tab.texts(css(".level text")) == ["220 Hz", "440 Hz", "880 Hz"]
 }
+
+test "a second clap silences the first" with test_tabs, Speaker = Ears {} {
+  tab = open_tab("/")
+  tab.click("Clap")
+  wait(500ms)
+  hushed = Speaker.hush.calls.size
+  tab.click("Clap")
+  expect Speaker.hush.calls.size == hushed + 1 and sounds().size == 2
+}
