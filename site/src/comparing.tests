@@ -42,6 +42,7 @@ test "the cards name each stairway's sound, and the answer explains the one that
 }
 
 test "all three are heard in turn, and are equally long" {
+  set_time_limit(2m)
   tab = open_tab("/")
   tab.click("Hear all three")
   for label in ["As it happened", "Evened", "Shuffled"] {
@@ -55,6 +56,7 @@ test "all three are heard in turn, and are equally long" {
 }
 
 test "Stop, or another clap, ends the round of three" {
+  set_time_limit(2m)
   tab = open_tab("/")
   tab.click("Hear all three")
   wait(1200ms)

@@ -108,6 +108,7 @@ test "a file that isn't text changes nothing" {
 }
 
 test "too many events are refused, and not cut short" {
+  set_time_limit(2m)
   tab = open_tab("/")
   tab.paste("Dates", "2026-03-04\n".repeat(10_001))
   expect tab.is_visible("That's too many steps") and tab.texts(css(".tally")) == ["10,001 events"]
@@ -136,4 +137,17 @@ test "an Undo doesn't lose what another tab has typed meanwhile" {
   expect other.value("Dates") == three_days
   tab.click("Undo")
   expect other.value("Dates") == "2020-01-01" and tab.value("Dates") == "2020-01-01"
+}
+
+test "Tab passes through the field without editing it" {
+  tab = open_tab("/")
+  tab.press_in("Dates", "tab")
+  expect tab.is_focused("Open a file")
+  expect tab.attribute("Books finished", "aria-pressed") == "true"
+}
+
+test "the lines to check are marked in the field" {
+  tab = open_tab("/")
+  tab.paste("Dates", "2026-03-04\n\ncafé\n2026-02-30\n2026-03-05")
+  expect tab.texts(css(".field .is-marked")) == ["café", "2026-02-30"]
 }

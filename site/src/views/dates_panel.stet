@@ -1,5 +1,7 @@
 // Where the listener gives their dates, and sees how they were read.
+import browser
 import uploads
+import extra/code_view { CodeField, Mark }
 import ../dates/reading { Pick, Problem, Reading }
 import ../dates/written { Order }
 import ../state/source
@@ -24,16 +26,7 @@ pub view DatesPanel() {
       {source.example?.about else "They're kept in this browser, and sent nowhere."}
     </p>
     <uploads.DropZone class="stack" on.files={open_first(value)}>
-      <textarea
-        id="dates"
-        class.own={source.example is none}
-        aria-label="Dates"
-        placeholder={placeholder}
-        spellcheck="false"
-        value={source.text}
-        on.input={source.edit_text(value)}
-        on.paste={paste(event)}
-      ></textarea>
+      <DatesField/>
       <div class="row">
         <strong class="tally">{source.found.events.size.with_noun("event", "events")}</strong>
         <uploads.FileButton
@@ -58,6 +51,38 @@ pub view DatesPanel() {
     if not source.found.problems.is_empty() { <Problems problems={source.found.problems}/> }
     <Doubts found={source.found}/>
   </section>
+}
+
+// A code field takes Tab to indent, which would edit the dates of someone who's only passing by.
+fn let_tab_pass(wrapper: HTMLElement) {
+  wrapper.on_keydown(press => if press.key == "Tab" { press.stop_propagation() }, capture: true)
+}
+
+// The lines are numbered, and those that need checking are marked.
+view DatesField() {
+  var draft = source.text
+  live lines = source.text.lines()
+  live marks = source.found.problems.map(problem => {
+    Mark { line: problem.line_number, start: 0, end: @lines[problem.line_number - 1].size }
+  })
+
+  task follow_source {
+    restart on source.text
+
+    @draft = source.text
+  }
+
+  <div class="field" class.own={source.example is none} on.mount={let_tab_pass(element)}>
+    <CodeField
+      id="dates"
+      aria-label="Dates"
+      placeholder={placeholder}
+      value={edit @draft}
+      marks={@marks}
+      on.input={source.edit_text(@draft)}
+      on.paste={paste(event)}
+    />
+  </div>
 }
 
 // The guesses that reading had to make, which the listener can overrule.
