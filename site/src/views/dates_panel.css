@@ -5,7 +5,7 @@
 .panel :global(.drop-zone) { --gap: 0.4rem; padding: 0; border: 0; }
 .row { --gap: 0.25rem; }
 
-.field { --code-min-height: var(--height); --code-max-height: var(--height); --height: 31rem; }
+.field { --code-min-height: var(--height); --code-max-height: var(--height); --height: 29rem; }
 
 /* This leaves room on the first screen for what's said about one's own dates. */
 .field.own { --height: 15rem; }
