@@ -1,0 +1,31 @@
+// Lists as other programs and people write them, and what the page says of each.
+import test_tabs { css, open_tab }
+import ./app
+
+with test_tabs
+
+const no_break = "\u{a0}"
+const narrow = "\u{202f}"
+
+test "doses twelve hours apart are a steady tone" {
+  (morning, evening) = ("{narrow}AM", "{narrow}PM")
+  doses = [4, 5, 6, 7]
+    .map(day => "Mar {day}, 2026, 6:30{morning}\nMar {day}, 2026, 6:30{evening}")
+    .join("\n")
+  tab = open_tab("/")
+  tab.paste("Dates", doses)
+  expect tab.texts(css(".tally")) == ["8 events"]
+  expect tab.texts(css(".verdict h2")) == ["A steady tone"]
+  expect tab.texts(css(".figures strong")) == ["12 hours", "3.5 days"]
+  expect tab.texts(css(".dates text")) == ["4 Mar 2026, 06:30", "7 Mar 2026, 18:30"]
+}
+
+test "dates with no-break spaces keep their days, and the field keeps its text" {
+  weeks = "4~March 2026\nMarch~11,~2026\n18~March~2026{each("", "\n~")}".replace("~", no_break)
+  tab = open_tab("/")
+  tab.paste("Dates", weeks)
+  expect tab.texts(css(".tally")) == ["3 events"] and tab.count(css(".problems")) == 0
+  expect tab.texts(css(".dates text")) == ["4 Mar 2026", "18 Mar 2026"]
+  expect tab.texts(css(".figures strong")) == ["7 days", "14 days"]
+  expect tab.value("Dates") == weeks
+}
