@@ -67,3 +67,43 @@ test "any text can be read" (text: Text, choices: Choices) {
   reading = read_text(text, choices)
   expect reading.events.size + reading.problems.size >= text.lines().count(it => not it.is_blank())
 }
+
+table Space | written: Str {
+  plain     | " "
+  no_break  | "\u{a0}"
+  narrow    | "\u{202f}"
+  thin      | "\u{2009}"
+}
+
+// Between them, these have a space wherever one can matter.
+table Piece   | written: Str {
+  day_first   | "4th of March, 2026"
+  month_first | "Mar 11, 2026 at 6:30 PM"
+  git         | "Thu Mar 5 16:05:09 2026 +0200"
+  zoned       | "2026-03-04 14:05:09 GMT"
+  ambiguous   | "3/25/2026, 6 pm"
+  month       | "Sept 2026"
+  no_such_day | "31 April 2026"
+  year        | "1953"
+  unix_time   | "1614866709"
+  long_note   | "- a note of nearly sixty bytes, which is not cut short,"
+  space       | " "
+  line_end    | " \n "
+}
+
+test "a list is read the same whichever spaces it's written with" (
+  pieces: List<Piece>,
+  spaces: List<Space>,
+  choices: Choices,
+) {
+  plain = pieces.map(piece => piece.written).join(" ")
+  in_turn = spaces + [Space.no_break]
+  var respaced = ""
+  for i, word in plain.split_text(" ") {
+    if i > 0 { respaced.add(in_turn[i % in_turn.size].written) }
+
+    respaced.add(word)
+  }
+
+  expect read_text(respaced, choices) == read_text(plain, choices)
+}
