@@ -49,7 +49,8 @@ covers the calls that return, and doesn't say that nothing panics.
 
 These are only tested:
 
-- Finding the dates in the text, and reporting each line that gave none.
+- Finding the dates in the text, and reporting each line that gave none. That includes the rule
+  that a list gives the same events whichever of the spaces below it's written with.
 - The last steps from the mixer to the speaker: adding the listener's clap, setting a loudness that
   doesn't clip, and sending the sound a second at a time. Page tests find the echoes in the samples
   that a fake speaker is given. No test hears a real one.
@@ -61,6 +62,8 @@ These are only tested:
 
 - Times are read to the second. One with no zone is taken as it's written, so every day has 24
   hours. A month or a year counts from its first day. Month names are English.
+- A no-break, narrow no-break or thin space (U+00A0, U+202F or U+2009) is read as a plain space,
+  anywhere in a line. The text in the field stays as it was given.
 - A year alone counts only in a list that has no fuller dates. Two-digit years run from 1969 to 2068.
 - Whether `3/4/2026` is in March or April is settled by the list's other dates, or else by the
   browser's language. Every date on a line counts. The page has a choice for each of these.

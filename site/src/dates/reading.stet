@@ -50,7 +50,8 @@ pub fn Reading.stairway(self) -> Stairway? {
 }
 
 pub fn read_text(text: Str, choices: Choices) -> Reading {
-  lines = text.lines()
+  plain = with_plain_spaces(text)
+  lines = plain.lines()
   found = lines.map(line => find_dates(line))
   everything = found.flat_map(dates => dates)
   has_only_years = everything.all(is_year) and not everything.is_empty()
@@ -75,6 +76,11 @@ pub fn read_text(text: Str, choices: Choices) -> Reading {
   events.sort_by(event => event.at)
   shown_order = if everything.any(it => it.date.is_ambiguous) { order } else { none }
   Reading { events, problems, order: shown_order, has_crowded_lines, has_only_years }
+}
+
+// Date formatters write no-break, narrow and thin spaces, which look like plain ones.
+fn with_plain_spaces(text: Str) -> Text {
+  text.replace("\u{a0}", " ").replace("\u{202f}", " ").replace("\u{2009}", " ")
 }
 
 fn is_year(found: Found) -> Bool { found.date.precision is :year }
