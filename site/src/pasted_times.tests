@@ -8,7 +8,8 @@ const no_break = "\u{a0}"
 const narrow = "\u{202f}"
 
 test "doses twelve hours apart are a steady tone" {
-  (morning, evening) = ("{narrow}AM", "{narrow}PM")
+  (morning, evening) =
+    each(("{narrow}AM", "{narrow}PM"), (" a.m.", " p.m."), ("{narrow}a.m.", "{narrow}p.m."))
   doses = [4, 5, 6, 7]
     .map(day => "Mar {day}, 2026, 6:30{morning}\nMar {day}, 2026, 6:30{evening}")
     .join("\n")

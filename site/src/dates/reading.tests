@@ -107,3 +107,16 @@ test "a list is read the same whichever spaces it's written with" (
 
   expect read_text(respaced, choices) == read_text(plain, choices)
 }
+
+test "a.m. and p.m. mean what am and pm do" {
+  expect whens("Mar 4, 2026, 12:10 a.m.") == ["4 Mar 2026, 00:10"]
+  expect whens("Mar 4, 2026 at 6 P.M") == ["4 Mar 2026, 18:00"]
+  lunch = read_text("4 March 2026, 12:10 p.m. lunch", Choices {})
+  expect lunch.events.map(event => (event.when, event.note)) == [("4 Mar 2026, 12:10", "lunch")]
+}
+
+test "a word that only starts like a.m. or p.m. is left in the note" {
+  note = each("p. 12", "p.", "p.mail", "P. M. Smith", "p-m")
+  reading = read_text("2026-03-04 6:30 {note}", Choices {})
+  expect reading.events.map(event => (event.when, event.note)) == [("4 Mar 2026, 06:30", note)]
+}
