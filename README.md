@@ -62,6 +62,7 @@ These are only tested:
 
 - Times are read to the second. One with no zone is taken as it's written, so every day has 24
   hours. A month or a year counts from its first day. Month names are English.
+- `a.m.` and `p.m.` mean what `am` and `pm` do, in either case and with or without the last dot.
 - A no-break, narrow no-break or thin space (U+00A0, U+202F or U+2009) is read as a plain space,
   anywhere in a line. The text in the field stays as it was given.
 - A year alone counts only in a list that has no fuller dates. Two-digit years run from 1969 to 2068.

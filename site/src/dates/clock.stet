@@ -39,9 +39,19 @@ fn read_sixtieths(edit line: Scanner) -> Int? {
 fn read_half_of_day(edit line: Scanner) -> Int? {
   var ahead = copy line
   ahead.skip(" ")
-  half = try ahead.word_among(["am", "pm"])
+  half = ahead.word_among(["am", "pm"]) else try read_dotted_half(edit ahead)
   line.at = ahead.at
   half * 12
+}
+
+// Gives 0 for "a.m." and 1 for "p.m.", whose last dot may be left out.
+fn read_dotted_half(edit line: Scanner) -> Int? {
+  var ahead = copy line
+  half = try ahead.word_among(["a", "p"])
+  if ahead.mark(".") is none or not ahead.word(["m"]) { return none }
+  ahead.mark(".")
+  line.at = ahead.at
+  half
 }
 
 // Reads a zone such as "Z", " -0800" or "+05:30", in minutes east of UTC.
