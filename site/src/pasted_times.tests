@@ -1,5 +1,5 @@
 // Lists as other programs and people write them, and what the page says of each.
-import test_tabs { css, open_tab }
+import test_tabs { css, open_blank_tab, open_tab }
 import ./app
 
 with test_tabs
@@ -29,4 +29,32 @@ test "dates with no-break spaces keep their days, and the field keeps its text" 
   expect tab.texts(css(".dates text")) == ["4 Mar 2026", "18 Mar 2026"]
   expect tab.texts(css(".figures strong")) == ["7 days", "14 days"]
   expect tab.value("Dates") == weeks
+}
+
+test "each screenshot is one event, and leaves nothing to choose" {
+  tab = open_tab("/")
+  tab.paste(
+    "Dates",
+    """
+      Screenshot 2026-03-04 at 14.05.09.png
+      Screenshot 2026-03-05 at 10.32.41.png
+      Screenshot 2026-03-06 at 09.11.30.png
+      """,
+  )
+  expect tab.texts(css(".tally")) == ["3 events"] and tab.count(css(".problems")) == 0
+  expect tab.texts(css(".dates text")) == ["4 Mar 2026, 14:05:09", "6 Mar 2026, 09:11:30"]
+  expect tab.count(css(".panel select")) == 0
+
+  // After a comma the same numbers are a date, which brings up both choices.
+  tab.type("Dates", "2026-03-04, 14.05.09")
+  expect tab.count(css(".panel select")) == 2
+}
+
+test "a file's time doesn't put days first in an American browser" {
+  tab = open_blank_tab()
+  tab.set_language("en-US")
+  tab.visit("/")
+  tab.paste("Dates", "3/4/2026 at 14.05.09")
+  expect tab.texts(css(".tally")) == ["1 event"]
+  expect tab.texts(css(".dates text")) == ["4 Mar 2026, 14:05:09"]
 }
