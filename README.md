@@ -15,7 +15,8 @@ It's written in Stet, whose pages are experimental. It has only been tried in Ch
 
 - **Pick an example, or give your own dates** by typing, pasting or dropping a text file. They can
   be written as `2026-03-04`, `4 March 2026`, `Mar 4, 2026 at 6pm`, `3/4/26`, `March 2026`, a
-  timestamp or a Unix time. The rest of a line is kept as a note.
+  timestamp, a Unix time, or a file's name such as `Screenshot 2026-03-04 at 14.05.09.png`. The
+  rest of a line is kept as a note.
 - **Clap.** Each star is the pitch of the gap below it. Point at a step, or use the arrow keys, to
   see which event it is.
 - **Compare** with the *evened* stairway, which has equal gaps, and the *shuffled* one, which has
@@ -29,6 +30,24 @@ It's written in Stet, whose pages are experimental. It has only been tried in Ch
 - "The typical gap" is the median of the gaps that aren't zero, or the longer of the middle two.
 - Keeping that gap audible can make a lopsided list play for hours. Nothing is dropped or squeezed
   to prevent it. The page points out a silence of over ten seconds, and has a Stop button.
+
+## A time, or a short date?
+
+The text can't always tell them apart, so there's one rule. Three numbers are the time of the date
+before them when all of these hold:
+
+- That date has a day and a four-digit year, and no time yet.
+- Only spaces, one underscore, or the word "at" with any spaces around it come between.
+- They're joined by two dots or by two hyphens. The first has one or two digits, and the others
+  exactly two.
+- They make a time that exists, as hours, minutes and seconds.
+
+Such a time may have am or pm after it, and takes no time zone. It's never also a date, and has no
+say in whether the list puts days or months first. Other numbers are read as a date if they look
+like one.
+
+The rule's limit is that `2026-03-04 09.03.26` is one event, at 09:03:26, even if 9 March was meant.
+A comma or a tab between them makes it two.
 
 ## The rules, and what's proved
 
@@ -49,8 +68,9 @@ covers the calls that return, and doesn't say that nothing panics.
 
 These are only tested:
 
-- Finding the dates in the text, and reporting each line that gave none. That includes the rule
-  that a list gives the same events whichever of the spaces below it's written with.
+- Finding the dates in the text, and reporting each line that gave none. Tests on generated lists
+  check that the kind of space makes no difference, and that one date with its time is one event,
+  at the time that's written.
 - The last steps from the mixer to the speaker: adding the listener's clap, setting a loudness that
   doesn't clip, and sending the sound a second at a time. Page tests find the echoes in the samples
   that a fake speaker is given. No test hears a real one.

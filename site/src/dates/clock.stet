@@ -18,8 +18,7 @@ pub fn read_clock(edit line: Scanner) -> WallClock? {
   half = read_half_of_day(edit ahead)
   if minute is none and half is none { return none }
 
-  full_hour = if half is some(offset) and hour <= 12 { hour % 12 + offset } else { hour }
-  time = try TimeOfDay.of(full_hour, minute else 0, second else 0)
+  time = try TimeOfDay.of(full_hour(hour, half), minute else 0, second else 0)
 
   // In "10:00-11:00" the second half is no time zone, so only a full timestamp can have one.
   zone_minutes = if is_timestamp or second is not none { read_zone(edit ahead) } else { none }
@@ -27,9 +26,32 @@ pub fn read_clock(edit line: Scanner) -> WallClock? {
   WallClock { time, zone_minutes: zone_minutes else 0 }
 }
 
-fn read_sixtieths(edit line: Scanner) -> Int? {
+// Reads a time as a file's name has it, such as " at 14.05.09" or "_14-05-09", if one comes next.
+// Those could be short dates, so a comma or a tab before one leaves it to be read as a date.
+pub fn read_file_clock(edit line: Scanner) -> WallClock? {
   var ahead = copy line
-  if ahead.mark(":") is none { return none }
+  if ahead.mark("_") is none {
+    ahead.skip(" ")
+    if ahead.word(["at"]) { ahead.skip(" ") }
+  }
+
+  hour = try ahead.sized_number(1, 2)
+  separator = "{Char(try ahead.mark(".-"))}"
+  minute = try ahead.sized_number(2, 2)
+  second = try read_sixtieths(edit ahead, after: separator)
+  half = read_half_of_day(edit ahead)
+  time = try TimeOfDay.of(full_hour(hour, half), minute, second)
+  line.at = ahead.at
+  WallClock { time }
+}
+
+fn full_hour(hour: Int, half: Int?) -> Int {
+  if half is some(offset) and hour <= 12 { hour % 12 + offset } else { hour }
+}
+
+fn read_sixtieths(edit line: Scanner, after: Str = ":") -> Int? {
+  var ahead = copy line
+  if ahead.mark(after) is none { return none }
   value = try ahead.sized_number(2, 2)
   line.at = ahead.at
   value

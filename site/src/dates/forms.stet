@@ -1,6 +1,6 @@
 // Finds the dates in one line, in the forms that people and programs write them.
 import time
-import ./clock { read_clock, read_zone }
+import ./clock { WallClock, read_clock, read_file_clock, read_zone }
 import ./scanner { Scanner }
 import ./written { Written }
 
@@ -30,11 +30,17 @@ fn date_at(line: Scanner) -> Found? {
   for form in Form.all {
     var ahead = copy line
     var date = read_form(edit ahead, form) else continue
-    if date.precision is :day and date.clock is none { date.clock = read_clock(edit ahead) }
+    if date.precision is :day and date.clock is none { date.clock = clock_after(date, edit ahead) }
     return Found { date, start: line.at, end: ahead.at }
   }
 
   none
+}
+
+// After a short date such as 04.03.26, numbers of the same shape are more likely another date.
+fn clock_after(date: Written, edit line: Scanner) -> WallClock? {
+  if read_clock(edit line) is some(clock) { return clock }
+  if date.has_short_year { none } else { read_file_clock(edit line) }
 }
 
 fn read_form(edit line: Scanner, form: Form) -> Written? {
@@ -68,6 +74,7 @@ fn numbers(edit line: Scanner) -> Written? {
       month: b,
       day: a,
       is_ambiguous: true,
+      has_short_year: true,
     }
     (4, 2, 0) if separator != "." => Written { year: a, month: b, precision: :month }
     (1 | 2, 4, 0) if separator == "/" => Written { year: b, month: a, precision: :month }
@@ -85,7 +92,7 @@ fn day_then_month(edit line: Scanner) -> Written? {
   line.skip("-/., ")
   if line.sized_number(4, 4) is some(year) { return Written { year, month, day } }
   if not is_dashed { return none }
-  Written { year: full_year(try line.sized_number(2, 2)), month, day }
+  Written { year: full_year(try line.sized_number(2, 2)), month, day, has_short_year: true }
 }
 
 // Reads March 4th, 2021, or Mar 4 14:05:09 2021 as git writes it.

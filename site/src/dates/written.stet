@@ -15,6 +15,7 @@ pub data Written {
   day: Int = 1,
   precision: Precision = :day,
   is_ambiguous: Bool = false,
+  has_short_year: Bool = false,
   clock: WallClock? = none,
 }
 
