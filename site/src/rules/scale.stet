@@ -48,8 +48,28 @@ pub fn Scale.ticks(self, length: Gap) -> Int {
   Int(i128(length) * ticks_per_second / (i128(@typical_gap) * @pitch))
 }
 
+// Echoes that are this many ticks apart repeat from 20 to 20,000 times a second.
+pub spec fn is_audible(period: Int) -> Bool { 20 * period <= ticks_per_second <= 20_000 * period }
+
+// Whether these are the delays of a stairway's echoes at this scale.
+pub spec fn Scale.places(self, stairway: Stairway, delays: [Int]) -> Bool {
+  gaps = stairway.gaps
+
+  // Each step has one delay, in proportion to its distance from the first.
+  delays.size == gaps.size + 1
+    and every i in 0..delays.size {
+      delays[i] == gaps[..i].sum() * ticks_per_second / (@typical_gap * @pitch)
+    }
+    // Wherever a typical gap falls, rounding doesn't take its echoes out of hearing.
+    and every i, gap in gaps {
+      if gap == @typical_gap { is_audible(delays[i + 1] - delays[i]) }
+    }
+}
+
 // When each step's echo comes back, in ticks after the first.
 pub fn Scale.delays(self, stairway: Stairway) -> List<Int> {
+  claim @places(stairway, result)
+
   stairway.offsets().map(offset => @ticks(offset))
 }
 
@@ -57,8 +77,7 @@ pub fn Scale.delays(self, stairway: Stairway) -> List<Int> {
 pub proof fn typical_gap_is_audible(scale: Scale, start: Gap, end: Gap) {
   require end - start == scale.typical_gap
 
-  spec period = scale.ticks(end) - scale.ticks(start)
-  claim 20 * period <= ticks_per_second <= 20_000 * period
+  claim is_audible(scale.ticks(end) - scale.ticks(start))
 }
 
 pub fn Scale.seconds(self, length: Gap) -> F64 { F64(length) / F64(@typical_gap) / F64(@pitch) }
