@@ -4,8 +4,9 @@ import math { tau }
 import random
 import ./scale { ticks_per_second }
 
-// A clap's pressure at each tick.
+// A clap's pressure at each tick. Sounds leave room for just this length and this level.
 pub type Clap = List<i16>
+  where it.size <= clap_ticks and it.all(level => -full_level <= level <= full_level)
 
 pub const clap_ticks = ticks_per_second * 16 / 1000
 

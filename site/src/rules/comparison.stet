@@ -1,6 +1,6 @@
 // The listener's stairway and the two that it's compared with. There's one scale for all three,
 // and it always comes from the listener's own gaps.
-import ./scale { Pitch, Scale, is_audible, typical_gap }
+import ./scale { Pitch, Scale, are_in_order, is_audible, typical_gap }
 import ./stairway { Stairway }
 
 pub table Kind | label: Str {
@@ -64,7 +64,7 @@ pub fn Comparison.delays(self, kind: Kind) -> List<Int> {
   }
 
   // A later step never answers before an earlier one.
-  claim every i in 1..result.size { result[i - 1] <= result[i] }
+  claim are_in_order(result)
 
   // Unless every event is at one instant, some gap is the typical one.
   prove if @yours.span > 0 {

@@ -6,14 +6,26 @@ spec fn pressure(clap: [i16], tick: Int) -> Int {
   if 0 <= tick < clap.size { clap[tick] } else { 0 }
 }
 
+// What the echoes come to at this sample: exactly one clap for each delay, all at the same
+// strength.
+pub spec fn level(clap: [i16], delays: [Int], sample: Int) -> Int {
+  delays.sum(delay => pressure(clap, sample * ticks_per_sample - delay))
+}
+
+// There's silence when every echo has ended, or is still to come.
+proof fn silent_between_echoes(clap: [i16], delays: [Int], sample: Int) {
+  about level(clap, delays, sample)
+
+  require every delay in delays { not (delay <= sample * ticks_per_sample < delay + clap.size) }
+
+  claim level(clap, delays, sample) == 0
+}
+
 // Gives `count` samples of the sound, from sample number `first`. A sound can be any length, so
 // it's made a stretch at a time.
 pub fn mix(clap: [i16], delays: [Int], first: Int, count: Size) -> List<Int> {
-  // Each sample is the sum of exactly one clap for each delay, all at the same strength.
   claim result.size == count
-  claim every i in 0..count {
-    result[i] == delays.sum(delay => pressure(clap, (first + i) * ticks_per_sample - delay))
-  }
+  claim every i in 0..count { result[i] == level(clap, delays, first + i) }
 
   var samples = List.filled(count, 0)
   for delay in delays {

@@ -51,6 +51,13 @@ pub fn Scale.ticks(self, length: Gap) -> Int {
 // Echoes that are this many ticks apart repeat from 20 to 20,000 times a second.
 pub spec fn is_audible(period: Int) -> Bool { 20 * period <= ticks_per_second <= 20_000 * period }
 
+// The first echo is at 0 or later, and none comes before the one ahead of it.
+pub spec fn are_in_order(delays: [Int]) -> Bool {
+  every j in 0..delays.size {
+    delays[j] >= 0 and every i in 0..j { delays[i] <= delays[j] }
+  }
+}
+
 // Whether these are the delays of a stairway's echoes at this scale.
 pub spec fn Scale.places(self, stairway: Stairway, delays: [Int]) -> Bool {
   gaps = stairway.gaps
@@ -69,6 +76,7 @@ pub spec fn Scale.places(self, stairway: Stairway, delays: [Int]) -> Bool {
 // When each step's echo comes back, in ticks after the first.
 pub fn Scale.delays(self, stairway: Stairway) -> List<Int> {
   claim @places(stairway, result)
+  claim are_in_order(result)
 
   stairway.offsets().map(offset => @ticks(offset))
 }

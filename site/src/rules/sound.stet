@@ -1,7 +1,7 @@
 // What the listener hears: their own clap, a pause while it crosses the plaza, and the echoes.
 import ./clap { Clap, clap_ticks, full_level }
-import ./mixer { mix }
-import ./scale { sample_rate, ticks_per_sample }
+import ./mixer { level, mix }
+import ./scale { are_in_order, sample_rate, ticks_per_sample }
 
 // The pause keeps the clap itself from masking the first echoes.
 const pause_samples = sample_rate * 4 / 10
@@ -36,19 +36,58 @@ pub fn Sound.samples(self, first: Int, count: Size) -> List<F32> {
 // This is enough to hold one echo, wherever it starts between two samples.
 const stretch_samples = clap_ticks / ticks_per_sample + 1
 
-// Cuts the echoes into slices of equal length, and gives the highest level in each. The delays have
-// to be in order. Silences are skipped, since one can last for days.
-pub fn outline(clap: [i16], delays: [Int], slices: Size) -> List<Int> {
+// The echoes never go past this level, either way.
+pub spec fn stay_within(clap: [i16], delays: [Int], limit: Int) -> Bool {
+  every sample: Int { level(clap, delays, sample).abs() <= limit }
+}
+
+// The echoes are at just this level at some time, either way.
+pub spec fn reach(clap: [i16], delays: [Int], peak: Int) -> Bool {
+  any sample: Int { level(clap, delays, sample).abs() == peak }
+}
+
+// Cuts the echoes into slices of equal length, and gives the highest level in each. Silences are
+// skipped, since one can last for days.
+pub fn outline(clap: Clap, delays: [Int], slices: Size) -> List<Int> {
+  require slices > 0
+  proved require are_in_order(delays)
+  claim result.size == slices
+
+  // No peak is missed, and none is made up.
+  claim any peak in result { stay_within(clap, delays, peak) }
+  claim every peak in result { reach(clap, delays, peak) }
+
   slice_length = F64(echo_length(delays)) / F64(slices)
   var levels = List.filled(slices, 0), reached = 0
-  for delay in delays {
+  spec var tallest = 0
+
+  // A slice in which nothing sounds keeps its 0, which is the level before the first echo.
+  prove level(clap, delays, -1) == 0
+  for done, delay in delays {
+    invariant levels.size == slices and 0 <= tallest < slices and reached >= 0
+    invariant every peak in levels { reach(clap, delays, peak) }
+    invariant every earlier in 0..done {
+      delays[earlier] + clap_ticks <= reached * ticks_per_sample
+    }
+
+    // The tallest slice so far is as high as any sample so far, even one that was skipped.
+    invariant every seen: Int {
+      if seen < reached { level(clap, delays, seen).abs() <= levels[tallest] }
+    }
+
     if (delay + clap_ticks).ceil_div(ticks_per_sample) <= reached { continue }
     first = max(reached, delay / ticks_per_sample)
     reached = first + stretch_samples
     start = F64(first)
-    for i, sample in mix(clap, sounding(delays, first, reached), first, stretch_samples) {
+    for i, sample in mix(clap, sounding(clap, delays, first, reached), first, stretch_samples) {
+      invariant every peak in levels { reach(clap, delays, peak) }
+      invariant every seen: Int {
+        if seen < first + i { level(clap, delays, seen).abs() <= levels[tallest] }
+      }
+
       slice = ((start + F64(i)) / slice_length).to_int_clamped(0, slices - 1)
       levels[slice] = max(levels[slice], sample.abs())
+      spec tallest = if levels[slice] > levels[tallest] { slice } else { tallest }
     }
   }
 
@@ -56,8 +95,20 @@ pub fn outline(clap: [i16], delays: [Int], slices: Size) -> List<Int> {
 }
 
 // The delays whose echoes can be heard between these two samples.
-fn sounding(delays: [Int], from: Int, to: Int) -> [Int] {
+fn sounding(clap: Clap, delays: [Int], from: Int, to: Int) -> [Int] {
+  proved require are_in_order(delays)
+  claim every sample in from..to { level(clap, result, sample) == level(clap, delays, sample) }
+
   ended = delays.partition_point(delay => delay + clap_ticks <= from * ticks_per_sample)
   begun = delays.partition_point(delay => delay < to * ticks_per_sample)
+
+  // The echoes that are left out add nothing.
+  prove every delay in delays[begun..] { delay >= to * ticks_per_sample }
+  prove if ended <= begun {
+    delays == delays[..ended] + delays[ended..begun] + delays[begun..]
+  }
+
+  prove every sample in from..to { level(clap, delays[..ended], sample) == 0 }
+  prove every sample in from..to { level(clap, delays[begun..], sample) == 0 }
   delays[ended..begun]
 }
