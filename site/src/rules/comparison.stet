@@ -45,6 +45,7 @@ pub fn Comparison.stairway(self, kind: Kind) -> read Stairway {
 // When each step's echo comes back, in ticks after the first.
 pub fn Comparison.delays(self, kind: Kind) -> List<Int> {
   spec gaps = @stairway(kind).gaps
+  claim never panics
   claim result.size == @yours.step_count()
   claim every i in 0..result.size {
     result[i] == gaps[..i].sum() * scale.ticks_per_second / (@scale.typical_gap * @scale.pitch)

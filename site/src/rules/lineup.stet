@@ -3,14 +3,16 @@
 import random
 import ./clap { Clap }
 import ./scale { Scale }
-import ./sound { Sound, outline }
+import ./sound { Sound, are_matched, outline }
 import ./stairway { Stairway }
 
 pub const door_count = 3
 
 pub type Door = Int where 0 <= it < door_count
 
-pub data Lineup { stairways: List<Stairway>, answer: Door } where stairways.size == door_count
+pub type Lineup { pub readonly stairways: List<Stairway>, pub readonly answer: Door }
+  where stairways.size == door_count
+  claim every stairway in @stairways { stairway.span == @stairways[0].span }
 
 // This is none if no shuffle differs from the real stairway, as when all its gaps are equal.
 pub fn Lineup.draw(real: Stairway, seed: u32) -> Lineup? {
@@ -43,12 +45,18 @@ fn decoy(real: Stairway, edit dice: random.Rng) -> Stairway? {
   none
 }
 
-// Every door is heard at the same scale and loudness.
 pub fn Lineup.sounds(self, shared: Scale, clap: Clap) -> List<Sound> {
+  // Each door plays its own stairway, at the one scale.
+  claim result.size == door_count
+  claim every door, sound in result { shared.places(@stairways[door], sound.delays) }
+
+  // No door is given away by its clap, its loudness or its length.
+  claim are_matched(result, clap, result[0].loudest)
+
   all_delays = @stairways.map(stairway => shared.delays(stairway))
   loudest =
     all_delays.flat_map(delays => outline(clap, delays, 1)).max() else panic("there are doors")
-  all_delays.map(delays => Sound { clap, delays, loudest })
+  all_delays.map(delays => Sound(clap, delays, loudest))
 }
 
 // The chance of getting at least this many rounds right by guessing.

@@ -12,7 +12,30 @@ const ceiling = 0.9
 
 // `loudest` is the highest level in any of the stairways that are being compared. They're all
 // turned down by the same amount to fit it, so a louder echo always means more events.
-pub data Sound { clap: Clap, delays: List<Int>, loudest: Int }
+pub type Sound {
+  pub readonly clap: Clap,
+  pub readonly delays: List<Int>,
+  pub readonly loudest: Int,
+}
+  claim are_in_order(@delays) and stay_within(@clap, @delays, @loudest)
+
+pub fn Sound.new(clap: Clap, take delays: List<Int>, loudest: Int) -> Sound {
+  proved require are_in_order(delays) and stay_within(clap, delays, loudest)
+  claim result.clap == clap and result.delays == delays and result.loudest == loudest
+
+  Sound { clap, delays, loudest }
+}
+
+// Sounds can be fairly compared if only the delays between their two ends tell them apart.
+pub spec fn are_matched(sounds: [Sound], clap: Clap, loudest: Int) -> Bool {
+  every sound in sounds {
+    sound.clap == clap
+      and sound.loudest == loudest
+      and sound.delays.last() == sounds[0].delays.last()
+  }
+    // They're turned down no further than the loudest of them needs.
+    and any sound in sounds { reach(clap, sound.delays, loudest) }
+}
 
 // The samples from the start of the first echo to the end of the last.
 fn echo_length(delays: [Int]) -> Int {
@@ -37,12 +60,12 @@ pub fn Sound.samples(self, first: Int, count: Size) -> List<F32> {
 const stretch_samples = clap_ticks / ticks_per_sample + 1
 
 // The echoes never go past this level, either way.
-pub spec fn stay_within(clap: [i16], delays: [Int], limit: Int) -> Bool {
+spec fn stay_within(clap: [i16], delays: [Int], limit: Int) -> Bool {
   every sample: Int { level(clap, delays, sample).abs() <= limit }
 }
 
 // The echoes are at just this level at some time, either way.
-pub spec fn reach(clap: [i16], delays: [Int], peak: Int) -> Bool {
+spec fn reach(clap: [i16], delays: [Int], peak: Int) -> Bool {
   any sample: Int { level(clap, delays, sample).abs() == peak }
 }
 

@@ -6,7 +6,7 @@ import ./stairway { Instant, Stairway }
 fn sound_of(instants: [Instant], pitch: Int) -> Sound {
   delays = Comparison(Stairway.of(instants), pitch, 1).delays(:yours)
   made = synthesize()
-  Sound { loudest: outline(made, delays, 1)[0], clap: made, delays }
+  Sound(made, delays, outline(made, delays, 1)[0])
 }
 
 fn peak(samples: [F32]) -> F64 { samples.map(sample => F64(sample).abs()).max() else 0.0 }
