@@ -42,18 +42,68 @@ fn echo_length(delays: [Int]) -> Int {
   ((delays.last() else 0) + clap_ticks).ceil_div(ticks_per_sample)
 }
 
-pub fn Sound.length(self) -> Int { pause_samples + echo_length(@delays) }
+pub fn Sound.length(self) -> Int {
+  // Nothing is cut off, since the clap and every echo are over by then.
+  claim every sample: Int {
+    if sample >= result { @own_level(sample) == 0 and @echo_level(sample) == 0 }
+  }
+
+  claim result == 19_200 + ((@delays.last() else 0) + clap_ticks).ceil_div(ticks_per_sample)
+
+  pause_samples + echo_length(@delays)
+}
 
 pub fn Sound.seconds(self) -> F64 { F64(@length()) / F64(sample_rate) }
 
+// The listener's own clap starts the sound.
+spec fn Sound.own_level(self, sample: Int) -> Int { level(@clap, [0], sample) }
+
+// The echoes start 0.4 seconds later.
+spec fn Sound.echo_level(self, sample: Int) -> Int { level(@clap, @delays, sample - 19_200) }
+
+// What the speaker should be given at this sample. Every echo gets the same gain.
+pub spec fn Sound.is_heard_as(self, sample: Int, given: F32) -> Bool {
+  own = F64(@own_level(sample)) * (0.9 / 30_000.0)
+  echoes = F64(@echo_level(sample)) * (0.9 / F64(max(@loudest, 60_000)))
+  given == F32(own + echoes)
+}
+
 // Gives `count` samples, from sample number `first`.
 pub fn Sound.samples(self, first: Int, count: Size) -> List<F32> {
+  claim result.size == count
+  claim every i in 0..count { @is_heard_as(first + i, result[i]) }
+
+  // Nothing clips.
+  claim every given in result { F64(given).abs() <= 0.901 }
+
+  // No echo is turned down to nothing, and there's no sound but the clap and its echoes.
+  claim every i in 0..count {
+    (result[i] == 0.0) == (@own_level(first + i) == 0 and @echo_level(first + i) == 0)
+  }
+
   own_clap = mix(@clap, [0], first, count)
   echoes = mix(@clap, @delays, first - pause_samples, count)
 
   // One echo is at most half as strong as the clap that it answers.
   (clap_gain, echo_gain) = (ceiling / F64(full_level), ceiling / F64(max(@loudest, 2 * full_level)))
-  List.filled_by(count, i => F32(F64(own_clap[i]) * clap_gain + F64(echoes[i]) * echo_gain))
+  List.filled_by(count, i => {
+    // The clap is over before the echoes begin, so only one of the two is sounding.
+    prove own_clap[i] == 0 or echoes[i] == 0
+    prove own_clap[i].abs() <= full_level
+    prove echoes[i].abs() <= @loudest
+    proof blend_fits(own_clap[i], echoes[i], max(@loudest, 2 * full_level))
+    F32(F64(own_clap[i]) * clap_gain + F64(echoes[i]) * echo_gain)
+  })
+}
+
+// Rounding never takes a sample past the ceiling by more than a hair, nor down to zero.
+proof fn blend_fits(own: Int, echoes: Int, limit: Int) {
+  require own == 0 or echoes == 0
+  require own.abs() <= 30_000, echoes.abs() <= limit, 60_000 <= limit <= Int.max_value()
+
+  spec given = F32(F64(own) * (0.9 / 30_000.0) + F64(echoes) * (0.9 / F64(limit)))
+  claim F64(given).abs() <= 0.901
+  claim (given == 0.0) == (own == 0 and echoes == 0)
 }
 
 // This is enough to hold one echo, wherever it starts between two samples.
