@@ -2,6 +2,7 @@ import widgets/toasts
 import ./dates/reading { most_events }
 import ./speaker { BrowserSpeaker, Speaker }
 import ./state/echoes
+import ./state/player
 import ./state/source
 import ./views/answer { Answer }
 import ./views/cards { Cards }
@@ -14,6 +15,9 @@ import ./views/tools { Tools }
 import ./views/tuning { LongSilence, Tuning }
 
 with Speaker = BrowserSpeaker {}
+
+// Every sound goes through the one function that's proved to play it whole.
+claim never uses Speaker.queue except [player.perform]
 
 // Dates can be pasted anywhere on the page.
 fn paste(event: TextEvent) {

@@ -42,13 +42,18 @@ fn echo_length(delays: [Int]) -> Int {
   ((delays.last() else 0) + clap_ticks).ceil_div(ticks_per_sample)
 }
 
+// The sample at which the last echo is over.
+pub spec fn Sound.end(self) -> Int {
+  19_200 + ((@delays.last() else 0) + clap_ticks).ceil_div(ticks_per_sample)
+}
+
 pub fn Sound.length(self) -> Int {
+  claim result == @end()
+
   // Nothing is cut off, since the clap and every echo are over by then.
   claim every sample: Int {
     if sample >= result { @own_level(sample) == 0 and @echo_level(sample) == 0 }
   }
-
-  claim result == 19_200 + ((@delays.last() else 0) + clap_ticks).ceil_div(ticks_per_sample)
 
   pause_samples + echo_length(@delays)
 }
@@ -62,7 +67,7 @@ spec fn Sound.own_level(self, sample: Int) -> Int { level(@clap, [0], sample) }
 spec fn Sound.echo_level(self, sample: Int) -> Int { level(@clap, @delays, sample - 19_200) }
 
 // What the speaker should be given at this sample. Every echo gets the same gain.
-pub spec fn Sound.is_heard_as(self, sample: Int, given: F32) -> Bool {
+spec fn Sound.is_heard_as(self, sample: Int, given: F32) -> Bool {
   own = F64(@own_level(sample)) * (0.9 / 30_000.0)
   echoes = F64(@echo_level(sample)) * (0.9 / F64(max(@loudest, 60_000)))
   given == F32(own + echoes)
@@ -104,6 +109,20 @@ proof fn blend_fits(own: Int, echoes: Int, limit: Int) {
   spec given = F32(F64(own) * (0.9 / 30_000.0) + F64(echoes) * (0.9 / F64(limit)))
   claim F64(given).abs() <= 0.901
   claim (given == 0.0) == (own == 0 and echoes == 0)
+}
+
+// Whether these are the samples of that second. Only the sound's end makes one short.
+pub spec fn Sound.has_second(self, second: Int, samples: [F32]) -> Bool {
+  first = second * sample_rate
+  samples.size == min(sample_rate, @end() - first)
+    and every i, given in samples { @is_heard_as(first + i, given) }
+}
+
+pub fn Sound.second(self, second: Int) -> List<F32> {
+  claim @has_second(second, result)
+
+  first = second * sample_rate
+  @samples(first, min(sample_rate, @length() - first))
 }
 
 // This is enough to hold one echo, wherever it starts between two samples.

@@ -85,15 +85,26 @@ action play(turns: List<Turn>) {
 const lead = 2s
 
 fn perform(sound: Sound, is_shown: Bool) {
+  // The speaker gets the sound's own seconds, each once and in order, once it has been hushed.
+  claim before Speaker.queue(second, samples) {
+    Speaker.hush called and second == Speaker.queue.calls.size and sound.has_second(second, samples)
+  }
+
+  // Unless it's stopped, a speaker that works gets all of them.
+  claim if succeeds and Speaker.wake returned :ready {
+    Speaker.queue.calls.size * sample_rate >= sound.end()
+  }
+
   Speaker.hush()
-  @is_mute = await Speaker.wake() is not :ready
+  is_ready = await Speaker.wake() is :ready
+  @is_mute = not is_ready
   start = Clock.monotonic()
   if is_shown { @timing = Timing { start, seconds: sound.seconds() } }
   for second in 0..sound.length().ceil_div(sample_rate) {
+    invariant Speaker.queue.calls.size == if is_ready { second } else { 0 }
+
     await sleep_until(start + 1s * second - lead)
-    first = second * sample_rate
-    count = min(sample_rate, sound.length() - first)
-    if not @is_mute { Speaker.queue(second, sound.samples(first, count)) }
+    if is_ready { Speaker.queue(second, sound.second(second)) }
   }
 
   await sleep_until(start + Duration.from_ms(sound.length() / (sample_rate / 1000)))
