@@ -1,0 +1,73 @@
+#!/usr/bin/env node
+// Records what comes out of Web Audio in Chromium, and compares it with the saved WAV, sample by
+// sample. Page tests stop short of this, since they put a fake in BrowserSpeaker's place.
+import assert from "node:assert/strict"
+import { withSite } from "./support/chromium.mjs"
+import { setUpStudio } from "./support/studio.mjs"
+
+const rate = 48_000
+
+// These gaps grow from 20 hours to 28, and ring without a break for six seconds at A2. So no two
+// seconds are alike, and there's sound at every seam.
+const hoursAt = (i) => 20 * i + (i * i) / 165
+const dates = Array.from({ length: 660 }, (_, i) => new Date(hoursAt(i) * 3_600_000).toISOString())
+const a2 = 24
+
+// Expects that the recording has just these pieces, and is silent everywhere else.
+function expectRecording(recorded, pieces) {
+  const wanted = new Array(recorded.length).fill(0)
+  for (const { at, samples } of pieces) samples.forEach((sample, i) => (wanted[at + i] = sample))
+  assert.equal(wanted.length, recorded.length, "the recording is too short")
+
+  // Stet and JavaScript round a half differently.
+  const wrong = wanted.findIndex((sample, i) => Math.abs(sample - recorded[i]) > 1)
+  assert.equal(wrong, -1, `at ${wrong / rate} s it's ${recorded[wrong]}, and not ${wanted[wrong]}`)
+}
+
+// The audio thread is given this many samples of notice.
+const notice = 2048
+
+const tests = {
+  async "each second is played once, straight after the one before"(studio, sound) {
+    await studio.click("Clap")
+    await studio.wait(8000)
+    expectRecording(await studio.recorded(), [{ at: notice, samples: sound }])
+  },
+
+  async "Stop silences what's playing, and the seconds that are waiting"(studio, sound) {
+    await studio.click("Clap")
+    await studio.wait(1480)
+    const stopped = await studio.click("Stop")
+    await studio.wait(3000)
+    expectRecording(await studio.recorded(), [
+      { at: notice, samples: sound.slice(0, stopped - notice) },
+    ])
+  },
+
+  async "a second clap cuts off the first, and is played whole"(studio, sound) {
+    await studio.click("Clap")
+    await studio.wait(2520)
+    const again = await studio.click("Clap")
+    await studio.wait(8000)
+    expectRecording(await studio.recorded(), [
+      { at: notice, samples: sound.slice(0, again - notice) },
+      { at: again + notice, samples: sound },
+    ])
+  },
+}
+
+await withSite(process.env.SITE, async (open) => {
+  for (const [title, test] of Object.entries(tests)) {
+    // Each call of this studio is passed on to the one in the page.
+    const inPage = await open(setUpStudio)
+    const call = (name, args) => window.studio[name](...args)
+    const studio = new Proxy({}, { get: (_, name) => (...args) => inPage(call, name, args) })
+
+    console.log(title)
+    await studio.paste(dates.join("\n"))
+    await studio.tune(a2)
+    const sound = await studio.saved()
+    assert.equal(Math.ceil(sound.length / rate), 7)
+    await test(studio, sound)
+  }
+})

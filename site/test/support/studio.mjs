@@ -1,0 +1,89 @@
+// This runs in the page, before the page's own script. Web Audio renders into a recording in place
+// of a loudspeaker, and time passes only when a test says so, so a slow machine changes nothing.
+export function setUpStudio() {
+  const rate = 48_000
+  const recordedSeconds = 16
+
+  // This is a whole number of Web Audio's blocks of 128 samples.
+  const stepMs = 40
+
+  const realTimeout = setTimeout.bind(window)
+  const settle = () => new Promise((resolve) => realTimeout(resolve))
+  const timers = new Map()
+  let now = 0
+  let lastTimer = 0
+  performance.now = () => now
+  window.setTimeout = (run, ms = 0) => (timers.set(++lastTimer, { run, due: now + ms }), lastTimer)
+  window.clearTimeout = (id) => timers.delete(id)
+
+  let audio, recording
+  let audioMs = 0
+  window.AudioContext = class extends OfflineAudioContext {
+    constructor({ sampleRate }) {
+      super(1, recordedSeconds * rate, sampleRate)
+      audio = this
+    }
+
+    async resume() {}
+
+    // Renders up to this time, or else to the end.
+    renderUntil(ms) {
+      const paused = ms && this.suspend(ms / 1000)
+      if (recording) super.resume()
+      else recording = this.startRendering()
+      return paused ?? recording
+    }
+  }
+
+  let savedFile
+  const addressOf = URL.createObjectURL
+  URL.createObjectURL = (file) => addressOf((savedFile = file))
+
+  const button = (label) =>
+    [...document.querySelectorAll("button")].find((it) => it.textContent.trim() === label)
+
+  window.studio = {
+    async paste(text) {
+      while (!button("Clap")) await settle()
+      const clipboardData = new DataTransfer()
+      clipboardData.setData("text/plain", text)
+      const paste = new ClipboardEvent("paste", { clipboardData, bubbles: true })
+      document.querySelector("h1").dispatchEvent(paste)
+      await settle()
+    },
+
+    async tune(note) {
+      const slider = document.querySelector("#pitch")
+      slider.value = note
+      slider.dispatchEvent(new Event("input", { bubbles: true }))
+      await settle()
+    },
+
+    // Gives the sample of the recording at which the button was pressed.
+    async click(label) {
+      button(label).click()
+      await settle()
+      return (audioMs * rate) / 1000
+    },
+
+    async wait(ms) {
+      for (let passed = 0; passed < ms; passed += stepMs) {
+        now += stepMs
+        if (audio) await audio.renderUntil((audioMs += stepMs))
+        for (const [id, { run, due }] of [...timers]) if (due <= now && timers.delete(id)) run()
+        await settle()
+      }
+    },
+
+    // These two give samples of 16 bits.
+    async saved() {
+      await this.click("Save the sound")
+      return [...new Int16Array(await savedFile.arrayBuffer(), 44)]
+    },
+
+    async recorded() {
+      const samples = (await audio.renderUntil()).getChannelData(0)
+      return Array.from(samples, (sample) => Math.round(sample * 32_767))
+    },
+  }
+}
