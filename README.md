@@ -94,6 +94,8 @@ These are only tested:
   New dates go back to that choice.
 - Far steps are as loud as near ones, and the first always answers 0.4 seconds after the clap. If
   echoes pile up, all three stairways are turned down together.
+- If the browser holds the page up for over two seconds, as it may a hidden tab, the sound pauses
+  and then goes on from where it was.
 - The full moons were calculated, the states' dates are historical, and the other examples are invented.
 
 ## The code

@@ -6,7 +6,8 @@ pub port Speaker {
   // Gets ready for a new sound.
   wake() within 3s -> ready | unavailable
 
-  // Takes a sound one second at a time, in order. Second 0 starts at once.
+  // Takes a sound one second at a time, in order. Second 0 starts at once, and one that comes
+  // too late puts off the rest.
   queue(second: Int, samples: [F32])
   hush()
 }
@@ -18,7 +19,7 @@ var audio: AudioContext? = none
 // The current sound passes through this, so that it can all be cut off at once.
 var outlet: GainNode? = none
 
-// When the current sound began, on the audio's own clock.
+// When the current sound began, on the audio's own clock, plus any time that it was put off by.
 var start = 0.0
 
 // The audio thread needs a little notice, or it would miss the clap's attack.
@@ -52,13 +53,20 @@ fn schedule(second: Int, samples: [F32]) {
   buffer.copy_to_channel(samples, 0)
   player = AudioBufferSourceNode(context, buffer: buffer)
   player.connect(target)
+
+  // Web Audio would start every overdue second at once, on top of each other.
+  @start = max(@start, soonest_start(context) - F64(second))
   player.start(@start + F64(second))
 }
 
-fn open_outlet(context: AudioContext) {
-  // Starting on a whole sample lets each second join the next without a click.
+// Starting on a whole sample lets each second join the next without a click.
+fn soonest_start(context: AudioContext) -> F64 {
   rate = F64(sample_rate)
-  @start = ((context.current_time * rate).ceil() + notice_samples) / rate
+  ((context.current_time * rate).ceil() + notice_samples) / rate
+}
+
+fn open_outlet(context: AudioContext) {
+  @start = soonest_start(context)
   fresh = GainNode(context)
   fresh.connect(context.destination)
   @outlet = fresh

@@ -54,6 +54,38 @@ const tests = {
       { at: again + notice, samples: sound },
     ])
   },
+
+  async "timers that are a second late, as a hidden tab's are, leave no gap"(studio, sound) {
+    await studio.click("Clap")
+    for (let second = 0; second < 8; second++) {
+      await studio.wait(1080, { isStalled: true })
+      await studio.wait(40)
+    }
+
+    expectRecording(await studio.recorded(), [{ at: notice, samples: sound }])
+  },
+
+  async "after a long stall the sound goes on from where it ran out"(studio, sound) {
+    await studio.click("Clap")
+    await studio.wait(4960, { isStalled: true })
+    await studio.wait(8000)
+    expectRecording(await studio.recorded(), [
+      { at: notice, samples: sound.slice(0, 3 * rate) },
+      { at: 5 * rate + notice, samples: sound.slice(3 * rate) },
+    ])
+  },
+
+  async "a stall doesn't let the next stairway cut this one short"(studio, sound) {
+    await studio.click("Hear all three")
+    await studio.wait(4960, { isStalled: true })
+    await studio.wait(4000)
+    const stopped = await studio.click("Stop")
+    assert.ok(stopped > 2 * rate + notice + sound.length)
+    expectRecording(await studio.recorded(), [
+      { at: notice, samples: sound.slice(0, 3 * rate) },
+      { at: 5 * rate + notice, samples: sound.slice(3 * rate) },
+    ])
+  },
 }
 
 await withSite(process.env.SITE, async (open) => {

@@ -100,14 +100,18 @@ fn perform(sound: Sound, is_shown: Bool) {
   @is_mute = not is_ready
   start = Clock.monotonic()
   if is_shown { @timing = Timing { start, seconds: sound.seconds() } }
+
+  // If the page stalls for longer than the lead, the speaker puts off the rest by this much.
+  var overdue = 0s
   for second in 0..sound.length().ceil_div(sample_rate) {
     invariant Speaker.queue.calls.size == if is_ready { second } else { 0 }
 
     await sleep_until(start + 1s * second - lead)
+    overdue = max(overdue, Clock.monotonic() - (start + 1s * second))
     if is_ready { Speaker.queue(second, sound.second(second)) }
   }
 
-  await sleep_until(start + Duration.from_ms(sound.length() / (sample_rate / 1000)))
+  await sleep_until(start + overdue + Duration.from_ms(sound.length() / (sample_rate / 1000)))
 }
 
 fn sleep_until(time: MonotonicTime) {

@@ -66,10 +66,12 @@ export function setUpStudio() {
       return (audioMs * rate) / 1000
     },
 
-    async wait(ms) {
+    // A stalled page runs no timers, though its sound goes on.
+    async wait(ms, { isStalled = false } = {}) {
       for (let passed = 0; passed < ms; passed += stepMs) {
         now += stepMs
         if (audio) await audio.renderUntil((audioMs += stepMs))
+        if (isStalled) continue
         for (const [id, { run, due }] of [...timers]) if (due <= now && timers.delete(id)) run()
         await settle()
       }
