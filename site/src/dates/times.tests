@@ -84,6 +84,77 @@ test "a time before a year or a zone is heard as it's written" (
   expect heard(line) == [(instant(day, at.hour, at.minute, at.second), "")]
 }
 
+type ZoneHours = Int where 0 <= it <= 14
+type ZoneMinutes = Int where 0 <= it < 60
+type ZoneForm = packed | with_colon | shortest
+data Zone { is_west: Bool, hours: ZoneHours, minutes: ZoneMinutes, form: ZoneForm }
+
+fn Zone.text(self) -> Text {
+  hours = "{if @is_west { "-" } else { "+" }}{@hours.zero_pad(2)}"
+  match @form {
+    :packed => "{hours}{@minutes.zero_pad(2)}"
+    :shortest if @minutes == 0 => hours
+    :shortest | :with_colon => "{hours}:{@minutes.zero_pad(2)}"
+  }
+}
+
+// The instant at which a clock in this zone shows what a clock in UTC would at `shown`.
+fn Zone.instant(self, shown: Int) -> Int {
+  behind = 3_600_000 * @hours + 60_000 * @minutes
+  if @is_west { shown + behind } else { shown - behind }
+}
+
+// The calendar ends with 9999 in UTC, and a line that's later than that is reported.
+fn expect_heard_at(line: Str, expected: Int) {
+  if expected <= time.max_millis {
+    expect heard("{line} tea") == [(expected, "tea")]
+  } else {
+    expect read_text(line, Choices {}).problems.map(problem => problem.fault) == [:no_such_date]
+  }
+}
+
+test "a time in any zone is heard at its instant" (
+  day: Day,
+  form: DayForm,
+  at: TimeOfDay,
+  dial: Dial,
+  zone: Zone,
+) {
+  clock = time_text(at.hour, ":{at.minute.zero_pad(2)}:{at.second.zero_pad(2)}", dial)
+  start = "{time.month_names[day.month - 1]} {day.day}"
+  for lead in ["", " ", " UTC", " GMT"] {
+    offset = "{lead}{zone.text()}"
+    for line in [
+      "{day_text(day, form)} {clock}{offset}",
+      "{start} {clock} {day.year}{if lead == "" { " " } else { "" }}{offset}",
+      "{start} {clock}{offset} {day.year}",
+    ] {
+      expect_heard_at(line, zone.instant(instant(day, at.hour, at.minute, at.second)))
+    }
+  }
+}
+
+test "a timestamp in any zone is heard at its instant" (day: Day, at: TimeOfDay, zone: Zone) {
+  start = "{day}T{at.hour.zero_pad(2)}:{at.minute.zero_pad(2)}"
+  seconds = ":{at.second.zero_pad(2)}"
+  (rest, second) = each(("", 0), (seconds, at.second), ("{seconds}.{at.ms.zero_pad(3)}", at.second))
+  shown = instant(day, at.hour, at.minute, second)
+  expect_heard_at("{start}{rest}{zone.text()}", zone.instant(shown))
+  expect_heard_at("{start}{rest}Z", shown)
+}
+
+test "zones can put events in another order than their dates, or at one instant" {
+  text = """
+    2026-03-05T00:30:00+14:00 first
+    2026-03-03T23:45:00-11:00 second
+    2026-03-04T16:30:00+05:45 third
+    """
+  reading = read_text(text, Choices {})
+  expect reading.events.map(event => event.note) == ["first", "second", "third"]
+  expect reading.stairway()?.gaps == [15 * 60_000, 0]
+  expect_heard_at("9999-12-31T23:59:59-00:01", time.max_millis + 59_001)
+}
+
 // A time as a file's name has it, where there can be no colons.
 fn file_time_text(at: TimeOfDay, join: Str, dial: Dial) -> Text {
   time_text(at.hour, "{join}{at.minute.zero_pad(2)}{join}{at.second.zero_pad(2)}", dial)
