@@ -4,12 +4,12 @@ import time { Date, TimeOfDay }
 import ./reading { Choices, read_text }
 import ./written { Order }
 
-type Day = Date where it.year >= 1000
+pub type Day = Date where it.year >= 1000
 
 // A day with a four-digit year, in the forms that can't be read two ways.
-type DayForm = iso | dotted | day_then_month | dashed | month_then_day
+pub type DayForm = iso | dotted | day_then_month | dashed | month_then_day
 
-fn day_text(day: Day, form: DayForm) -> Text {
+pub fn day_text(day: Day, form: DayForm) -> Text {
   month = time.month_names[day.month - 1]
   match form {
     :iso => "{day}"
@@ -35,10 +35,10 @@ table Gap | written: Str {
   narrow  | "\u{202f}"
 }
 
-type Dial = twenty_four_hours | twelve_hours(gap: Gap, halves: Halves)
+pub type Dial = twenty_four_hours | twelve_hours(gap: Gap, halves: Halves)
 
 // Writes the hour, then `rest`, and then the half of the day if the dial needs it.
-fn time_text(hour: Int, rest: Str, dial: Dial) -> Text {
+pub fn time_text(hour: Int, rest: Str, dial: Dial) -> Text {
   :twelve_hours(gap, halves) = dial else return "{hour.zero_pad(2)}{rest}"
   half = if hour < 12 { halves.morning } else { halves.evening }
   "{(hour + 11) % 12 + 1}{rest}{gap.written}{half}"
@@ -51,7 +51,7 @@ fn heard(line: Str) -> List<(Int, Text)> {
   reading.events.map(event => (Int(event.at), event.note))
 }
 
-fn instant(day: Day, hour: Int, minute: Int, second: Int) -> Int {
+pub fn instant(day: Day, hour: Int, minute: Int, second: Int) -> Int {
   day.start_of_day().ms() + 1000 * (3600 * hour + 60 * minute + second)
 }
 
@@ -87,9 +87,9 @@ test "a time before a year or a zone is heard as it's written" (
 type ZoneHours = Int where 0 <= it <= 14
 type ZoneMinutes = Int where 0 <= it < 60
 type ZoneForm = packed | with_colon | shortest
-data Zone { is_west: Bool, hours: ZoneHours, minutes: ZoneMinutes, form: ZoneForm }
+pub data Zone { is_west: Bool, hours: ZoneHours, minutes: ZoneMinutes, form: ZoneForm }
 
-fn Zone.text(self) -> Text {
+pub fn Zone.text(self) -> Text {
   hours = "{if @is_west { "-" } else { "+" }}{@hours.zero_pad(2)}"
   match @form {
     :packed => "{hours}{@minutes.zero_pad(2)}"
@@ -99,7 +99,7 @@ fn Zone.text(self) -> Text {
 }
 
 // The instant at which a clock in this zone shows what a clock in UTC would at `shown`.
-fn Zone.instant(self, shown: Int) -> Int {
+pub fn Zone.instant(self, shown: Int) -> Int {
   behind = 3_600_000 * @hours + 60_000 * @minutes
   if @is_west { shown + behind } else { shown - behind }
 }
@@ -156,7 +156,7 @@ test "zones can put events in another order than their dates, or at one instant"
 }
 
 // A time as a file's name has it, where there can be no colons.
-fn file_time_text(at: TimeOfDay, join: Str, dial: Dial) -> Text {
+pub fn file_time_text(at: TimeOfDay, join: Str, dial: Dial) -> Text {
   time_text(at.hour, "{join}{at.minute.zero_pad(2)}{join}{at.second.zero_pad(2)}", dial)
 }
 
