@@ -37,7 +37,7 @@ The text can't always tell them apart, so there's one rule. Three numbers are th
 before them when all of these hold:
 
 - That date has a day and a four-digit year, and no time yet.
-- Only spaces, one underscore, or the word "at" with any spaces around it come between.
+- Only spaces, one underscore, one `T`, or the word "at" with any spaces around it come between.
 - They're joined by two dots or by two hyphens. The first has one or two digits, and the others
   exactly two.
 - They make a time that exists, as hours, minutes and seconds.

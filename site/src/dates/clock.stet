@@ -26,11 +26,11 @@ pub fn read_clock(edit line: Scanner) -> WallClock? {
   WallClock { time, zone_minutes: zone_minutes else 0 }
 }
 
-// Reads a time as a file's name has it, such as " at 14.05.09" or "_14-05-09", if one comes next.
+// Reads a time as a file's name has it, such as " at 14.05.09" or "T14-05-09", if one comes next.
 // Those could be short dates, so a comma or a tab before one leaves it to be read as a date.
 pub fn read_file_clock(edit line: Scanner) -> WallClock? {
   var ahead = copy line
-  if ahead.mark("_") is none {
+  if ahead.mark("_T") is none {
     ahead.skip(" ")
     if ahead.word(["at"]) { ahead.skip(" ") }
   }

@@ -125,6 +125,7 @@ test "the time in a file's name belongs to the date before it" {
   reading = read_text("2026-03-04_14-05-09.mkv\n2026-03-04 14.05.09-02.jpg", Choices {})
   expect reading.events.map(event => event.when) == ["4 Mar 2026, 14:05:09", "4 Mar 2026, 14:05:09"]
   expect reading.stairway()?.gaps == [0]
+  expect whens("2026-03-04T14-05-09") == ["4 Mar 2026, 14:05:09"]
   expect whens("Screenshot 2026-03-04 at 9.41.07\u{202f}PM.png") == ["4 Mar 2026, 21:41:07"]
 }
 

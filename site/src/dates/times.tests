@@ -166,7 +166,7 @@ test "a time in a file's name is heard as it's written, and takes no zone" (
   at: TimeOfDay,
   dial: Dial,
 ) {
-  start = "{day_text(day, form)}{each(" ", "   ", "_", " at ", "  AT  ")}"
+  start = "{day_text(day, form)}{each(" ", "   ", "_", "T", " at ", "  AT  ")}"
   (ending, note) = each(("", ""), ("-02.jpg", "02.jpg"), (" +0100", "+0100"), (" UTC", "UTC"))
   expect heard("{start}{file_time_text(at, each(".", "-"), dial)}{ending}")
     == [(instant(day, at.hour, at.minute, at.second), note)]
@@ -209,7 +209,8 @@ test "numbers aren't the time of a date with no day, a short year or a time alre
 }
 
 test "numbers aren't the time of a date if anything else comes between" (day: Day, form: DayForm) {
-  between = each(", ", "\t", " \t", "__", " _", "_ ", "_at_", ", at ", " at at ", " to ", "-", "T")
+  between =
+    each(", ", "\t", " \t", "__", " _", "_ ", "_at_", ", at ", " at at ", " to ", "-", " T", "T ")
   expect are_read_apart(day_text(day, form), between, each("09.03.26", "9-03-26"))
 }
 
