@@ -12,7 +12,7 @@ pub fn find_dates(text: Str) -> List<Found> {
 
   var found = List<Found>(), line = Scanner { text }
   while not line.is_done() {
-    if date_at(line) is some(next) {
+    if (date_at(line) else time_then_date(line)) is some(next) {
       line.at = next.end
       found.push(next)
     } else {
@@ -35,6 +35,23 @@ fn date_at(line: Scanner) -> Found? {
   }
 
   none
+}
+
+// A time that follows any other byte is likely the end of something else, such as a range or a
+// zone.
+const before_a_time = ascii_set(" \t,;|([\"")
+
+// Reads 6:30 PM, 4 March 2021 or 18:30 on 2021-03-04, if that date has no time of its own.
+fn time_then_date(line: Scanner) -> Found? {
+  if not line.text.bytes[line.at].is_digit() { return none }
+  if line.at > 0 and not before_a_time.has(line.text.bytes[line.at - 1]) { return none }
+  var ahead = copy line
+  clock = try read_clock(edit ahead)
+  ahead.skip(", \t")
+  if ahead.word(["on"]) { ahead.skip(" ") }
+  found = try date_at(ahead)
+  if found.date.precision is not :day or found.date.clock is not none { return none }
+  Found { date: Written { ..found.date, clock }, start: line.at, end: found.end }
 }
 
 // After a short date such as 04.03.26, numbers of the same shape are more likely another date.

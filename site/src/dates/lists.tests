@@ -13,6 +13,7 @@ type Stamp =
   | day(Day, DayForm)
   | slashed(Day)
   | timed(Day, DayForm, TimeOfDay, Dial)
+  | time_first(Day, DayForm, TimeOfDay, Dial)
   | filed(Day, DayForm, TimeOfDay, Dial)
   | zoned(EarlierDay, TimeOfDay, Zone)
 
@@ -36,6 +37,10 @@ fn Stamp.written(self, order: Order) -> (Text, Int) {
     :timed(day, form, at, dial) => {
       clock = time_text(at.hour, ":{at.minute.zero_pad(2)}", dial)
       ("{day_text(day, form)} at {clock}", instant(day, at.hour, at.minute, 0))
+    }
+    :time_first(day, form, at, dial) => {
+      clock = time_text(at.hour, ":{at.minute.zero_pad(2)}", dial)
+      ("{clock}, {day_text(day, form)}", instant(day, at.hour, at.minute, 0))
     }
     :filed(day, form, at, dial) => {
       clock = file_time_text(at, ".", dial)

@@ -135,3 +135,12 @@ test "a short date after another is still a date, unless it meets the rule for a
   expect whens("2026-03-04 25.03.26") == ["4 Mar 2026", "25 Mar 2026"]
   expect whens("2026-03-04 09.03.26") == ["4 Mar 2026, 09:03:26"]
 }
+
+test "a time before a date is that date's, unless it has another or no day" {
+  expect whens(each("6:30 PM, 4 March 2026", "[18:30, 04/03/26] Ann: hi")) == ["4 Mar 2026, 18:30"]
+  expect whens("23:45, 2026-03-04 08:00") == ["4 Mar 2026, 08:00"]
+  expect whens("18:30, March 2026") == ["Mar 2026"]
+
+  // Between two dates, a time goes with the first.
+  expect whens("2026-03-04 18:30, 2026-03-05") == ["4 Mar 2026, 18:30", "5 Mar 2026"]
+}

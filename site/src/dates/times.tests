@@ -73,6 +73,28 @@ test "a time after its date is heard as it's written" (
   }
 }
 
+test "a time before its date is heard as it's written" (
+  day: Day,
+  form: DayForm,
+  at: TimeOfDay,
+  dial: Dial,
+) {
+  date = "{each(" ", ", ", "\t", " on ")}{day_text(day, form)}"
+  (minute, second) = (at.minute.zero_pad(2), at.second.zero_pad(2))
+  expect heard("{time_text(at.hour, ":{minute}:{second}", dial)}{date} tea")
+    == [(instant(day, at.hour, at.minute, at.second), "tea")]
+  expect heard("tea, {time_text(at.hour, ":{minute}", dial)}{date}")
+    == [(instant(day, at.hour, at.minute, 0), "tea")]
+  if dial is :twelve_hours(_, _) {
+    expect heard("{time_text(at.hour, "", dial)}{date}") == [(instant(day, at.hour, 0, 0), "")]
+  }
+}
+
+test "the end of something else isn't the time of the date after it" (day: Day, form: DayForm) {
+  note = each("45:12:15", "10:00-11:00", "14:05+01:00", "6.10 pm", "v2:30", "45:30", "18:30 tea")
+  expect heard("{note}, {day_text(day, form)}") == [(instant(day, 0, 0, 0), note)]
+}
+
 test "a time before a year or a zone is heard as it's written" (
   day: Day,
   at: TimeOfDay,
@@ -128,6 +150,7 @@ test "a time in any zone is heard at its instant" (
       "{day_text(day, form)} {clock}{offset}",
       "{start} {clock} {day.year}{if lead == "" { " " } else { "" }}{offset}",
       "{start} {clock}{offset} {day.year}",
+      "{clock}{offset} {day_text(day, form)}",
     ] {
       expect_heard_at(line, zone.instant(instant(day, at.hour, at.minute, at.second)))
     }
