@@ -49,7 +49,9 @@ pub fn Scale.ticks(self, length: Gap) -> Int {
 }
 
 // Echoes that are this many ticks apart repeat from 20 to 20,000 times a second.
-pub spec fn is_audible(period: Int) -> Bool { 20 * period <= ticks_per_second <= 20_000 * period }
+pub spec fn is_audible(period: Int) -> Bool {
+  20 * period <= sample_rate * ticks_per_sample <= 20_000 * period
+}
 
 // The first echo is at 0 or later, and none comes before the one ahead of it.
 pub spec fn are_in_order(delays: [Int]) -> Bool {

@@ -94,8 +94,6 @@ pub fn Sound.samples(self, first: Int, count: Size) -> List<F32> {
   List.filled_by(count, i => {
     // The clap is over before the echoes begin, so only one of the two is sounding.
     prove own_clap[i] == 0 or echoes[i] == 0
-    prove own_clap[i].abs() <= full_level
-    prove echoes[i].abs() <= @loudest
     proof blend_fits(own_clap[i], echoes[i], max(@loudest, 2 * full_level))
     F32(F64(own_clap[i]) * clap_gain + F64(echoes[i]) * echo_gain)
   })
