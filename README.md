@@ -6,7 +6,7 @@ bursts as a rattle. The sound is all synthesized in the page, and your dates sta
 
     stet run --watch    # serves it at http://127.0.0.1:8080, with Node 22.15 or later
     stet prove          # proves the claims
-    stet test           # runs the tests, which need Chromium
+    stet test           # runs the tests, which need Chromium. --scripts adds the speaker's
     stet release        # writes the site to site/dist
 
 It's written in Stet, whose pages are experimental. It has only been tried in Chromium.
@@ -31,7 +31,35 @@ It's written in Stet, whose pages are experimental. It has only been tried in Ch
 - Keeping that gap audible can make a lopsided list play for hours. Nothing is dropped or squeezed
   to prevent it. The page points out a silence of over ten seconds, and has a Stop button.
 
-## A time, or a short date?
+## Which times are read
+
+One date with its time is one event, at the time that's written, in these forms. The date has to
+have a day.
+
+| Form | Examples |
+|-|-|
+| A time after the date, past spaces, commas, tabs, "at" or a `T` | `4 March 2026, 18:30`, `Mar 4, 2026 at 6pm`, `2026-03-04T18:30:00.250` |
+| A time before the date, past spaces, commas, tabs or "on" | `6:30 PM, 4 March 2026`, `18:30 on 2026-03-04` |
+| A time between the day and the year | `Mar 4 18:30:00 2026` |
+| A file's time, by the rule below | `2026-03-04 at 18.30.00`, `2026-03-04T18-30-00` |
+| A zone after seconds, in a `T` timestamp, or after a year that follows the time | `Z`, `UTC`, `-0800`, `+05:30`, `+02`, `GMT+0100` |
+
+Apart from a file's, a time needs a colon, or am or pm. One before a date has to start the
+line, or follow a space, a tab or one of `,;|(["`. A time between two dates goes with the first, and
+a date with a time on both sides takes the one after it.
+
+Other forms aren't understood, and most give no warning. Point at a step to see how it was read.
+
+- The date counts from midnight in `2026-03-04 6.30 pm`, `2026-03-04 - 18:30`,
+  `2026-03-04_18:30:00`, `04/Mar/2026:18:30:00` and `18:30, Wednesday 4 March 2026`.
+- The zone is ignored in `18:30:00 EST`, `18:30:00 GMT+2` and `2026-03-04 18:30 +0200`.
+- `2026-03-04-14-05-09` is two dates, and `Wed Mar 4 18:30:00 EST 2026` is only a year.
+
+A number in a note is taken for part of the date if it's written just as that part would be. So
+`chapter 12 March 2026` is on the twelfth, `14:05:09 -12 degrees` has a zone, and a run of `23:45`
+beside a date is a time of day. A comma settles the first two, and a word between settles the last.
+
+### A time, or a short date?
 
 The text can't always tell them apart, so there's one rule. Three numbers are the time of the date
 before them when all of these hold:
@@ -51,31 +79,48 @@ A comma or a tab between them makes it two.
 
 ## The rules, and what's proved
 
-These are proved for every input, by the claims in site/src/rules and dates/reading.stet. A claim
-covers the calls that return, and doesn't say that nothing panics.
+These are proved for every input, by the claims in site/src/rules, dates/reading.stet,
+state/player.stet and app.stet. A claim covers the calls that return, and doesn't say that nothing
+panics.
 
 - **Every event is one step and one echo.** A stairway has a step for each event that was read, at
   its exact distance from the first. Each step has one delay, in proportion to that distance and
   rounded down to an eighth of a sample.
-- **Echoes add together.** Each sample that the mixer gives is exactly the sum of one clap for each
-  delay, so simultaneous events add up.
+- **Echoes add together.** Each sample of a sound is the listener's clap and, from 0.4 seconds on,
+  the exact sum of one clap for each delay at one gain, rounded to a 32-bit float. The gain never
+  turns an echo down to zero, and the sound lasts until its last echo is over.
+- **Nothing clips.** No sample goes past 0.901 of what a speaker takes. A pile of echoes is turned
+  down just enough to fit the highest peak that the compared sounds really have.
 - **A shuffle keeps every gap, and the span.** Evening keeps the span and the number of steps, and
   its gaps differ by a millisecond at most.
-- **The typical gap is in hearing range.** It's a median of the listener's gaps that aren't zero,
-  and at any scale that the page can have, it repeats from 20 to 20,000 times a second.
-- **The three stairways share one scale,** so their echoes start and end together.
-- **The blind test has one right door.** The others have the same gaps in a different order.
+- **The typical gap is in hearing range.** It's a median of the listener's gaps that aren't zero.
+  At any scale that the page can have, the two delays on either side of such a gap are from 1/20,000
+  to 1/20 of a second apart, in the listener's stairway and the shuffled one. The evened stairway's
+  gap is the mean, which a lopsided list can put out of hearing.
+- **The three stairways share one scale and one loudness,** and their echoes start and end together.
+- **The blind test has one right door.** The others have the same gaps in a different order, and
+  all three have one scale, clap, loudness and length.
+- **The player sends each second of a sound once, in order,** and hushes the speaker first. It sends
+  them all unless it's stopped or the browser has no sound, and nothing else on the page sends any.
+  This one relies on Stet's model of a page, which is experimental.
+
+One thing is checked at run time. When the page makes its clap, it checks that the clap is no longer
+or louder than those proofs suppose.
 
 These are only tested:
 
 - Finding the dates in the text, and reporting each line that gave none. Tests on generated lists
-  check that the kind of space makes no difference, and that one date with its time is one event,
-  at the time that's written.
-- The last steps from the mixer to the speaker: adding the listener's clap, setting a loudness that
-  doesn't clip, and sending the sound a second at a time. Page tests find the echoes in the samples
-  that a fake speaker is given. No test hears a real one.
-- That even steps ring at the stated pitch and quickening ones rise, and that shuffles are random.
-- That the blind test's doors share a scale and a loudness, and its odds of luck.
+  check that the kind of space makes no difference, that the times and zones above are read as the
+  right instants, and that a list which mixes forms and has numbers in its notes gives just its
+  own events.
+- That each control plays the sound that it names, at the scale that's shown. Page tests find the
+  echoes in the samples that a fake speaker is given.
+- When each second starts, that Stop or another clap silences it, and that a stall loses and
+  overlaps nothing. site/test/speaker.mjs records what Chromium's Web Audio renders, on a clock
+  that it moves itself, and compares every sample with the saved WAV. No test hears a real speaker.
+- That the clap isn't silent, that even steps ring at the stated pitch and quickening ones rise, and
+  that the WAV holds the sound that was heard.
+- That shuffles are random, that there's a blind test whenever the gaps differ, and its odds of luck.
 - The names of the sounds, which are rules of thumb, and every figure, drawing and control.
 
 ## Other things that you might notice
@@ -102,7 +147,8 @@ These are only tested:
 
 In site/src, rules/ has the stairways and the sound, dates/ reads the text, and picture/ works out
 the drawings. None of them has a var or a view. state/ has the vars, views/ has the markup, and
-speaker.stet talks to Web Audio.
+speaker.stet talks to Web Audio. site/test has the script that records the speaker, which needs only
+Node and Chromium.
 
 The page uses Stet's look, icons, dialog, toasts, shortcuts, uploads and code_view's field. It leaves
 tabs, since the three cards have to play again when the chosen one is pressed, and arrow keys
