@@ -58,21 +58,28 @@ export async function withSite(site, work) {
   const ended = once(chromium, "exit")
   const send = connect(chromium)
 
-  // Runs `setup` before the page's own script. Gives a function that runs another in the page.
+  // Runs `setup` before the page's own script. Gives a function that runs another in the page,
+  // whose `edit` gives one of the browser's own commands, such as "paste", as its key would.
   async function open(setup) {
     const { browserContextId } = await send("Target.createBrowserContext")
     const { targetId } = await send("Target.createTarget", { url: "about:blank", browserContextId })
     const { sessionId } = await send("Target.attachToTarget", { targetId, flatten: true })
+    const permissions = ["clipboardReadWrite", "clipboardSanitizedWrite"]
+    await send("Browser.grantPermissions", { permissions, browserContextId })
     await send("Page.enable", {}, sessionId)
     await send("Page.addScriptToEvaluateOnNewDocument", { source: `(${setup})()` }, sessionId)
     await send("Page.navigate", { url: `http://127.0.0.1:${server.address().port}/` }, sessionId)
-    return async (code, ...args) => {
+    const inPage = async (code, ...args) => {
       const expression = `(${code})(...${JSON.stringify(args)})`
       const options = { expression, awaitPromise: true, returnByValue: true }
       const { result, exceptionDetails } = await send("Runtime.evaluate", options, sessionId)
       if (exceptionDetails) throw new Error(exceptionDetails.exception.description)
       return result.value
     }
+
+    inPage.edit = (command) =>
+      send("Input.dispatchKeyEvent", { type: "keyDown", commands: [command] }, sessionId)
+    return inPage
   }
 
   try {

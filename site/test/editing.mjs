@@ -1,0 +1,71 @@
+#!/usr/bin/env node
+// Gives the page Chromium's own editing commands, with a real clipboard. Page tests can only paste
+// plain text.
+import assert from "node:assert/strict"
+import { withSite } from "./support/chromium.mjs"
+
+// This runs in the page, before the page's own script.
+function setUpDesk() {
+  const settle = () => new Promise((resolve) => requestAnimationFrame(() => setTimeout(resolve)))
+  const field = () => document.querySelector("#dates")
+  const button = (label) =>
+    [...document.querySelectorAll("button")].find((it) => it.textContent.trim() === label)
+
+  // A file is read in the background, so this lets a test wait for that.
+  const reads = []
+  for (const name of ["arrayBuffer", "text"]) {
+    const read = Blob.prototype[name]
+    Blob.prototype[name] = function () {
+      reads.push(read.call(this))
+      return reads.at(-1)
+    }
+  }
+
+  window.desk = {
+    async click(label) {
+      while (!button(label)) await settle()
+      button(label).click()
+      await settle()
+    },
+
+    focus: (label) => (label === "Dates" ? field() : button(label)).focus(),
+
+    // A spreadsheet copies its cells both as text and as a picture.
+    async copy(text, { hasPicture }) {
+      const canvas = new OffscreenCanvas(1, 1)
+      canvas.getContext("2d")
+      const picture = hasPicture ? { "image/png": await canvas.convertToBlob() } : {}
+      await navigator.clipboard.write([new ClipboardItem({ "text/plain": text, ...picture })])
+    },
+
+    async shown() {
+      await settle()
+      await Promise.all(reads)
+      await settle()
+      return { dates: field().value, hasError: !!document.querySelector("[data-kind=error]") }
+    },
+  }
+}
+
+const cells = "2026-03-04\n2026-03-09"
+
+const tests = {
+  async "a spreadsheet's cells can be pasted into one's own list"(desk, edit) {
+    await desk.click("Your own dates")
+    await desk.copy(cells, { hasPicture: true })
+    await edit("paste")
+    assert.deepEqual(await desk.shown(), { dates: cells, hasError: false })
+  },
+}
+
+await withSite(process.env.SITE, async (open) => {
+  for (const [title, test] of Object.entries(tests)) {
+    // Each call of this desk is passed on to the one in the page.
+    const inPage = await open(setUpDesk)
+    const call = (name, args) => window.desk[name](...args)
+    const desk = new Proxy({}, { get: (_, name) => (...args) => inPage(call, name, args) })
+
+    console.log(title)
+    await test(desk, inPage.edit)
+  }
+})
