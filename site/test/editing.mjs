@@ -58,6 +58,22 @@ const tests = {
   },
 }
 
+// Wherever the focus is, a paste gives the text that was copied, whatever was copied beside it.
+for (const list of ["Your own dates", "Swims"]) {
+  for (const place of ["Dates", "Open a file", "Full moons"]) {
+    for (const hasPicture of [false, true]) {
+      const copied = hasPicture ? "text with a picture" : "text"
+      tests[`${copied} is pasted at ${place}, over ${list}`] = async (desk, edit) => {
+        await desk.click(list)
+        await desk.focus(place)
+        await desk.copy(cells, { hasPicture })
+        await edit("paste")
+        assert.deepEqual(await desk.shown(), { dates: cells, hasError: false })
+      }
+    }
+  }
+}
+
 await withSite(process.env.SITE, async (open) => {
   for (const [title, test] of Object.entries(tests)) {
     // Each call of this desk is passed on to the one in the page.
