@@ -2,7 +2,8 @@
 
 .about { margin: 0; color: var(--muted-foreground); font-size: 0.82rem; }
 
-.panel :global(.drop-zone) { --gap: 0.4rem; padding: 0; border: 0; }
+.panel :global(.drop-zone) { padding: 0; border: 0; }
+.stack { --gap: 0.4rem; }
 .row { --gap: 0.25rem; }
 
 .field { --code-min-height: var(--height); --code-max-height: var(--height); --height: 29rem; }

@@ -9,9 +9,15 @@ import ../state/source
 const placeholder =
   "Paste or type dates, such as\n\n2026-03-04\n9 March 2026  Emma\nMar 21, 2026 at 6pm\n4/12/2026"
 
-// A list that's pasted over an example takes its place, and isn't mixed into it.
+// The drop zone takes any paste that has a file, but a spreadsheet copies a picture of its cells
+// beside their text. So the zone only gets a paste that has no text, or has another kind of file.
 fn paste(event: TextEvent) {
-  if source.example is none or event.text.is_blank() { return }
+  has_only_pictures = event.files.all(file => Files.content_type(file).starts_with("image/"))
+  if event.text.is_blank() or not has_only_pictures { return }
+  event.stop_propagation()
+
+  // A list that's pasted over an example takes its place, and isn't mixed into it.
+  if source.example is none and event.in_text_field { return }
   event.prevent_default()
   source.replace_text(event.text)
 }
@@ -25,27 +31,29 @@ pub view DatesPanel() {
     <p class="about">
       {source.example?.about else "They're kept in this browser, and sent nowhere."}
     </p>
-    <uploads.DropZone class="stack" on.files={open_first(value)}>
-      <DatesField/>
-      <div class="row">
-        <strong class="tally">{source.found.events.size.with_noun("event", "events")}</strong>
-        <uploads.FileButton
-          class="ghost small end"
-          accept=".txt,.csv,.tsv,.log,text/*"
-          multiple={false}
-          on.files={open_first(value)}
-        >
-          "Open a file"
-        </uploads.FileButton>
-        if source.example is none {
-          <button
-            class="ghost small"
-            disabled={source.text.is_empty()}
-            on.click={source.replace_text("")}
+    <uploads.DropZone on.files={open_first(value)}>
+      <div class="stack" on.paste={paste(event)}>
+        <DatesField/>
+        <div class="row">
+          <strong class="tally">{source.found.events.size.with_noun("event", "events")}</strong>
+          <uploads.FileButton
+            class="ghost small end"
+            accept=".txt,.csv,.tsv,.log,text/*"
+            multiple={false}
+            on.files={open_first(value)}
           >
-            "Clear"
-          </button>
-        }
+            "Open a file"
+          </uploads.FileButton>
+          if source.example is none {
+            <button
+              class="ghost small"
+              disabled={source.text.is_empty()}
+              on.click={source.replace_text("")}
+            >
+              "Clear"
+            </button>
+          }
+        </div>
       </div>
     </uploads.DropZone>
     if not source.found.problems.is_empty() { <Problems problems={source.found.problems}/> }
@@ -80,7 +88,6 @@ view DatesField() {
       value={edit @draft}
       marks={@marks}
       on.input={source.edit_text(@draft)}
-      on.paste={paste(event)}
     />
   </div>
 }
