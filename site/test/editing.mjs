@@ -1,6 +1,6 @@
 #!/usr/bin/env node
 // Gives the page Chromium's own editing commands, with a real clipboard. Page tests can only paste
-// plain text.
+// plain text, and have no history of edits to undo.
 import assert from "node:assert/strict"
 import { withSite } from "./support/chromium.mjs"
 
@@ -55,6 +55,16 @@ const tests = {
     await desk.copy(cells, { hasPicture: true })
     await edit("paste")
     assert.deepEqual(await desk.shown(), { dates: cells, hasError: false })
+  },
+
+  async "Ctrl+Z on an example doesn't put it in the place of one's own list"(desk, edit) {
+    await desk.click("Your own dates")
+    await desk.copy(cells, { hasPicture: false })
+    await edit("paste")
+    await desk.click("Swims")
+    await edit("undo")
+    await desk.click("Your own dates")
+    assert.equal((await desk.shown()).dates, cells)
   },
 }
 
