@@ -84,6 +84,25 @@ for (const list of ["Your own dates", "Swims"]) {
   }
 }
 
+// The browser's history is of edits to one's own list, so it can't be replayed on an example.
+for (const edits of [[], ["deleteBackward"], ["undo", "redo"], ["paste", "undo"]]) {
+  for (const commands of [["undo", "undo"], ["redo"], ["undo", "redo"]]) {
+    const title = `after ${["paste", ...edits]}, ${commands} on an example changes nothing`
+    tests[title] = async (desk, edit) => {
+      await desk.click("Your own dates")
+      await desk.copy(cells, { hasPicture: false })
+      for (const command of ["paste", ...edits]) await edit(command)
+      const own = await desk.shown()
+      await desk.click("Swims")
+      const example = await desk.shown()
+      for (const command of commands) await edit(command)
+      assert.deepEqual(await desk.shown(), example)
+      await desk.click("Your own dates")
+      assert.deepEqual(await desk.shown(), own)
+    }
+  }
+}
+
 await withSite(process.env.SITE, async (open) => {
   for (const [title, test] of Object.entries(tests)) {
     // Each call of this desk is passed on to the one in the page.
