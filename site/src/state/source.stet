@@ -34,6 +34,9 @@ pub fn show(chosen: Example?) { @example = chosen }
 
 // An example that's edited becomes the listener's own list.
 pub fn edit_text(typed: Str) {
+  // The browser reports an edit for Ctrl+Z, even if what it would undo was in another list.
+  if typed == @text { return }
+
   if @example is none {
     @own.set(OwnList { ..@own.value, text: typed })
   } else {
