@@ -151,3 +151,11 @@ test "the lines to check are marked in the field" {
   tab.paste("Dates", "2026-03-04\n\ncafé\n2026-02-30\n2026-03-05")
   expect tab.texts(css(".field .is-marked")) == ["café", "2026-02-30"]
 }
+
+test "a file whose lines end with a bare CR has lines, as it does in the field" {
+  tab = open_tab("/")
+  tab.add_file("old.csv", "text/csv", "2026-03-04\rsoon\r18:30, 2026-03-09".bytes)
+  tab.drop_files("Dates", ["old.csv"])
+  expect tab.texts(css(".problems li")) == ["Line 2 has no date: soon"]
+  expect tab.texts(css(".dates text")) == ["4 Mar 2026", "9 Mar 2026, 18:30"]
+}
