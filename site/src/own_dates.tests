@@ -159,3 +159,21 @@ test "a file whose lines end with a bare CR has lines, as it does in the field" 
   expect tab.texts(css(".problems li")) == ["Line 2 has no date: soon"]
   expect tab.texts(css(".dates text")) == ["4 Mar 2026", "9 Mar 2026, 18:30"]
 }
+
+test "a list is read the same however its lines end, and however it arrives" {
+  set_time_limit(2m)
+  ends = ["\n", "\r\n", "\r"]
+  (first, second) = (ends[each(0..3)], ends[each(0..3)])
+  text = "1772582400{first}soon{second}6pm, 2026-03-09{first}2026-03-10"
+  tab = open_tab("/")
+  if each(true, false) {
+    tab.add_file("dates.txt", "text/plain", text.bytes)
+    tab.drop_files("Dates", ["dates.txt"])
+  } else {
+    tab.paste(css("h1"), text)
+  }
+
+  expect tab.texts(css(".tally")) == ["3 events"]
+    and tab.texts(css(".field .is-marked")) == ["soon"]
+  expect tab.texts(css(".figures strong")) == ["5.8 days", "6 days"]
+}
