@@ -24,7 +24,8 @@ live showing = if @example is some(it) {
   @own.value
 }
 
-pub live text = @showing.text
+// A field starts a new line at a bare CR too, so its lines and the reader's have to agree.
+pub live text = @showing.text.replace("\r\n", "\n").replace("\r", "\n")
 pub live pick = @showing.pick
 
 pub live found =
