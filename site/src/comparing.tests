@@ -254,3 +254,10 @@ test "each card's waveform has a burst where its own echoes fall" {
 
   expect bursts[0] == [0, 31, 94, 251] and bursts[1] == [0, 62, 125, 188, 251]
 }
+
+test "the shuffled stairway of a short list isn't the listener's own" {
+  tab = opened_with("2026-01-01\n2026-01-02\n2026-01-04\n2026-01-07")
+  yours = drawn_steps(tab)
+  tab.click("Shuffled")
+  expect drawn_steps(tab) != yours
+}
