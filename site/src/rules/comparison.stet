@@ -17,6 +17,7 @@ pub type Comparison {
 }
   claim @evened.step_count() == @yours.step_count() and @evened.span == @yours.span
   claim is_permutation(@shuffled.gaps, @yours.gaps) and @shuffled.span == @yours.span
+  claim (@shuffled.gaps == @yours.gaps) == @yours.has_equal_gaps()
   claim every a in @evened.gaps {
     every b in @evened.gaps { a - b <= 1 }
   }

@@ -66,9 +66,19 @@ pub fn Stairway.evened(self) -> Stairway {
   Stairway { gaps, span: @span }
 }
 
-// The same gaps, in an order that the seed picks.
+// Whether the gaps make the same stairway in any order.
+pub fn Stairway.has_equal_gaps(self) -> Bool {
+  claim result == every a in @gaps {
+    every b in @gaps { a == b }
+  }
+
+  @gaps.all(gap => gap == @gaps[0])
+}
+
+// The same gaps, in another order that the seed picks.
 pub fn Stairway.shuffled(self, seed: Int) -> Stairway {
   claim is_permutation(result.gaps, @gaps)
+  claim (result.gaps == @gaps) == @has_equal_gaps()
   claim result.step_count() == @step_count() and result.span == @span
 
   var gaps = copy @gaps, dice = random.new(seed)
