@@ -14,8 +14,9 @@ pub type Lineup { pub readonly stairways: List<Stairway>, pub readonly answer: D
   where stairways.size == door_count
   claim every stairway in @stairways { stairway.span == @stairways[0].span }
 
-// This is none if no shuffle differs from the real stairway, as when all its gaps are equal.
 pub fn Lineup.draw(real: Stairway, seed: u32) -> Lineup? {
+  claim (result is none) == real.has_equal_gaps()
+
   // The test is fair: just one door is right, and only the order of the gaps tells which.
   claim if result is some(drawn) {
     every door in 0..door_count {
@@ -24,25 +25,14 @@ pub fn Lineup.draw(real: Stairway, seed: u32) -> Lineup? {
     }
   }
 
+  if real.has_equal_gaps() { return none }
   var dice = random.new(seed)
-  (first, second) = (try decoy(real, edit dice), try decoy(real, edit dice))
+  (first, second) = (real.shuffled(dice.below(1 << 30)), real.shuffled(dice.below(1 << 30)))
   match dice.below(door_count) {
     0 => Lineup { stairways: [real, first, second], answer: 0 }
     1 => Lineup { stairways: [first, real, second], answer: 1 }
     else => Lineup { stairways: [first, second, real], answer: 2 }
   }
-}
-
-// If any two gaps differ, then so do at least half of the shuffles.
-const tries = 40
-
-fn decoy(real: Stairway, edit dice: random.Rng) -> Stairway? {
-  for _ in 0..tries {
-    shuffled = real.shuffled(dice.below(1 << 30))
-    if shuffled.gaps != real.gaps { return shuffled }
-  }
-
-  none
 }
 
 pub fn Lineup.sounds(self, shared: Scale, clap: Clap) -> List<Sound> {

@@ -81,7 +81,10 @@ pub fn Stairway.shuffled(self, seed: Int) -> Stairway {
   claim (result.gaps == @gaps) == @has_equal_gaps()
   claim result.step_count() == @step_count() and result.span == @span
 
+  if @has_equal_gaps() { return self }
+
+  // If any two gaps differ, then so do at least half of the shuffles.
   var gaps = copy @gaps, dice = random.new(seed)
-  dice.shuffle(edit gaps)
+  while gaps == @gaps { dice.shuffle(edit gaps) }
   Stairway { gaps, span: @span }
 }

@@ -21,10 +21,10 @@ test "the whole calendar fits in one stairway" {
   expect widest.evened().span == longest_span
 }
 
-test "shuffling reaches every order about as often" {
+test "shuffling reaches every other order about as often" {
   stairway = Stairway.of([0, 1, 3, 6])
   var seen = Map<List<Gap>, Int>()
-  for seed in 0..600 { seen.get_or_insert(stairway.shuffled(seed).gaps, 0) += 1 }
-  expect seen.size == 6
+  for seed in 0..500 { seen.get_or_insert(stairway.shuffled(seed).gaps, 0) += 1 }
+  expect seen.size == 5 and not seen.has(stairway.gaps)
   expect seen.all((gaps, times) => gaps.sorted() == [1, 2, 3] and 70 <= times <= 130)
 }
