@@ -261,3 +261,9 @@ test "the shuffled stairway of a short list isn't the listener's own" {
   tab.click("Shuffled")
   expect drawn_steps(tab) != yours
 }
+
+test "a burst of events in a few seconds is evened without a chirp" {
+  tab = opened_with(List.filled_by(800, i => "2026-03-04 10:00:0{i / 300}").join("\n"))
+  tab.type("Pitch of the typical gap", "0")
+  expect tab.texts(css(".voice-evened .title span")) == ["A steady tone"]
+}
