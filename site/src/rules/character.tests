@@ -55,3 +55,10 @@ test "events at random are a rustle" {
     expect heard(gaps) == :rustle
   }
 }
+
+type ManyGaps = Int where fewest_gaps <= it <= 400
+
+test "an evened stairway is steady, however short its gaps" (count: ManyGaps, seconds: u8) {
+  lopsided = stairway_with(List.filled(count - 1, 0) + [1000 * (Int(seconds) + 1)])
+  expect character_of(lopsided.evened()) is :tone(_)
+}

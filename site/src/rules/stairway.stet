@@ -54,6 +54,11 @@ pub fn Stairway.evened(self) -> Stairway {
     every b in result.gaps { a - b <= 1 }
   }
 
+  // The rounding doesn't build up: each step is less than a millisecond short of its even place.
+  claim every i in 1..=@gaps.size {
+    0 <= i * @span - result.gaps[..i].sum() * @gaps.size < @gaps.size
+  }
+
   if @gaps.is_empty() { return self }
   (share, spare) = (@span / @gaps.size, @span % @gaps.size)
   var gaps = List<Gap>()
