@@ -32,8 +32,9 @@ pub fn character_of(stairway: Stairway) -> Character {
   }
 }
 
-// This is wide enough that calendar months count as steady.
-fn are_close(a: Int, b: Int) -> Bool { 100 * (a - b).abs() <= 15 * max(a, b) }
+// This is wide enough that calendar months count as steady, and so do evened gaps, which are
+// rounded to a millisecond.
+fn are_close(a: Int, b: Int) -> Bool { (a - b).abs() <= max(15 * max(a, b) / 100, 1) }
 
 fn chirp(gaps: [Gap]) -> Character? {
   third = gaps.size.ceil_div(3)

@@ -61,11 +61,19 @@ pub fn Stairway.evened(self) -> Stairway {
 
   if @gaps.is_empty() { return self }
   (share, spare) = (@span / @gaps.size, @span % @gaps.size)
-  var gaps = List<Gap>()
-  for i in 0..@gaps.size {
-    invariant gaps.sum() == i * share + min(i, spare)
 
-    gaps.push(if i < spare { share + 1 } else { share })
+  // `owed` is how far the latest step is short of its place, in parts of a millisecond.
+  var gaps = List<Gap>(), owed = 0
+  for i in 0..@gaps.size {
+    invariant 0 <= owed < @gaps.size and gaps.sum() * @gaps.size + owed == i * @span
+
+    owed += spare
+    if owed < @gaps.size {
+      gaps.push(share)
+    } else {
+      gaps.push(share + 1)
+      owed -= @gaps.size
+    }
   }
 
   Stairway { gaps, span: @span }

@@ -7,7 +7,7 @@ test "a step stands at each event, and simultaneous events keep a step each" {
 
 test "evening shares out the span, and loses none of it to rounding" {
   expect Stairway.of([0, 1, 2, 90]).evened().gaps == [30, 30, 30]
-  expect Stairway.of([0, 1, 2, 92]).evened().gaps == [31, 31, 30]
+  expect Stairway.of([0, 1, 2, 92]).evened().gaps == [30, 31, 31]
 }
 
 test "one event is a stairway of one step" {
