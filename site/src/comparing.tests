@@ -267,3 +267,12 @@ test "a burst of events in a few seconds is evened without a chirp" {
   tab.type("Pitch of the typical gap", "0")
   expect tab.texts(css(".voice-evened .title span")) == ["A steady tone"]
 }
+
+test "evened steps that are too close together to hear aren't called a tone" {
+  tab = opened_with(List.filled_by(900, i => "2026-03-0{1 + i / 300}").join("\n"))
+  tab.click("Evened")
+
+  // That's 899 gaps in two days, and a day is played at 110 Hz.
+  expect tab.texts(css(".verdict > *"))
+    == ["Too high to hear", "One comes every 3.2 minutes, which at this scale is 49.4 kHz."]
+}
