@@ -1,3 +1,5 @@
+import ./rules/scale { Pitch }
+
 const day = 86_400_000
 
 test "a length of time gets the unit that suits it" {
@@ -31,4 +33,14 @@ test "steady events are only called a tone if they're fast enough to be one" {
   expect verdict(:tone(14 * day), weekly).reason
     == "One comes about every 14 days, which rings at 110 Hz."
   expect verdict(:tone(100 * day), weekly).name == "A slow ticking"
+}
+
+test "steady events are called a tone just when their pitch can be heard" (
+  pitch: Pitch,
+  octaves: u8,
+) {
+  // The gap is from 1,024 times the typical one down to a 1,024th of it.
+  up = Int(octaves % 21)
+  heard = verdict(:tone(1 << (20 - up)), Scale { typical_gap: 1024, pitch })
+  expect (heard.name == "A steady tone") == (20 * 1024 <= (Int(pitch) << up) <= 20_000 * 1024)
 }
