@@ -52,6 +52,7 @@ pub data Verdict { name: Text, reason: Text }
 
 // Echoes that come more slowly than this many a second are heard one by one.
 const lowest_tone = 20.0
+const highest_tone = 20_000.0
 
 pub fn verdict(character: Character, scale: Scale) -> Verdict {
   (name, reason): (Text, Text) = match character {
@@ -69,6 +70,10 @@ pub fn verdict(character: Character, scale: Scale) -> Verdict {
     )
     :tone(gap) if scale.hertz(gap) < lowest_tone =>
       ("A slow ticking", "One comes {how_often(gap)}, which at this scale is too slow for a tone.")
+    :tone(gap) if scale.hertz(gap) > highest_tone => (
+      "Too high to hear",
+      "One comes {how_often(gap)}, which at this scale is {frequency(scale.hertz(gap))}.",
+    )
     :tone(gap) => (
       "A steady tone",
       "One comes about {how_often(gap)}, which rings at {frequency(scale.hertz(gap))}.",
