@@ -86,6 +86,20 @@ const tests = {
       { at: 5 * rate + notice, samples: sound.slice(3 * rate) },
     ])
   },
+
+  async "after a stall the seconds that are left aren't all made at once"(studio) {
+    await studio.click("Clap")
+    await studio.wait(8000, { isStalled: true })
+    await studio.wait(40)
+    assert.equal(Math.floor(await studio.furthestAhead()), 2)
+  },
+
+  async "after a stall the stairs are still lit while the sound goes on"(studio) {
+    await studio.click("Clap")
+    await studio.wait(8000, { isStalled: true })
+    await studio.wait(1000)
+    assert.notEqual(await studio.lit(), null)
+  },
 }
 
 await withSite(process.env.SITE, async (open) => {

@@ -35,6 +35,13 @@ export function setUpStudio() {
     }
   }
 
+  let furthestAhead = 0
+  const startAt = AudioBufferSourceNode.prototype.start
+  AudioBufferSourceNode.prototype.start = function (time) {
+    furthestAhead = Math.max(furthestAhead, time - audio.currentTime)
+    startAt.call(this, time)
+  }
+
   let savedFile
   const addressOf = URL.createObjectURL
   URL.createObjectURL = (file) => addressOf((savedFile = file))
@@ -75,6 +82,17 @@ export function setUpStudio() {
         for (const [id, { run, due }] of [...timers]) if (due <= now && timers.delete(id)) run()
         await settle()
       }
+    },
+
+    // The most seconds that any piece of sound has had to wait for its turn.
+    furthestAhead: () => furthestAhead,
+
+    // How much of the stairway is lit, from 0 to 1, or null if the picture is at rest.
+    async lit() {
+      for (let frame = 0; frame < 3; frame++) await new Promise(requestAnimationFrame)
+      const front = document.querySelector("#answered rect")?.getAttribute("width")
+      const [foot, head] = [...document.querySelectorAll(".dates text")].map((it) => it.getAttribute("x"))
+      return front ? (front - foot) / (head - foot) : null
     },
 
     // These two give samples of 16 bits.
