@@ -102,6 +102,24 @@ const tests = {
   },
 }
 
+// However long a stall is, the page keeps step with what's heard, and stays just ahead of it.
+for (const before of [0, 1480]) {
+  for (const stall of [1000, 3520, 4960, 9000]) {
+    tests[`the page keeps step after a stall of ${stall} ms at ${before}`] = async (studio, sound) => {
+      await studio.click("Clap")
+      await studio.wait(before)
+      await studio.wait(stall, { isStalled: true })
+      await studio.wait(1000)
+
+      // The speaker had the second that was playing, and two more.
+      const heard = Math.min((before + stall) / 1000, Math.floor(before / 1000) + 3) + 1
+      const shown = 0.4 + (await studio.lit()) * (sound.length / rate - 0.4)
+      assert.ok(Math.abs(shown - heard) < 0.1, `${shown} s are shown, and ${heard} s heard`)
+      assert.ok((await studio.furthestAhead()) < 2.1, "the sound was made too far ahead")
+    }
+  }
+}
+
 await withSite(process.env.SITE, async (open) => {
   for (const [title, test] of Object.entries(tests)) {
     // Each call of this studio is passed on to the one in the page.
