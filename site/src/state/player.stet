@@ -9,7 +9,8 @@ import ./echoes
 pub var is_mute = false
 pub live is_playing = play.running
 
-// When the latest sound began, and how long it is. This outlasts it while the picture fades.
+// When the latest sound began, plus any time that it was put off by, and how long it is. This
+// outlasts it while the picture fades.
 data Timing { start: MonotonicTime, seconds: F64 }
 
 var timing: Timing? = none
@@ -98,20 +99,19 @@ fn perform(sound: Sound, is_shown: Bool) {
   Speaker.hush()
   is_ready = await Speaker.wake() is :ready
   @is_mute = not is_ready
-  start = Clock.monotonic()
-  if is_shown { @timing = Timing { start, seconds: sound.seconds() } }
-
-  // If the page stalls for longer than the lead, the speaker puts off the rest by this much.
-  var overdue = 0s
+  var start = Clock.monotonic()
   for second in 0..sound.length().ceil_div(sample_rate) {
     invariant Speaker.queue.calls.size == if is_ready { second } else { 0 }
 
     await sleep_until(start + 1s * second - lead)
-    overdue = max(overdue, Clock.monotonic() - (start + 1s * second))
+
+    // If the page stalls for longer than the lead, the speaker puts off the rest, and so does this.
+    start = max(start, Clock.monotonic() - 1s * second)
+    if is_shown { @timing = Timing { start, seconds: sound.seconds() } }
     if is_ready { Speaker.queue(second, sound.second(second)) }
   }
 
-  await sleep_until(start + overdue + Duration.from_ms(sound.length() / (sample_rate / 1000)))
+  await sleep_until(start + Duration.from_ms(sound.length() / (sample_rate / 1000)))
 }
 
 fn sleep_until(time: MonotonicTime) {
