@@ -259,18 +259,21 @@ fn instants(line: Str) -> List<Int> {
   read_text(line, Choices {}).events.map(event => Int(event.at))
 }
 
-test "the forms that README.md leaves out are read as it says" {
-  day = Date { year: 2026, month: 3, day: 4 }
-  for line in [
-    "2026-03-04 6.30 pm",
+test "a time isn't lost to the punctuation or the weekday beside it" {
+  line = each(
     "2026-03-04 - 18:30",
     "2026-03-04_18:30:00",
     "04/Mar/2026:18:30:00",
     "18:30, Wednesday 4 March 2026",
-  ] {
-    expect instants(line) == [instant(day, 0, 0, 0)]
-  }
+    "\"2026-03-04\",\"18:30\"",
+    "6:30 PM · Mar 4, 2026",
+  )
+  expect instants(line) == [instant(Date { year: 2026, month: 3, day: 4 }, 18, 30, 0)]
+}
 
+test "the forms that README.md leaves out are read as it says" {
+  day = Date { year: 2026, month: 3, day: 4 }
+  expect instants("2026-03-04 6.30 pm") == [instant(day, 0, 0, 0)]
   for line in ["2026-03-04 18:30:00 EST", "2026-03-04 18:30:00 GMT+2", "2026-03-04 18:30 +0200"] {
     expect instants(line) == [instant(day, 18, 30, 0)]
   }
