@@ -271,6 +271,29 @@ test "a time isn't lost to the punctuation or the weekday beside it" {
   expect instants(line) == [instant(Date { year: 2026, month: 3, day: 4 }, 18, 30, 0)]
 }
 
+const marks = [
+  " ", "\t", ",", ";", ":", "|", "_", "-", "–", "—", "·", "@", "\"", "(", ")", "[", "]",
+]
+
+test "a date and its time are one event, whatever marks or weekday are between them" (
+  day: Day,
+  form: DayForm,
+  at: TimeOfDay,
+  dial: Dial,
+  choices: List<u8>,
+) {
+  drawn = choices.map(choice => marks[choice % marks.size]).join("")
+  between = each("{drawn} ", "{drawn}|", " Wed{drawn} ", " {drawn}Sunday, ")
+  (date, clock) = (day_text(day, form), time_text(at.hour, ":{at.minute.zero_pad(2)}", dial))
+  expected = instant(day, at.hour, at.minute, 0)
+  for event in ["{date}{between}{clock}", "{clock}{between}{date}"] {
+    expect heard("{event} tea") == [(expected, "tea")]
+
+    // Neither of two events on a line takes the other's time.
+    expect instants("{event}{each(" - ", "; ")}{event}") == [expected, expected]
+  }
+}
+
 test "the forms that README.md leaves out are read as it says" {
   day = Date { year: 2026, month: 3, day: 4 }
   expect instants("2026-03-04 6.30 pm") == [instant(day, 0, 0, 0)]
