@@ -12,7 +12,7 @@ pub fn find_dates(text: Str) -> List<Found> {
 
   var found = List<Found>(), line = Scanner { text }
   while not line.is_done() {
-    if (date_at(line) else time_then_date(line)) is some(next) {
+    if (date_then_time(line) else time_then_date(line)) is some(next) {
       line.at = next.end
       found.push(next)
     } else {
@@ -30,11 +30,36 @@ fn date_at(line: Scanner) -> Found? {
   for form in Form.all {
     var ahead = copy line
     var date = read_form(edit ahead, form) else continue
-    if date.precision is :day and date.clock is none { date.clock = clock_after(date, edit ahead) }
+    if date.lacks_time() { date.clock = clock_after(date, edit ahead) }
     return Found { date, start: line.at, end: ahead.at }
   }
 
   none
+}
+
+// Reads a date, with a time that may be further off, as in 2021-03-04 - 18:30. This isn't part of
+// date_at, so that in "6pm, 4 March 2021 - 7pm, 5 March 2021" each date keeps the time before it.
+fn date_then_time(line: Scanner) -> Found? {
+  found = try date_at(line)
+  if not found.date.lacks_time() { return found }
+  var ahead = Scanner { ..line, at: found.end }
+  skip_between(edit ahead)
+  clock = read_clock(edit ahead) else return found
+  ahead.mark(")")
+  Found { date: Written { ..found.date, clock }, start: found.start, end: ahead.at }
+}
+
+const weekdays: [Str; 14] = [
+  "monday", "tuesday", "wednesday", "thursday", "friday", "saturday", "sunday",
+  "mon", "tue", "wed", "thu", "fri", "sat", "sun",
+]
+
+// Passes over what may stand between a date and its time.
+fn skip_between(edit line: Scanner) {
+  loop {
+    line.skip(" \t,;:|_-@\"()[]")
+    if not (line.symbol(["–", "—", "·"]) or line.word(weekdays) or line.word(["on"])) { return }
+  }
 }
 
 // A time that follows any other byte is likely the end of something else, such as a range or a
@@ -47,10 +72,9 @@ fn time_then_date(line: Scanner) -> Found? {
   if line.at > 0 and not before_a_time.has(line.text.bytes[line.at - 1]) { return none }
   var ahead = copy line
   clock = try read_clock(edit ahead)
-  ahead.skip(", \t")
-  if ahead.word(["on"]) { ahead.skip(" ") }
+  skip_between(edit ahead)
   found = try date_at(ahead)
-  if found.date.precision is not :day or found.date.clock is not none { return none }
+  if not found.date.lacks_time() { return none }
   Found { date: Written { ..found.date, clock }, start: line.at, end: found.end }
 }
 

@@ -44,6 +44,13 @@ pub fn Scanner.mark(edit self, marks: Str) -> ignorable u8? {
   found
 }
 
+// Reads one of these, which unlike a mark may be more than a byte.
+pub fn Scanner.symbol(edit self, symbols: [Str]) -> Bool {
+  found = symbols.first_where(it => @text.bytes[@at..].starts_with(it)) else return false
+  @at += found.size
+  true
+}
+
 pub fn Scanner.skip(edit self, marks: Str) {
   while @mark(marks) is not none {}
 }

@@ -19,6 +19,9 @@ pub data Written {
   clock: WallClock? = none,
 }
 
+// Only a date with a day can have a time.
+pub fn Written.lacks_time(self) -> Bool { @precision is :day and @clock is none }
+
 pub fn Written.in_order(self, order: Order) -> Written {
   if not @is_ambiguous or order is :day_first { return self }
   Written { ..self, day: @month, month: @day }
