@@ -294,9 +294,15 @@ test "a date and its time are one event, whatever marks or weekday are between t
   }
 }
 
+test "a dot may stand for the colon before am or pm, but not in any other number" {
+  day = Date { year: 2026, month: 3, day: 4 }
+  expect heard("2026-03-04 6.30 pm") == [(instant(day, 18, 30, 0), "")]
+  note = each("6.30", "6.30 km", "6.30 amps", "6.3 pm", "6.75 pm", "6.300 pm")
+  expect heard("2026-03-04 {note}") == [(instant(day, 0, 0, 0), note)]
+}
+
 test "the forms that README.md leaves out are read as it says" {
   day = Date { year: 2026, month: 3, day: 4 }
-  expect instants("2026-03-04 6.30 pm") == [instant(day, 0, 0, 0)]
   for line in ["2026-03-04 18:30:00 EST", "2026-03-04 18:30:00 GMT+2", "2026-03-04 18:30 +0200"] {
     expect instants(line) == [instant(day, 18, 30, 0)]
   }
