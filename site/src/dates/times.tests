@@ -70,6 +70,8 @@ test "a time after its date is heard as it's written" (
   if dial is :twelve_hours(_, _) {
     expect heard("{start}{time_text(at.hour, "", dial)} tea")
       == [(instant(day, at.hour, 0, 0), "tea")]
+    expect heard("{start}{time_text(at.hour, ".{minute}", dial)} tea")
+      == [(instant(day, at.hour, at.minute, 0), "tea")]
   }
 }
 
@@ -87,11 +89,13 @@ test "a time before its date is heard as it's written" (
     == [(instant(day, at.hour, at.minute, 0), "tea")]
   if dial is :twelve_hours(_, _) {
     expect heard("{time_text(at.hour, "", dial)}{date}") == [(instant(day, at.hour, 0, 0), "")]
+    expect heard("{time_text(at.hour, ".{minute}", dial)}{date}")
+      == [(instant(day, at.hour, at.minute, 0), "")]
   }
 }
 
 test "the end of something else isn't the time of the date after it" (day: Day, form: DayForm) {
-  note = each("45:12:15", "10:00-11:00", "14:05+01:00", "6.10 pm", "v2:30", "45:30", "18:30 tea")
+  note = each("45:12:15", "10:00-11:00", "14:05+01:00", "6.3 pm", "v2:30", "45:30", "18:30 tea")
   expect heard("{note}, {day_text(day, form)}") == [(instant(day, 0, 0, 0), note)]
 }
 
