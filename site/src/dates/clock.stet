@@ -12,7 +12,7 @@ pub fn read_clock(edit line: Scanner) -> WallClock? {
   ahead.skip(", \t")
   if ahead.word(["at"]) { ahead.skip(" ") }
   hour = try ahead.sized_number(1, 2)
-  minute = read_sixtieths(edit ahead)
+  minute = read_sixtieths(edit ahead) else read_dotted_minute(edit ahead)
   second = read_sixtieths(edit ahead)
   if second is not none and ahead.mark(".") is not none { _ = ahead.number() }
   half = read_half_of_day(edit ahead)
@@ -55,6 +55,16 @@ fn read_sixtieths(edit line: Scanner, after: Str = ":") -> Int? {
   value = try ahead.sized_number(2, 2)
   line.at = ahead.at
   value
+}
+
+// Reads the ".30" of "6.30 pm". Without am or pm, that's more likely a price or a distance.
+fn read_dotted_minute(edit line: Scanner) -> Int? {
+  var ahead = copy line
+  minute = try read_sixtieths(edit ahead, after: ".")
+  end = ahead.at
+  if read_half_of_day(edit ahead) is none { return none }
+  line.at = end
+  minute
 }
 
 // Gives the hour at which that half of the day starts.
