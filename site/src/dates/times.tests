@@ -305,6 +305,11 @@ test "a dot may stand for the colon before am or pm, but not in any other number
   expect heard("2026-03-04 {note}") == [(instant(day, 0, 0, 0), note)]
 }
 
+test "what the date command prints is a day and a time, and not only a year" {
+  expect heard("Wed Mar  4 18:30:00 EST 2026")
+    == [(instant(Date { year: 2026, month: 3, day: 4 }, 18, 30, 0), "Wed")]
+}
+
 test "the forms that README.md leaves out are read as it says" {
   day = Date { year: 2026, month: 3, day: 4 }
   for line in ["2026-03-04 18:30:00 EST", "2026-03-04 18:30:00 GMT+2", "2026-03-04 18:30 +0200"] {
@@ -312,5 +317,4 @@ test "the forms that README.md leaves out are read as it says" {
   }
 
   expect instants("2026-03-04-14-05-09").size == 2
-  expect read_text("Wed Mar 4 18:30:00 EST 2026", Choices {}).has_only_years
 }
