@@ -310,6 +310,22 @@ test "what the date command prints is a day and a time, and not only a year" {
     == [(instant(Date { year: 2026, month: 3, day: 4 }, 18, 30, 0), "Wed")]
 }
 
+test "a zone's name is passed over, before the year or after it" (
+  day: Day,
+  at: TimeOfDay,
+  dial: Dial,
+) {
+  clock = time_text(at.hour, ":{at.minute.zero_pad(2)}:{at.second.zero_pad(2)}", dial)
+  named = "{clock} {each("EST", "CEST", "MSK", "WITA", "AEDT", "NZDT", "ACWST")}"
+  month = time.month_names[day.month - 1].first_bytes(3)
+  for line in ["{month} {day.day} {named} {day.year}", "{day} {named}"] {
+    expect instants(line) == [instant(day, at.hour, at.minute, at.second)]
+  }
+
+  // Any other word parts a day from the number after it.
+  expect read_text("{month} {day.day} {clock} walked {day.year}", Choices {}).has_only_years
+}
+
 test "the forms that README.md leaves out are read as it says" {
   day = Date { year: 2026, month: 3, day: 4 }
   for line in ["2026-03-04 18:30:00 EST", "2026-03-04 18:30:00 GMT+2", "2026-03-04 18:30 +0200"] {
