@@ -102,3 +102,12 @@ pub fn read_zone(edit line: Scanner) -> Int? {
   line.at = ahead.at
   sign * (hours * 60 + minutes)
 }
+
+const capitals = ascii_set_where(c => c is 'A'..='Z')
+
+// Passes over a name such as " EST". Some stand for several zones, so none of them moves a time.
+pub fn skip_zone_name(edit line: Scanner) {
+  line.skip(" ")
+  end = line.text.bytes.skip(line.at, capitals)
+  if 3 <= end - line.at <= 5 { line.at = end }
+}

@@ -1,6 +1,6 @@
 // Finds the dates in one line, in the forms that people and programs write them.
 import time
-import ./clock { WallClock, read_clock, read_file_clock, read_zone }
+import ./clock { WallClock, read_clock, read_file_clock, read_zone, skip_zone_name }
 import ./scanner { Scanner }
 import ./written { Written }
 
@@ -136,12 +136,14 @@ fn day_then_month(edit line: Scanner) -> Written? {
   Written { year: full_year(try line.sized_number(2, 2)), month, day, has_short_year: true }
 }
 
-// Reads March 4th, 2021, or Mar 4 14:05:09 2021 as git writes it.
+// Reads March 4th, 2021, or Mar 4 14:05:09 2021 as git writes it. The date command puts a zone's
+// name before that year.
 fn month_then_day(edit line: Scanner) -> Written? {
   month = try read_month(edit line)
   line.skip("-/. ")
   day = try read_day(edit line)
   var clock = read_clock(edit line)
+  if clock is not none { skip_zone_name(edit line) }
   line.skip("-/, ")
   year = try line.sized_number(4, 4)
   if edit clock is some(it) and read_zone(edit line) is some(minutes) { it.zone_minutes = minutes }
