@@ -326,9 +326,14 @@ test "a zone's name is passed over, before the year or after it" (
   expect read_text("{month} {day.day} {clock} walked {day.year}", Choices {}).has_only_years
 }
 
+test "a zone counts without seconds before it, and with one digit after GMT" {
+  line = each("4 Mar 2026 18:30 +0200", "2026-03-04 18:30:00 GMT+2")
+  expect heard(line) == [(instant(Date { year: 2026, month: 3, day: 4 }, 16, 30, 0), "")]
+}
+
 test "the forms that README.md leaves out are read as it says" {
   day = Date { year: 2026, month: 3, day: 4 }
-  for line in ["2026-03-04 18:30:00 EST", "2026-03-04 18:30:00 GMT+2", "2026-03-04 18:30 +0200"] {
+  for line in ["2026-03-04 18:30:00 EST", "2026-03-04 18:30+02:00", "2026-03-04 18:30:00 +2"] {
     expect instants(line) == [instant(day, 18, 30, 0)]
   }
 
