@@ -331,6 +331,30 @@ test "a zone counts without seconds before it, and with one digit after GMT" {
   expect heard(line) == [(instant(Date { year: 2026, month: 3, day: 4 }, 16, 30, 0), "")]
 }
 
+test "a zone that can't be anything else counts, with seconds or without" (
+  day: Day,
+  at: TimeOfDay,
+  dial: Dial,
+  zone: Zone,
+) {
+  second = each(0, Int(at.second))
+  seconds = if second == 0 { "" } else { ":{second.zero_pad(2)}" }
+  clock = time_text(at.hour, ":{at.minute.zero_pad(2)}{seconds}", dial)
+  minutes = if zone.minutes == 0 { "" } else { ":{zone.minutes.zero_pad(2)}" }
+  short = "{if zone.is_west { "-" } else { "+" }}{zone.hours}{minutes}"
+  for offset in [Zone { ..zone, form: :packed }.text(), "UTC{zone.text()}", "GMT{short}"] {
+    for line in ["{day} {clock} {offset}", "{clock} {offset} {day}"] {
+      expect_heard_at(line, zone.instant(instant(day, at.hour, at.minute, second)))
+    }
+  }
+}
+
+test "without seconds, what could be a range or a note isn't a zone" (day: Day, at: TimeOfDay) {
+  rest = each("-11:00", " -11:00", "-1100", " - 1100", " +12 points", " GMT -5 degrees", " Z +01")
+  expect instants("{day} {at.hour}:{at.minute.zero_pad(2)}{rest}")
+    == [instant(day, at.hour, at.minute, 0)]
+}
+
 test "the forms that README.md leaves out are read as it says" {
   day = Date { year: 2026, month: 3, day: 4 }
   for line in ["2026-03-04 18:30:00 EST", "2026-03-04 18:30+02:00", "2026-03-04 18:30:00 +2"] {
