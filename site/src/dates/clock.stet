@@ -20,8 +20,9 @@ pub fn read_clock(edit line: Scanner) -> WallClock? {
 
   time = try TimeOfDay.of(full_hour(hour, half), minute else 0, second else 0)
 
-  // In "10:00-11:00" the second half is no time zone, so only a full timestamp can have one.
-  zone_minutes = if is_timestamp or second is not none { read_zone(edit ahead) } else { none }
+  // In "10:00-11:00" the second half is no time zone, so only a full timestamp can have just any.
+  may_have_zone = is_timestamp or second is not none or is_surely_zone(ahead)
+  zone_minutes = if may_have_zone { read_zone(edit ahead) } else { none }
   line.at = ahead.at
   WallClock { time, zone_minutes: zone_minutes else 0 }
 }
@@ -86,16 +87,24 @@ fn read_dotted_half(edit line: Scanner) -> Int? {
   half
 }
 
-// Reads a zone such as "Z", " -0800" or "+05:30", in minutes east of UTC.
+// Whether what comes next starts as " GMT" or " -0800" does, and so isn't the end of a range.
+fn is_surely_zone(line: Scanner) -> Bool {
+  var ahead = copy line
+  if ahead.mark(" ") is none { return false }
+  ahead.word(["utc", "gmt"]) or (ahead.mark("+-") is not none and ahead.number()?.digits == 4)
+}
+
+// Reads a zone such as "Z", " -0800", "+05:30" or " GMT+2", in minutes east of UTC.
 pub fn read_zone(edit line: Scanner) -> Int? {
   var ahead = copy line
   ahead.skip(" ")
-  if ahead.word(["z", "utc", "gmt"]) { line.at = ahead.at }
+  is_named = ahead.word(["z", "utc", "gmt"])
+  if is_named { line.at = ahead.at }
   sign = if (try ahead.mark("+-")) == '+' { 1 } else { -1 }
   (hours, minutes) = if ahead.sized_number(4, 4) is some(packed) {
     (packed / 100, packed % 100)
   } else {
-    (try ahead.sized_number(2, 2), read_sixtieths(edit ahead) else 0)
+    (try ahead.sized_number(if is_named { 1 } else { 2 }, 2), read_sixtieths(edit ahead) else 0)
   }
 
   if hours > 14 or minutes > 59 or ahead.is_joined_ahead() { return none }
