@@ -144,3 +144,8 @@ test "a time before a date is that date's, unless it has another or no day" {
   // Between two dates, a time goes with the first.
   expect whens("2026-03-04 18:30, 2026-03-05") == ["4 Mar 2026, 18:30", "5 Mar 2026"]
 }
+
+test "an IP address in a web server's log isn't a date" {
+  log = "172.16.10.11 - - [04/Mar/2026:18:30:00 +0000] GET /\n2026-03-05 login from 10.10.20.15"
+  expect whens(log) == ["4 Mar 2026, 18:30", "5 Mar 2026"]
+}
