@@ -67,6 +67,8 @@ type Note =
   | fraction(Small, Small)
   | version(Small, Small)
   | serial(u64)
+  | address(u8, Small, Small, Small)
+  | phone(Small, Small, Small, Small)
 
 fn Note.text(self) -> Text {
   match self {
@@ -80,6 +82,8 @@ fn Note.text(self) -> Text {
     :fraction(part, whole) => "{part}/{whole} done"
     :version(minor, patch) => "v1.{minor}.{patch}"
     :serial(number) => "#{number}"
+    :address(a, b, c, d) => "from {a}.{b}.{c}.{d}"
+    :phone(a, b, c, d) => "tel 06.{[a, b, c, d].map(pair => pair.zero_pad(2)).join(".")}"
   }
 }
 
