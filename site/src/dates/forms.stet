@@ -96,6 +96,7 @@ fn read_form(edit line: Scanner, form: Form) -> Written? {
 
 // Reads 2021-03-04, 3/4/2021, 03.04.21, 2021-03 or 3/2021.
 fn numbers(edit line: Scanner) -> Written? {
+  follows_dotted_number = line.text.bytes[..line.at] is [.., '0'..='9', '.']
   first = try line.number()
   separator = "{Char(try line.mark("-/."))}"
   second = try line.number()
@@ -105,18 +106,23 @@ fn numbers(edit line: Scanner) -> Written? {
     none
   }
 
+  // With dots, a short date is more likely a version unless it's written in full, and more likely
+  // part of an address or a phone number if the numbers go on.
+  goes_on = follows_dotted_number or line.text.bytes[line.at..] is ['.', '0'..='9', ..]
+  may_be_short = separator != "." or (first.digits + second.digits == 4 and not goes_on)
+
   (a, b, c) = (first.value, second.value, third?.value else 0)
   match (first.digits, second.digits, third?.digits else 0) {
     (4, 1 | 2, 1 | 2) => Written { year: a, month: b, day: c }
     (1 | 2, 1 | 2, 4) => Written { year: c, month: b, day: a, is_ambiguous: true }
-    // With dots, a short date is more likely a version, and two numbers are more likely a price.
-    (1 | 2, 1 | 2, 2) if separator != "." or first.digits + second.digits == 4 => Written {
+    (1 | 2, 1 | 2, 2) if may_be_short => Written {
       year: full_year(c),
       month: b,
       day: a,
       is_ambiguous: true,
       has_short_year: true,
     }
+    // Two numbers with a dot are more likely a price.
     (4, 2, 0) if separator != "." => Written { year: a, month: b, precision: :month }
     (1 | 2, 4, 0) if separator == "/" => Written { year: b, month: a, precision: :month }
     else => none
