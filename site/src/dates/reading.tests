@@ -149,3 +149,8 @@ test "an IP address in a web server's log isn't a date" {
   log = "172.16.10.11 - - [04/Mar/2026:18:30:00 +0000] GET /\n2026-03-05 login from 10.10.20.15"
   expect whens(log) == ["4 Mar 2026, 18:30", "5 Mar 2026"]
 }
+
+test "a code that's no date in either order doesn't turn the list's dates round" {
+  expect whens("3/4/2026 sort code 40-11-22\n3/5/2026", Choices { usual_order: :month_first })
+    == ["4 Mar 2026", "5 Mar 2026"]
+}
