@@ -154,3 +154,21 @@ test "a code that's no date in either order doesn't turn the list's dates round"
   expect whens("3/4/2026 sort code 40-11-22\n3/5/2026", Choices { usual_order: :month_first })
     == ["4 Mar 2026", "5 Mar 2026"]
 }
+
+type TwoDigits = Int where 0 <= it <= 99
+
+test "numbers settle the order only if they could be a day and a month in just one" (
+  first: TwoDigits,
+  second: TwoDigits,
+  usual_order: Order,
+) {
+  fits_day_first = time.Date.of(2026, second, 1) is not none and 1 <= first <= 31
+  fits_month_first = time.Date.of(2026, first, 1) is not none and 1 <= second <= 31
+  expected: Order = match (fits_day_first, fits_month_first) {
+    (true, false) => :day_first
+    (false, true) => :month_first
+    else => usual_order
+  }
+
+  expect read_text("3/4/2026\n{first}-{second}-22", Choices { usual_order }).order == expected
+}
