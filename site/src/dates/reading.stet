@@ -85,10 +85,12 @@ fn with_plain_spaces(text: Str) -> Text {
 
 fn is_year(found: Found) -> Bool { found.date.precision is :year }
 
-// A number above 12 can only be a day.
+// A number from 13 to 31 can only be a day, so beside a month it tells which comes first.
+fn tells_order(day: Int, month: Int) -> Bool { 13 <= day <= 31 and 1 <= month <= 12 }
+
 fn likely_order(dates: [Found]) -> Order? {
-  days_first = dates.count(it => it.date.is_ambiguous and it.date.day > 12)
-  days_second = dates.count(it => it.date.is_ambiguous and it.date.month > 12)
+  days_first = dates.count(it => it.date.is_ambiguous and tells_order(it.date.day, it.date.month))
+  days_second = dates.count(it => it.date.is_ambiguous and tells_order(it.date.month, it.date.day))
   if days_first == days_second { return none }
   if days_first > days_second { :day_first } else { :month_first }
 }
