@@ -91,7 +91,11 @@ fn perform(sound: Sound, is_shown: Bool) {
     Speaker.hush called and second == Speaker.queue.calls.size and sound.has_second(second, samples)
   }
 
-  // Unless it's stopped, a speaker that works gets all of them.
+  // It isn't hushed again partway, which would silence the rest.
+  claim Speaker.hush.calls.size <= 1
+
+  // Unless it's stopped, the speaker is tried, and one that works gets all of them.
+  claim if succeeds { Speaker.wake called }
   claim if succeeds and Speaker.wake returned :ready {
     Speaker.queue.calls.size * sample_rate >= sound.end()
   }
