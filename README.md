@@ -6,17 +6,37 @@ bursts as a rattle. The sound is all synthesized in the page, and your dates sta
 
     stet run --watch    # serves it at http://127.0.0.1:8080, with Node 22.15 or later
     stet prove          # proves the claims
-    stet test           # runs the tests, which need Chromium. --scripts adds the speaker's
+    stet test           # runs the tests, which need Chromium. --scripts adds those in site/test
     stet release        # writes the site to site/dist
 
 It's written in Stet, whose pages are experimental. It has only been tried in Chromium.
+
+## Questions for the owner
+
+1. **Should a replaced list be kept?** A paste outside the field, an opened file or one key typed in
+   an example takes the place of your own list. Undo is offered for 20 seconds, and not after a
+   reload. The page could save the last list too, but that would keep dates that you meant to clear.
+2. **Should fractions of a second count?** They're dropped, so beats 1.5 seconds apart are a buzz and
+   not a tone. If they counted, a daily batch of rows that are milliseconds apart would set the
+   typical gap, and play for hours where it's now a tone.
+3. **Should `2026-03-04-14-05-09` be one event?** By your rule for a file's time it's two, and the
+   second is in 2009. Letting a hyphen come between would misread a range such as
+   `2026-03-04-09-03-26`.
+4. **Should `EST` and other names move a time?** They don't, so a list that mixes them can be hours
+   out. Some stand for several zones, and a daily habit would jump an hour twice a year.
+5. **Should `6:30-7:30 pm` start in the evening?** It starts at 06:30. The start could borrow the
+   end's am or pm.
+6. **Should the scale keep the evened stairway in hearing too?** It follows only your typical gap, so
+   the evened one can be too slow or too high for a tone, and its card says so. One scale can't
+   always fit both.
+7. **Should several dropped files be joined?** Only the first is opened, with no warning.
 
 ## Using it
 
 - **Pick an example, or give your own dates** by typing, pasting or dropping a text file. They can
   be written as `2026-03-04`, `4 March 2026`, `Mar 4, 2026 at 6pm`, `3/4/26`, `March 2026`, a
-  timestamp, a Unix time, or a file's name such as `Screenshot 2026-03-04 at 14.05.09.png`. The
-  rest of a line is kept as a note.
+  timestamp, or a file's name such as `Screenshot 2026-03-04 at 14.05.09.png`. The rest of a line
+  is kept as a note. A Unix time of 10 or 13 digits is read if it's alone on its line.
 - **Clap.** Each star is the pitch of the gap below it. Point at a step, or use the arrow keys, to
   see which event it is.
 - **Compare** with the *evened* stairway, which has equal gaps, and the *shuffled* one, which has
@@ -25,39 +45,43 @@ It's written in Stet, whose pages are experimental. It has only been tried in Ch
 
 ## Where the brief was open
 
-- "The exact list of gaps" in a shuffle is taken to mean the same gaps, each as many times, in any
-  order. Gaps of zero are shuffled like the rest.
+- "The exact list of gaps" in a shuffle is taken to mean the same gaps, each as many times, in
+  another order if there is one. Gaps of zero are shuffled like the rest.
 - "The typical gap" is the median of the gaps that aren't zero, or the longer of the middle two.
 - Keeping that gap audible can make a lopsided list play for hours. Nothing is dropped or squeezed
   to prevent it. The page points out a silence of over ten seconds, and has a Stop button.
 
 ## Which times are read
 
-One date with its time is one event, at the time that's written, in these forms. The date has to
+One date with its time is one event, at the second that's written, in these forms. The date has to
 have a day.
 
 | Form | Examples |
 |-|-|
-| A time after the date, past spaces, commas, tabs, "at" or a `T` | `4 March 2026, 18:30`, `Mar 4, 2026 at 6pm`, `2026-03-04T18:30:00.250` |
-| A time before the date, past spaces, commas, tabs or "on" | `6:30 PM, 4 March 2026`, `18:30 on 2026-03-04` |
-| A time between the day and the year | `Mar 4 18:30:00 2026` |
+| A time after the date, which may have "at" or a `T` before it | `Mar 4, 2026 at 6pm`, `2026-03-04 - 18:30`, `2026-03-04T18:30:00.250` |
+| A time before the date | `6:30 PM, 4 March 2026`, `18:30 on Wednesday 2026-03-04` |
+| A time between the day and the year | `Mar 4 18:30:00 2026`, `Mar 4 18:30:00 EST 2026` |
 | A file's time, by the rule below | `2026-03-04 at 18.30.00`, `2026-03-04T18-30-00` |
 | A zone after seconds, in a `T` timestamp, or after a year that follows the time | `Z`, `UTC`, `-0800`, `+05:30`, `+02`, `GMT+0100` |
+| A zone after any time but a file's, past one space | `-0800`, `UTC+05:30`, `GMT+2` |
 
-Apart from a file's, a time needs a colon, or am or pm. One before a date has to start the
-line, or follow a space, a tab or one of `,;|(["`. A time between two dates goes with the first, and
-a date with a time on both sides takes the one after it.
+Spaces, tabs, a weekday, "on" and any of `,;:|_-–—·@"()[]` may come between a date and the time
+before or after it. Apart from a file's, a time needs a colon, or am or pm as in `6.30 pm`. One
+before a date has to start the line, or follow a space, a tab or one of `,;|(["`. A date with a time
+on both sides takes the one after it, if only spaces, commas, tabs, "at" or a `T` come between, and
+otherwise the one before. Apart from that, a time between two dates goes with the first.
 
 Other forms aren't understood, and most give no warning. Point at a step to see how it was read.
 
-- The date counts from midnight in `2026-03-04 6.30 pm`, `2026-03-04 - 18:30`,
-  `2026-03-04_18:30:00`, `04/Mar/2026:18:30:00` and `18:30, Wednesday 4 March 2026`.
-- The zone is ignored in `18:30:00 EST`, `18:30:00 GMT+2` and `2026-03-04 18:30 +0200`.
-- `2026-03-04-14-05-09` is two dates, and `Wed Mar 4 18:30:00 EST 2026` is only a year.
+- The date counts from midnight in `2026-03-04 18.30`, `2026-03-04T183000Z` and
+  `18:30:00 EST, 2026-03-04`.
+- The zone is ignored in `18:30:00 EST`, `18:30:00 +2` and `2026-03-04 18:30+02:00`.
 
 A number in a note is taken for part of the date if it's written just as that part would be. So
-`chapter 12 March 2026` is on the twelfth, `14:05:09 -12 degrees` has a zone, and a run of `23:45`
-beside a date is a time of day. A comma settles the first two, and a word between settles the last.
+`chapter 12 March 2026` is on the twelfth, `14:05:09 -12 degrees` and `14:05 +1000 steps` have a
+zone, and a run of `23:45` beside a date is a time of day. A comma settles all but the last, and a
+word between settles that. A code such as `20-10-12` or `2011-12` is a date of its own, but no part
+of an IP address is.
 
 ### A time, or a short date?
 
@@ -91,15 +115,18 @@ panics.
   turns an echo down to zero, and the sound lasts until its last echo is over.
 - **Nothing clips.** No sample goes past 0.901 of what a speaker takes. A pile of echoes is turned
   down just enough to fit the highest peak that the compared sounds really have.
-- **A shuffle keeps every gap, and the span.** Evening keeps the span and the number of steps, and
-  its gaps differ by a millisecond at most.
+- **A shuffle keeps every gap, and the span.** It's in a new order unless all the gaps are equal,
+  because it's drawn again until it is.
+- **Evening keeps the span and the number of steps.** Each step is within a millisecond of its even
+  place.
 - **The typical gap is in hearing range.** It's a median of the listener's gaps that aren't zero.
   At any scale that the page can have, the two delays on either side of such a gap are from 1/20,000
   to 1/20 of a second apart, in the listener's stairway and the shuffled one. The evened stairway's
   gap is the mean, which a lopsided list can put out of hearing.
 - **The three stairways share one scale and one loudness,** and their echoes start and end together.
-- **The blind test has one right door.** The others have the same gaps in a different order, and
-  all three have one scale, clap, loudness and length.
+- **The blind test has one right door,** and can be drawn whenever the gaps differ. The others have
+  the same gaps in a different order, and all three have one scale, clap, loudness and length. The
+  two wrong doors may be alike.
 - **The player sends each second of a sound once, in order,** and hushes the speaker first. It sends
   them all unless it's stopped or the browser has no sound, and nothing else on the page sends any.
   This one relies on Stet's model of a page, which is experimental.
@@ -116,11 +143,14 @@ These are only tested:
 - That each control plays the sound that it names, at the scale that's shown. Page tests find the
   echoes in the samples that a fake speaker is given.
 - When each second starts, that Stop or another clap silences it, and that a stall loses and
-  overlaps nothing. site/test/speaker.mjs records what Chromium's Web Audio renders, on a clock
-  that it moves itself, and compares every sample with the saved WAV. No test hears a real speaker.
+  overlaps nothing, and holds the picture back too. site/test/speaker.mjs records what Chromium's
+  Web Audio renders, on a clock that it moves itself, and compares every sample with the saved WAV.
+  No test hears a real speaker.
+- That your own list is kept, and that a paste gives its text even if a picture was copied with it.
+  site/test/editing.mjs uses Chromium's own clipboard and undo.
 - That the clap isn't silent, that even steps ring at the stated pitch and quickening ones rise, and
   that the WAV holds the sound that was heard.
-- That shuffles are random, that there's a blind test whenever the gaps differ, and its odds of luck.
+- That shuffles are random, that drawing one comes to an end, and the blind test's odds of luck.
 - The names of the sounds, which are rules of thumb, and every figure, drawing and control.
 
 ## Other things that you might notice
@@ -139,19 +169,19 @@ These are only tested:
   New dates go back to that choice.
 - Far steps are as loud as near ones, and the first always answers 0.4 seconds after the clap. If
   echoes pile up, all three stairways are turned down together.
-- If the browser holds the page up for over two seconds, as it may a hidden tab, the sound pauses
-  and then goes on from where it was.
+- If the browser holds the page up for over two seconds, as it may a hidden tab, the sound and its
+  picture pause, and then go on from where they were.
 - The full moons were calculated, the states' dates are historical, and the other examples are invented.
 
 ## The code
 
 In site/src, rules/ has the stairways and the sound, dates/ reads the text, and picture/ works out
 the drawings. None of them has a var or a view. state/ has the vars, views/ has the markup, and
-speaker.stet talks to Web Audio. site/test has the script that records the speaker, which needs only
-Node and Chromium.
+speaker.stet talks to Web Audio. site/test has the scripts that record the speaker and use the
+clipboard, which need only Node and Chromium.
 
 The page uses Stet's look, icons, dialog, toasts, shortcuts, uploads and code_view's field. It leaves
 tabs, since the three cards have to play again when the chosen one is pressed, and arrow keys
 shouldn't set them off. It leaves tooltips, since the steps are one path and not an element each,
 and zoomable, since a press on the picture is a clap and the whole span is what's heard. It leaves
-extra/undo, since a toast covers the one change that can lose a list.
+extra/undo, since a toast offers to undo each change that replaces a list.

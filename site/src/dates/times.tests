@@ -357,6 +357,11 @@ test "without seconds, what could be a range or a note isn't a zone" (day: Day, 
 
 test "the forms that README.md leaves out are read as it says" {
   day = Date { year: 2026, month: 3, day: 4 }
+  for line in ["2026-03-04 18.30", "2026-03-04T183000Z", "18:30:00 EST, 2026-03-04"] {
+    expect instants(line) == [instant(day, 0, 0, 0)]
+  }
+
+  expect instants("2026-03-04 6:30-7:30 pm") == [instant(day, 6, 30, 0)]
   for line in ["2026-03-04 18:30:00 EST", "2026-03-04 18:30+02:00", "2026-03-04 18:30:00 +2"] {
     expect instants(line) == [instant(day, 18, 30, 0)]
   }
