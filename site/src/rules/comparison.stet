@@ -21,6 +21,9 @@ pub type Comparison {
   claim every a in @evened.gaps {
     every b in @evened.gaps { a - b <= 1 }
   }
+  claim every i in 1..=@yours.gaps.size {
+    0 <= i * @yours.span - @evened.gaps[..i].sum() * @yours.gaps.size < @yours.gaps.size
+  }
   claim @scale.typical_gap == typical_gap(@yours)
 
 pub fn Comparison.new(yours: Stairway, pitch: Pitch, seed: Int) -> Comparison {
