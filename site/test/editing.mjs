@@ -1,6 +1,6 @@
 #!/usr/bin/env node
-// Gives the page Chromium's own editing commands, with a real clipboard. Page tests can only paste
-// plain text, and have no history of edits to undo.
+// Gives the page Chromium's own editing commands, with a real clipboard. A page test can't paste a
+// file or a picture.
 import assert from "node:assert/strict"
 import { withSite } from "./support/chromium.mjs"
 

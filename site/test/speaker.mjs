@@ -105,7 +105,8 @@ const tests = {
 // However long a stall is, the page keeps step with what's heard, and stays just ahead of it.
 for (const before of [0, 1480]) {
   for (const stall of [1000, 3520, 4960, 9000]) {
-    tests[`the page keeps step after a stall of ${stall} ms at ${before}`] = async (studio, sound) => {
+    const title = `the page keeps step after a stall of ${stall} ms at ${before}`
+    tests[title] = async (studio, sound) => {
       await studio.click("Clap")
       await studio.wait(before)
       await studio.wait(stall, { isStalled: true })

@@ -91,7 +91,8 @@ export function setUpStudio() {
     async lit() {
       for (let frame = 0; frame < 3; frame++) await new Promise(requestAnimationFrame)
       const front = document.querySelector("#answered rect")?.getAttribute("width")
-      const [foot, head] = [...document.querySelectorAll(".dates text")].map((it) => it.getAttribute("x"))
+      const ends = [...document.querySelectorAll(".dates text")]
+      const [foot, head] = ends.map((label) => label.getAttribute("x"))
       return front ? (front - foot) / (head - foot) : null
     },
 
