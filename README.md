@@ -16,20 +16,9 @@ It's written in Stet, whose pages are experimental. It has only been tried in Ch
 1. **Should a replaced list be kept?** A paste outside the field, an opened file or one key typed in
    an example takes the place of your own list. Undo is offered for 20 seconds, and not after a
    reload. The page could save the last list too, but that would keep dates that you meant to clear.
-2. **Should fractions of a second count?** They're dropped, so beats 1.5 seconds apart are a buzz and
-   not a tone. If they counted, a daily batch of rows that are milliseconds apart would set the
-   typical gap, and play for hours where it's now a tone.
-3. **Should `2026-03-04-14-05-09` be one event?** By your rule for a file's time it's two, and the
-   second is in 2009. Letting a hyphen come between would misread a range such as
-   `2026-03-04-09-03-26`.
-4. **Should `EST` and other names move a time?** They don't, so a list that mixes them can be hours
-   out. Some stand for several zones, and a daily habit would jump an hour twice a year.
-5. **Should `6:30-7:30 pm` start in the evening?** It starts at 06:30. The start could borrow the
+2. **Should `6:30-7:30 pm` start in the evening?** It starts at 06:30. The start could borrow the
    end's am or pm.
-6. **Should the scale keep the evened stairway in hearing too?** It follows only your typical gap, so
-   the evened one can be too slow or too high for a tone, and its card says so. One scale can't
-   always fit both.
-7. **Should several dropped files be joined?** Only the first is opened, with no warning.
+3. **Should several dropped files be joined?** Only the first is opened, with no warning.
 
 ## Using it
 
@@ -100,6 +89,15 @@ like one.
 
 The rule's limit is that `2026-03-04 09.03.26` is one event, at 09:03:26, even if 9 March was meant.
 A comma or a tab between them makes it two.
+
+## Limits
+
+- **Fractions of a second are dropped,** so beats 1.5 seconds apart are a buzz and not a tone. If they
+  counted, a daily batch of rows that are milliseconds apart would play for hours.
+- **`2026-03-04-14-05-09` is two events,** by the rule for a file's time, and the second is in 2009.
+- **A zone's name such as `EST` moves no time,** so a list that mixes them can be hours out.
+- **The evened stairway may be out of hearing.** The scale follows only your typical gap, so the
+  evened one can be too slow or too high for a tone, and its card says so.
 
 ## The rules, and what's proved
 
