@@ -13,12 +13,9 @@ It's written in Stet, whose pages are experimental. It has only been tried in Ch
 
 ## Questions for the owner
 
-1. **Should a replaced list be kept?** A paste outside the field, an opened file or one key typed in
-   an example takes the place of your own list. Undo is offered for 20 seconds, and not after a
-   reload. The page could save the last list too, but that would keep dates that you meant to clear.
-2. **Should `6:30-7:30 pm` start in the evening?** It starts at 06:30. The start could borrow the
+1. **Should `6:30-7:30 pm` start in the evening?** It starts at 06:30. The start could borrow the
    end's am or pm.
-3. **Should several dropped files be joined?** Only the first is opened, with no warning.
+2. **Should several dropped files be joined?** Only the first is opened, with no warning.
 
 ## Using it
 
@@ -31,6 +28,23 @@ It's written in Stet, whose pages are experimental. It has only been tried in Ch
 - **Compare** with the *evened* stairway, which has equal gaps, and the *shuffled* one, which has
   the same gaps in another order. The slider sets the scale of all three.
 - **Test your ears** by picking the real stairway from two shuffles, or **save the sound** as a WAV.
+
+## Earlier lists
+
+When a paste, a file or an edit of an example replaces your list, it's kept in this browser, with
+its choices of date order and of which dates count. **It can be brought back exactly as it was,
+until you forget it or five newer ones push it out.**
+
+- "Earlier lists", under the field, has them newest first, each with its count of events and its
+  first line that isn't blank, cut short if it's long.
+- **Bring back** takes one out and makes it your own, and keeps the list that it replaces. The Undo
+  on the notice does the same. Only the latest replacement's notice shows.
+- **Forget** removes one from the browser at once, with no Undo.
+- The same text is kept once, as the newest, with the choices that it had last.
+- Nothing is kept for a blank list, for an edit within your own list, such as a paste into its
+  field, or for a list that's replaced by the same text with the same choices.
+- **Clear** keeps nothing, and can be undone for 20 seconds. If you've given another list by then,
+  the Undo replaces that one, so it's kept.
 
 ## Where the brief was open
 

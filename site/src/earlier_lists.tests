@@ -1,5 +1,5 @@
 // A list that's replaced is kept, and can be brought back.
-import test_tabs { BrowserTab, css, open_tab, wait }
+import test_tabs { BrowserTab, css, in_row, open_blank_tab, open_tab, wait }
 import ./app
 import ./ears { Ears }
 import ./speaker { Speaker }
@@ -23,4 +23,114 @@ test "a key that's typed in an example doesn't lose one's own list" {
   tab.click("Bring back")
   expect tab.value("Dates") == my_books
   expect earlier_lists(tab) == ["{edited_swims.lines()[0].trim()} 90 events"]
+}
+
+fn paste_outside(tab: BrowserTab, text: Str) { tab.paste(css("h1"), text) }
+
+fn years_kept(tab: BrowserTab) -> Text { earlier_lists(tab).map(it => it.first_bytes(4)).join(" ") }
+
+fn is_stored(tab: BrowserTab, text: Str) -> Bool {
+  tab.stored_keys(:local).any(key => tab.stored(:local, key)?.contains(text) == true)
+}
+
+const kept_notice = "Your list was kept in Earlier lists."
+
+test "a list is brought back with its order of day and month" {
+  tab = open_tab("/")
+  tab.paste("Dates", "3/4/2026\n5/4/2026")
+  tab.type("3/4/2026 means", "3 April")
+  paste_outside(tab, "hello")
+  tab.add_file("one.txt", "text/plain", "2020-01-01".bytes)
+  tab.drop_files("Dates", ["one.txt"])
+  tab.reload()
+  expect earlier_lists(tab) == ["hello 0 events", "3/4/2026 2 events"]
+  tab.click(in_row("3/4/2026", "Bring back"))
+  expect tab.texts(css(".dates text")) == ["3 Apr 2026", "5 Apr 2026"]
+}
+
+test "five lists are kept, and the same text once" {
+  tab = open_tab("/")
+  for year in 2021..=2027 { paste_outside(tab, "{year}-01-01") }
+
+  expect years_kept(tab) == "2026 2025 2024 2023 2022" and tab.count("Undo") == 1
+  wait(21s)
+  tab.click(in_row("2022-01-01", "Bring back"))
+  expect years_kept(tab) == "2027 2026 2025 2024 2023"
+  paste_outside(tab, "2025-01-01")
+  paste_outside(tab, "2028-01-01")
+  expect years_kept(tab) == "2025 2022 2027 2026 2024"
+}
+
+test "Clear keeps nothing, and Forget leaves nothing in the browser" {
+  tab = open_tab("/")
+  tab.paste("Dates", my_books)
+  paste_outside(tab, "2020-01-01")
+  tab.click("Clear")
+  expect earlier_lists(tab) == ["2026-01-05 Emma 3 events"] and is_stored(tab, "Emma")
+  expect tab.is_visible("Earlier lists") and tab.is_visible(kept_notice)
+  tab.click("Forget")
+  expect not tab.is_visible(kept_notice)
+  tab.reload()
+  expect not tab.is_visible("Earlier lists")
+  expect not is_stored(tab, "Emma") and not is_stored(tab, "2020-01-01")
+}
+
+test "an Undo brings a list back, and keeps what was done meanwhile" {
+  tab = open_tab("/")
+  tab.paste("Dates", my_books)
+  if each(true, false) { tab.click("Clear") } else { paste_outside(tab, "2020-01-01") }
+
+  tab.type("Dates", "2021-01-01")
+  tab.click("Undo")
+  expect tab.value("Dates") == my_books and earlier_lists(tab) == ["2021-01-01 1 event"]
+}
+
+test "earlier lists show beside an example, each by its first line that isn't blank" {
+  tab = open_tab("/")
+  tab.paste("Dates", "\r\n \u{a0}\r  Books\r2026-01-05")
+  paste_outside(tab, "2020-01-01")
+  tab.click("Full moons")
+  expect earlier_lists(tab) == ["Books 1 event"]
+  tab.click("Bring back")
+  expect tab.value("Dates") == "\n \u{a0}\n  Books\n2026-01-05"
+  expect earlier_lists(tab) == ["2020-01-01 1 event"]
+}
+
+test "a blank list isn't kept, and nor is one that's replaced by itself" {
+  tab = open_tab("/")
+  tab.click("Your own dates")
+  tab.paste("Dates", " \n\t\u{a0}\n")
+  paste_outside(tab, my_books)
+  paste_outside(tab, my_books.replace("\n", "\r\n"))
+  expect earlier_lists(tab) == [] and not tab.is_visible(kept_notice)
+}
+
+test "a double click forgets only one list" {
+  tab = open_tab("/")
+  for year in 2021..=2023 { paste_outside(tab, "{year}-01-01") }
+
+  wait(21s)
+  tab.double_click(in_row("2022-01-01", "Forget"))
+  expect years_kept(tab) == "2021"
+}
+
+test "an Undo doesn't bring back what another tab has forgotten" {
+  (tab, other) = (open_tab("/"), open_tab("/"))
+  tab.paste("Dates", my_books)
+  paste_outside(tab, "2020-01-01")
+  other.click("Forget")
+  tab.click("Undo")
+  expect tab.value("Dates") == "2020-01-01" and tab.is_visible("That list is no longer kept.")
+}
+
+test "a tab that has been asleep keeps what the others saved meanwhile" {
+  tab = open_blank_tab()
+  tab.store(:local, "own-list", `{"text":"2021-01-01","pick":"all_dates"}`)
+  tab.visit("/")
+  expect tab.value("Dates") == "2021-01-01"
+  kept = `{"number":1,"list":{"text":"2021-01-01","pick":"all_dates"}}`
+  tab.store(:local, "earlier-list/0", kept, is_heard: false)
+  tab.store(:local, "own-list", `{"text":"2022-01-01","pick":"all_dates"}`, is_heard: false)
+  paste_outside(tab, "2023-01-01")
+  expect years_kept(tab) == "2022 2021"
 }

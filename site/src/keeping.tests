@@ -1,5 +1,6 @@
 // Does things to one's lists at random, in two tabs, and compares what the page shows after each
 // with a plain model of the rules.
+import random
 import test_tabs { BrowserTab, css, open_tab }
 import ./app
 import ./dates/reading { Pick }
@@ -108,10 +109,22 @@ fn take_step(step: Step, tab: BrowserTab, edit model: Model) {
   }
 }
 
-test "whatever is done in either tab, each list that's replaced is kept as the rules say" (
-  steps: [(Bool, Step); 12],
-) {
+// Each session opens two tabs in Chromium, which is slow, so there are a few long ones.
+fn session(seed: Int) -> List<(Bool, Step)> {
+  var dice = random.new(seed)
+  List.filled_by(36, _ => {
+    (year, row) = (2021 + dice.below(7), dice.below(5))
+    steps: List<Step> = [
+      :paste(year), :paste_and_undo(year), :drop(year), :edit_example(year), :empty_example,
+      :edit_own(year), :choose(Pick.all[row % 3]), :clear, :bring_back(row), :forget(row), :reload,
+    ]
+    (dice.below(2) == 0, steps[dice.below(steps.size)])
+  })
+}
+
+test "whatever is done in either tab, each list that's replaced is kept as the rules say" {
   set_time_limit(4m)
+  steps = session(each(0..6))
   (first, second) = (open_tab("/"), open_tab("/"))
   second.click("Your own dates")
   var model = Model {}

@@ -78,6 +78,12 @@ pub fn read_text(text: Str, choices: Choices) -> Reading {
   Reading { events, problems, order: shown_order, has_crowded_lines, has_only_years }
 }
 
+// Quotes the first line that isn't blank.
+pub fn first_line(text: Str) -> Text? {
+  rest = with_plain_spaces(text)
+  if rest.is_blank() { none } else { shortened(rest.trim().cut('\n').0) }
+}
+
 // Date formatters write no-break, narrow and thin spaces, which look like plain ones.
 fn with_plain_spaces(text: Str) -> Text {
   text.replace("\u{a0}", " ").replace("\u{202f}", " ").replace("\u{2009}", " ")

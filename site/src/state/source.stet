@@ -1,16 +1,14 @@
 // The text that's being listened to, and the events that are read from it.
 import browser
-import json { Json }
 import storage
 import widgets/toasts
-import ../dates/reading { Choices, Pick, read_text }
+import ../dates/reading { Choices, Pick, Reading, first_line, read_text }
 import ../dates/written { Order }
 import ../examples { Example }
+import ../shelf { OwnList }
+import ./earlier
 
 // The listener's own list is kept apart from the examples, so that trying one loses nothing.
-data OwnList { text: Text = "", order: Order? = none, pick: Pick = :all_dates }
-OwnList is Json
-
 live own = storage.slot("own-list", OwnList {})
 
 // This is none while the listener's own list is showing.
@@ -18,18 +16,24 @@ pub var example: Example? = if @own.value.text.is_blank() { :books } else { none
 
 var usual_order: Order = if navigator.language == "en-US" { :month_first } else { :day_first }
 
+// A field starts a new line at a bare CR too, so its lines and the reader's have to agree.
+fn with_plain_line_ends(list: OwnList) -> OwnList {
+  OwnList { ..list, text: list.text.replace("\r\n", "\n").replace("\r", "\n") }
+}
+
 live showing = if @example is some(it) {
   OwnList { text: examples.text_of(it) }
 } else {
-  @own.value
+  with_plain_line_ends(@own.value)
 }
 
-// A field starts a new line at a bare CR too, so its lines and the reader's have to agree.
-pub live text = @showing.text.replace("\r\n", "\n").replace("\r", "\n")
+pub live text = @showing.text
 pub live pick = @showing.pick
+pub live found = read(@showing)
 
-pub live found =
-  read_text(@text, Choices { order: @showing.order, usual_order: @usual_order, pick: @pick })
+pub fn read(list: OwnList) -> Reading {
+  read_text(list.text, Choices { order: list.order, usual_order: @usual_order, pick: list.pick })
+}
 
 pub fn show(chosen: Example?) { @example = chosen }
 
@@ -45,29 +49,60 @@ pub fn edit_text(typed: Str) {
   }
 }
 
-pub action replace_text(fresh: Text) {
+pub fn replace_text(fresh: Str) { replace_list(OwnList { text: fresh }) }
+
+// Shows a list as the listener's own, and keeps the one that it replaces.
+fn replace_list(fresh: OwnList) {
+  replaced = swap_in(fresh)
+  if is_blank(replaced) or replaced == with_plain_line_ends(fresh) { return }
+  earlier.keep(replaced)
+
+  // Only the latest notice shows, since several would cover the earlier lists.
+  offer_back.stop()
+  offer_back(replaced.text)
+}
+
+action offer_back(kept: Text) {
+  restart if running for kept
+
+  if await toasts.show_with_button("Your list was kept in Earlier lists.", "Undo", duration: 20s) {
+    bring_back(kept)
+  }
+}
+
+pub fn bring_back(kept: Str) {
+  list = earlier.find(kept) else return toasts.show("That list is no longer kept.", kind: :warning)
+  forget(kept)
+  replace_list(list)
+}
+
+pub fn forget(kept: Str) {
+  earlier.forget(kept)
+  offer_back.stop_for(kept)
+}
+
+pub action clear() {
   overlap if running
 
-  earlier = swap_in(OwnList { text: fresh })
-  if earlier.text == fresh or not await is_wanted_back(earlier) { return }
+  cleared = swap_in(OwnList {})
+  if is_blank(cleared) { return }
 
-  // The fresh list may have been worked on since, here or in another tab, so that's offered too.
-  latest = swap_in(earlier)
-  if latest.text != fresh and await is_wanted_back(latest) { _ = swap_in(latest) }
+  // Another list may have been given since, here or in another tab, so that one is kept.
+  if await toasts.show_with_button("Your earlier dates are gone.", "Undo", duration: 20s) {
+    replace_list(cleared)
+  }
 }
 
 // Shows a list as the listener's own, and returns the one that it displaces.
 fn swap_in(list: OwnList) -> OwnList {
-  displaced = copy @own.value
+  @own.read_again()
+  displaced = with_plain_line_ends(@own.value)
   @own.set(list)
   @example = none
   displaced
 }
 
-fn is_wanted_back(list: OwnList) -> Bool {
-  if list.text.is_blank() { return false }
-  await toasts.show_with_button("Your earlier dates are gone.", "Undo", duration: 20s)
-}
+fn is_blank(list: OwnList) -> Bool { first_line(list.text) is none }
 
 pub fn set_order(order: Order) { @own.change(list => list.order = order) }
 

@@ -5,6 +5,7 @@ import extra/code_view { CodeField, Mark }
 import ../dates/reading { Pick, Problem, Reading }
 import ../dates/written { Order }
 import ../state/source
+import ./earlier_lists { EarlierLists }
 
 const placeholder =
   "Paste or type dates, such as\n\n2026-03-04\n9 March 2026  Emma\nMar 21, 2026 at 6pm\n4/12/2026"
@@ -45,11 +46,7 @@ pub view DatesPanel() {
             "Open a file"
           </uploads.FileButton>
           if source.example is none {
-            <button
-              class="ghost small"
-              disabled={source.text.is_empty()}
-              on.click={source.replace_text("")}
-            >
+            <button class="ghost small" disabled={source.text.is_empty()} on.click={source.clear()}>
               "Clear"
             </button>
           }
@@ -58,6 +55,7 @@ pub view DatesPanel() {
     </uploads.DropZone>
     if not source.found.problems.is_empty() { <Problems problems={source.found.problems}/> }
     <Doubts found={source.found}/>
+    <EarlierLists/>
   </section>
 }
 
