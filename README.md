@@ -33,7 +33,7 @@ It's written in Stet, whose pages are experimental. It has only been tried in Ch
 
 When a paste, a file or an edit of an example replaces your list, it's kept in this browser, with
 its choices of date order and of which dates count. **It can be brought back exactly as it was,
-until you forget it or five newer ones push it out.**
+until you forget it or five newer ones push it out, unless the page said that it couldn't be saved.**
 
 - "Earlier lists", under the field, has them newest first, each with its count of events and its
   first line that isn't blank, cut short if it's long.
@@ -45,6 +45,9 @@ until you forget it or five newer ones push it out.**
   field, or for a list that's replaced by the same text with the same choices.
 - **Clear** keeps nothing, and can be undone for 20 seconds. If you've given another list by then,
   the Undo replaces that one, so it's kept.
+- Your own list and the earlier ones share the browser's room, which is about 5 MB. If there's none
+  for a replaced list, the notice and its row say so, and it's kept until the page is closed. Up to
+  five are kept like that, beside the saved ones, and they push none of those out.
 
 ## Where the brief was open
 

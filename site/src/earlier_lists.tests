@@ -25,11 +25,13 @@ test "a key that's typed in an example doesn't lose one's own list" {
   expect earlier_lists(tab) == ["{edited_swims.lines()[0].trim()} 90 events"]
 }
 
-fn paste_outside(tab: BrowserTab, text: Str) { tab.paste(css("h1"), text) }
+pub fn paste_outside(tab: BrowserTab, text: Str) { tab.paste(css("h1"), text) }
 
-fn years_kept(tab: BrowserTab) -> Text { earlier_lists(tab).map(it => it.first_bytes(4)).join(" ") }
+pub fn years_kept(tab: BrowserTab) -> Text {
+  earlier_lists(tab).map(it => it.first_bytes(4)).join(" ")
+}
 
-fn is_stored(tab: BrowserTab, text: Str) -> Bool {
+pub fn is_stored(tab: BrowserTab, text: Str) -> Bool {
   tab.stored_keys(:local).any(key => tab.stored(:local, key)?.contains(text) == true)
 }
 

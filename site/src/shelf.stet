@@ -43,6 +43,22 @@ pub fn Shelf.place_for(self, text: Str) -> Place {
   oldest
 }
 
+pub fn Shelf.put(edit self, kept: Kept) {
+  claim @places[old @place_for(kept.list.text)] == kept
+  claim every place in 0..most_kept {
+    place == old @place_for(kept.list.text) or @places[place] == old @places[place]
+  }
+
+  place = @place_for(kept.list.text)
+  @places[place] = kept
+}
+
+pub fn Shelf.remove(edit self, text: Str) {
+  claim every place, kept in old @places { kept?.list.text == text or @places[place] == kept }
+
+  if @place_of(text) is some(place) { @places[place] = none }
+}
+
 pub fn Shelf.lists(self) -> List<Kept> { @places.filter_map(kept => kept) }
 
 pub fn as_newest(list: OwnList, others: [Kept]) -> Kept {
@@ -52,9 +68,33 @@ pub fn as_newest(list: OwnList, others: [Kept]) -> Kept {
   Kept { number: 1 + (others.map(other => other.number).max() else 0), list }
 }
 
+// A text that's on two shelves is listed once, as it was last kept.
 pub fn newest_first(lists: [Kept]) -> List<Kept> {
-  claim is_permutation(result, lists)
-  claim every i in 1..result.size { result[i - 1].number >= result[i].number }
+  claim every kept in result { lists.has(kept) }
+  claim every kept in lists {
+    any shown in result {
+      shown.list.text == kept.list.text and shown.number >= kept.number
+    }
+  }
 
-  lists.sorted_by(kept => -kept.number)
+  claim every later in 0..result.size {
+    every i in 0..later {
+      result[i].number >= result[later].number and result[i].list.text != result[later].list.text
+    }
+  }
+
+  var listed = List<Kept>()
+  in_order = lists.sorted_by(kept => -kept.number)
+  for at, kept in in_order {
+    invariant every shown in listed { in_order[..at].has(shown) }
+    invariant every later in 0..listed.size {
+      every i in 0..later {
+        listed[i].number >= listed[later].number and listed[i].list.text != listed[later].list.text
+      }
+    }
+
+    if not listed.any(it => it.list.text == kept.list.text) { listed.push(kept) }
+  }
+
+  listed
 }

@@ -22,22 +22,49 @@ var saved = load()
 
 live other_tabs = storage.watch(key_prefix, on.outside_change: @saved = load())
 
-pub live lists = shelf.newest_first(@saved.lists())
+// Those that the browser had no room for have a shelf of their own, so they push out no saved one.
+var unsaved = Shelf {}
+
+pub live lists = shelf.newest_first(@saved.lists() + @unsaved.lists())
+
+pub fn is_saved(kept: Kept) -> Bool { @saved.lists().has(kept) }
 
 pub fn find(text: Str) -> OwnList? {
   @saved = load()
   @lists.first_where(kept => kept.list.text == text)?.list
 }
 
-pub fn keep(list: OwnList) {
+// Returns false if the list is only kept until the page is closed.
+pub fn keep(list: OwnList) -> Bool {
   @saved = load()
   kept = shelf.as_newest(list, @lists)
   place = @saved.place_for(list.text)
-  if Storage.set(:local, key_of(place), json.encode(kept)) { @saved.places[place] = kept }
+  if not Storage.set(:local, key_of(place), json.encode(kept)) {
+    @unsaved.put(kept)
+    return false
+  }
+
+  @saved.put(kept)
+  @unsaved.remove(list.text)
+  true
 }
 
 pub fn forget(text: Str) {
+  @unsaved.remove(text)
   @saved = load()
   place = @saved.place_of(text) else return
-  if Storage.set(:local, key_of(place), none) { @saved.places[place] = none }
+  if Storage.set(:local, key_of(place), none) { @saved.remove(text) }
+}
+
+// Frees a list's room, so that it can be saved as the listener's own. A browser that won't even
+// write a blank over it couldn't save it again, so then it stays here too.
+pub fn take_out(text: Str) {
+  @saved = load()
+  if @saved.place_of(text) is some(place) {
+    if not Storage.set(:local, key_of(place), "") { return }
+    _ = Storage.set(:local, key_of(place), none)
+  }
+
+  @saved.remove(text)
+  @unsaved.remove(text)
 }

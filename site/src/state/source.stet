@@ -55,24 +55,32 @@ pub fn replace_text(fresh: Str) { replace_list(OwnList { text: fresh }) }
 fn replace_list(fresh: OwnList) {
   replaced = swap_in(fresh)
   if is_blank(replaced) or replaced == with_plain_line_ends(fresh) { return }
-  earlier.keep(replaced)
+  is_saved = earlier.keep(replaced)
 
   // Only the latest notice shows, since several would cover the earlier lists.
   offer_back.stop()
-  offer_back(replaced.text)
+  offer_back(replaced.text, is_saved)
 }
 
-action offer_back(kept: Text) {
+action offer_back(kept: Text, is_saved: Bool) {
   restart if running for kept
 
-  if await toasts.show_with_button("Your list was kept in Earlier lists.", "Undo", duration: 20s) {
-    bring_back(kept)
+  (notice, kind): (Str, toasts.Kind) = if is_saved {
+    ("Your list was kept in Earlier lists.", :info)
+  } else {
+    (
+      "Your list couldn't be saved, for lack of room. It's kept until this page is closed.",
+      :warning,
+    )
   }
+
+  if await toasts.show_with_button(notice, "Undo", kind: kind, duration: 20s) { bring_back(kept) }
 }
 
 pub fn bring_back(kept: Str) {
   list = earlier.find(kept) else return toasts.show("That list is no longer kept.", kind: :warning)
-  forget(kept)
+  earlier.take_out(kept)
+  offer_back.stop_for(kept)
   replace_list(list)
 }
 

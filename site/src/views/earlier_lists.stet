@@ -10,14 +10,14 @@ pub view EarlierLists() {
       <h2 id="earlier-lists">"Earlier lists"</h2>
       <ul class="list" tabindex="-1">
         for row, kept in earlier.lists key kept.list.text {
-          <EarlierList list={kept.list} row={row}/>
+          <EarlierList list={kept.list} is_saved={earlier.is_saved(kept)} row={row}/>
         }
       </ul>
     </section>
   }
 }
 
-view EarlierList(list: OwnList, row: Int) {
+view EarlierList(list: OwnList, is_saved: Bool, row: Int) {
   live title = first_line(list.text) else ""
   live event_count = source.read(list).events.size
 
@@ -25,6 +25,9 @@ view EarlierList(list: OwnList, row: Int) {
     <div id="earlier-list-{row}">
       <span>{@title}</span>
       <small>{@event_count.with_noun("event", "events")}</small>
+      if not is_saved {
+        <small class="warning">"Not saved. It goes when this page is closed."</small>
+      }
     </div>
     <button
       class="small"

@@ -1,0 +1,59 @@
+// What becomes of the lists when the browser has no room for one.
+import test_tabs { BrowserTab, css, in_row, open_tab }
+import ./app
+import ./earlier_lists { earlier_lists, is_stored, my_books, paste_outside, years_kept }
+
+with test_tabs
+
+const unsaved_notice =
+  "Your list couldn't be saved, for lack of room. It's kept until this page is closed."
+
+fn press_beside(tab: BrowserTab, first_line: Str, button: Str) {
+  tab.press_in(in_row(first_line, button), "enter")
+}
+
+test "a list that can't be saved is said to be, and can still be brought back" {
+  tab = open_tab("/")
+  tab.paste("Dates", my_books)
+  tab.set_storage_full(true)
+  paste_outside(tab, "2020-01-01")
+  expect tab.is_visible(unsaved_notice)
+  expect earlier_lists(tab)
+    == ["2026-01-05 Emma 3 events Not saved. It goes when this page is closed."]
+  tab.press_in(each("Undo", "Bring back"), "enter")
+  expect tab.value("Dates") == my_books and years_kept(tab) == "2020"
+}
+
+test "a list that can't be saved pushes out no saved one, and stops no later one being saved" {
+  tab = open_tab("/")
+  for year in 2021..=2026 { paste_outside(tab, "{year}-01-01") }
+
+  tab.set_storage_full(true)
+  paste_outside(tab, "2027-01-01")
+  expect years_kept(tab) == "2026 2025 2024 2023 2022 2021"
+  expect years_kept(open_tab("/")) == "2025 2024 2023 2022 2021"
+  press_beside(tab, "2023-01-01", "Forget")
+  expect not is_stored(tab, "2023")
+
+  tab.set_storage_full(false)
+  paste_outside(tab, "2028-01-01")
+  expect years_kept(tab) == "2027 2026 2025 2024 2022 2021"
+  expect tab.count(css(".earlier .warning")) == 1 and not tab.is_visible(unsaved_notice)
+  tab.reload()
+  expect years_kept(tab) == "2027 2025 2024 2022 2021"
+}
+
+test "a list that's brought back stays an earlier one if it can't be saved as one's own" {
+  tab = open_tab("/")
+  tab.paste("Dates", my_books)
+  paste_outside(tab, "2020-01-01")
+  tab.set_storage_full(true)
+  press_beside(tab, "2026-01-05 Emma", "Bring back")
+  expect tab.value("Dates") == my_books
+
+  // It's kept again, unsaved, and is still listed once.
+  paste_outside(tab, "2021-01-01")
+  expect years_kept(tab) == "2026 2020"
+  tab.reload()
+  expect earlier_lists(tab) == ["2026-01-05 Emma 3 events"]
+}
