@@ -48,6 +48,8 @@ until you forget it or five newer ones push it out, unless the page said that it
 - Your own list and the earlier ones share the browser's room, which is about 5 MB. If there's none
   for a replaced list, the notice and its row say so, and it's kept until the page is closed. Up to
   five are kept like that, beside the saved ones, and they push none of those out.
+- If there's no room for your own list, the page says so, and tries again when you forget one. Until
+  then the browser holds the last one that it saved, which is kept too if a replacement overwrites it.
 
 ## Where the brief was open
 

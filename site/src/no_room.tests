@@ -57,3 +57,38 @@ test "a list that's brought back stays an earlier one if it can't be saved as on
   tab.reload()
   expect earlier_lists(tab) == ["2026-01-05 Emma 3 events"]
 }
+
+test "Forget removes a list from the browser, even if the one that replaced it wasn't saved" {
+  tab = open_tab("/")
+  tab.paste("Dates", my_books)
+  tab.set_storage_full(true)
+  paste_outside(tab, "2020-01-01")
+  expect is_stored(tab, "Emma")
+  tab.press_in("Forget", "enter")
+  expect not is_stored(tab, "Emma") and tab.value("Dates") == "2020-01-01"
+}
+
+test "one's own list is saved in the room that Forget makes" {
+  tab = open_tab("/")
+  for year in 2021..=2022 { paste_outside(tab, "{year}-01-01") }
+
+  tab.set_storage_full(true)
+  if each(true, false) { tab.type("Dates", "2023-01-01") } else { paste_outside(tab, "2023-01-01") }
+
+  tab.set_storage_full(false)
+  tab.press_in(css(".earlier li:first-child button", text: "Forget"), "enter")
+  tab.reload()
+  expect tab.value("Dates") == "2023-01-01"
+}
+
+test "a tab whose list wasn't saved doesn't lose the one that another tab has saved since" {
+  (tab, other) = (open_tab("/"), open_tab("/"))
+  tab.set_storage_full(true)
+  paste_outside(tab, "2020-01-01")
+  tab.set_storage_full(false)
+  other.paste("Dates", my_books)
+  expect tab.value("Dates") == "2020-01-01"
+  paste_outside(tab, "2021-01-01")
+  other.reload()
+  expect years_kept(other) == "2020 2026"
+}

@@ -1,5 +1,6 @@
 // The text that's being listened to, and the events that are read from it.
 import browser
+import json
 import storage
 import widgets/toasts
 import ../dates/reading { Choices, Pick, Reading, first_line, read_text }
@@ -8,8 +9,10 @@ import ../examples { Example }
 import ../shelf { OwnList }
 import ./earlier
 
+const own_key = "own-list"
+
 // The listener's own list is kept apart from the examples, so that trying one loses nothing.
-live own = storage.slot("own-list", OwnList {})
+live own = storage.slot(own_key, OwnList {})
 
 // This is none while the listener's own list is showing.
 pub var example: Example? = if @own.value.text.is_blank() { :books } else { none }
@@ -53,7 +56,14 @@ pub fn replace_text(fresh: Str) { replace_list(OwnList { text: fresh }) }
 
 // Shows a list as the listener's own, and keeps the one that it replaces.
 fn replace_list(fresh: OwnList) {
+  hidden = hidden_list()
   replaced = swap_in(fresh)
+
+  // A save that works has replaced the hidden list too, which may be the only copy of it.
+  if hidden is some(list) and not @own.has_failed {
+    if list.text != fresh.text and earlier.find(list.text) is none { _ = earlier.keep(list) }
+  }
+
   if is_blank(replaced) or replaced == with_plain_line_ends(fresh) { return }
   is_saved = earlier.keep(replaced)
 
@@ -87,6 +97,23 @@ pub fn bring_back(kept: Str) {
 pub fn forget(kept: Str) {
   earlier.forget(kept)
   offer_back.stop_for(kept)
+
+  // If the listener's own list couldn't be saved, the forgotten one may still be in its place, and
+  // there may now be room. Unlike `set`, `change` spares whatever another tab has saved.
+  if hidden_list()?.text == kept {
+    _ = Storage.set(:local, own_key, none)
+    @own.set(copy @own.value)
+  } else if @own.has_failed {
+    @own.change(_ => {})
+  }
+}
+
+// While the listener's own list can't be saved, the browser still holds an older one in its place,
+// or another tab's.
+fn hidden_list() -> OwnList? {
+  if not @own.has_failed { return none }
+  list = with_plain_line_ends(try json.try_decode<OwnList>(try Storage.get(:local, own_key)))
+  if is_blank(list) { none } else { list }
 }
 
 pub action clear() {
