@@ -1,6 +1,6 @@
 #!/usr/bin/env node
 // Gives the page Chromium's own editing commands, with a real clipboard. A page test can't paste a
-// file or a picture.
+// file or a picture, or choose several files.
 import assert from "node:assert/strict"
 import { withSite } from "./support/chromium.mjs"
 
@@ -38,6 +38,18 @@ function setUpDesk() {
       await navigator.clipboard.write([new ClipboardItem({ "text/plain": text, ...picture })])
     },
 
+    // Picks a file for each text in the chooser, or only the first if it takes no more.
+    async choose(texts) {
+      const chooser = document.querySelector("input[type=file]")
+      const chosen = new DataTransfer()
+      for (const text of chooser.multiple ? texts : texts.slice(0, 1)) {
+        chosen.items.add(new File([text], "dates.txt"))
+      }
+      chooser.files = chosen.files
+      chooser.dispatchEvent(new Event("change", { bubbles: true }))
+      for (const _ of texts) await this.shown()
+    },
+
     async shown() {
       await settle()
       await Promise.all(reads)
@@ -54,6 +66,14 @@ const tests = {
     await desk.click("Your own dates")
     await desk.copy(cells, { hasPicture: true })
     await edit("paste")
+    assert.deepEqual(await desk.shown(), { dates: cells, hasError: false })
+  },
+
+  async "Open a file takes several, and choosing none changes nothing"(desk) {
+    await desk.click("Your own dates")
+    await desk.choose(cells.split("\n"))
+    assert.deepEqual(await desk.shown(), { dates: cells, hasError: false })
+    await desk.choose([])
     assert.deepEqual(await desk.shown(), { dates: cells, hasError: false })
   },
 
