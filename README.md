@@ -15,14 +15,16 @@ It's written in Stet, whose pages are experimental. It has only been tried in Ch
 
 1. **Should `6:30-7:30 pm` start in the evening?** It starts at 06:30. The start could borrow the
    end's am or pm.
-2. **Should several dropped files be joined?** Only the first is opened, with no warning.
 
 ## Using it
 
-- **Pick an example, or give your own dates** by typing, pasting or dropping a text file. They can
+- **Pick an example, or give your own dates** by typing, pasting or dropping text files. They can
   be written as `2026-03-04`, `4 March 2026`, `Mar 4, 2026 at 6pm`, `3/4/26`, `March 2026`, a
   timestamp, or a file's name such as `Screenshot 2026-03-04 at 14.05.09.png`. The rest of a line
   is kept as a note. A Unix time of 10 or 13 digits is read if it's alone on its line.
+- **Several files** are joined into one list, in the order given, each starting on a new line, and no
+  duplicates are removed. They're opened all together or not at all: if they're over 4 MB in all, or
+  one isn't text, the page says so and changes nothing.
 - **Clap.** Each star is the pitch of the gap below it. Point at a step, or use the arrow keys, to
   see which event it is.
 - **Compare** with the *evened* stairway, which has equal gaps, and the *shuffled* one, which has
@@ -181,7 +183,7 @@ These are only tested:
 - Whether `3/4/2026` is in March or April is settled by the list's other dates, or else by the
   browser's language. Every date on a line counts. The page has a choice for each of these.
 - A stairway holds 10,000 events, which can take a second to build. A longer list is refused whole.
-  A file can be up to 4 MB, and a saved sound up to a minute.
+  A saved sound can be up to a minute.
 - The page picks the lowest note from A2 to A6 that fits the echo into half a second, or else A6.
   New dates go back to that choice.
 - Far steps are as loud as near ones, and the first always answers 0.4 seconds after the clap. If

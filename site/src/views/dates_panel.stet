@@ -23,16 +23,12 @@ fn paste(event: TextEvent) {
   source.replace_text(event.text)
 }
 
-fn open_first(files: [File]) {
-  if files.first() is some(file) { source.open_file(file) }
-}
-
 pub view DatesPanel() {
   <section class="panel" aria-label="Dates to listen to">
     <p class="about">
       {source.example?.about else "They're kept in this browser, and sent nowhere."}
     </p>
-    <uploads.DropZone on.files={open_first(value)}>
+    <uploads.DropZone on.files={source.open_files(value)}>
       <div class="stack" on.paste={paste(event)}>
         <DatesField/>
         <div class="row">
@@ -40,8 +36,7 @@ pub view DatesPanel() {
           <uploads.FileButton
             class="ghost small end"
             accept=".txt,.csv,.tsv,.log,text/*"
-            multiple={false}
-            on.files={open_first(value)}
+            on.files={source.open_files(value)}
           >
             "Open a file"
           </uploads.FileButton>
