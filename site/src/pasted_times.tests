@@ -58,3 +58,22 @@ test "a file's time doesn't put days first in an American browser" {
   expect tab.texts(css(".tally")) == ["1 event"]
   expect tab.texts(css(".dates text")) == ["4 Mar 2026, 14:05:09"]
 }
+
+test "an evening class is a week after the last, whether or not its end is given" {
+  tab = open_tab("/")
+  tab.paste(
+    "Dates",
+    """
+      4 March 2026, 6:30-7:30 pm
+      11 March 2026, 6:30 pm
+      18 March 2026, 6:30-7:30 pm
+      25 March 2026, 6:30 pm
+      1 April 2026, 6:30-7:30 pm
+      8 April 2026, 6:30 pm
+      15 April 2026, 6:30-7:30 pm
+      22 April 2026, 6:30 pm
+      """,
+  )
+  expect tab.texts(css(".dates text")) == ["4 Mar 2026, 18:30", "22 Apr 2026, 18:30"]
+  expect tab.texts(css(".figures strong")) == ["7 days", "49 days"]
+}
