@@ -1,5 +1,7 @@
 // Two times that are joined are one event, at the first.
+import time { TimeOfDay }
 import ./reading { Choices, read_text }
+import ./times { Day, DayForm, Dial, Zone, day_text, expect_heard_at, heard, instant, instants }
 
 fn whens(line: Str) -> List<Text> { read_text(line, Choices {}).events.map(event => event.when) }
 
@@ -26,4 +28,101 @@ test "a date, a zone and another date's time are no part of a range" {
   expect read_text("2026-03-04 18:30:00-05:00\n2026-03-04 23:30", Choices {}).stairway()?.gaps
     == [0]
   expect whens("2026-03-04 6:30 - 7:30 pm 2026-03-05") == ["4 Mar 2026, 06:30", "5 Mar 2026, 19:30"]
+}
+
+table Joiner  | written: Str {
+  hyphen      | "-"
+  spaced      | " - "
+  space_first | " -"
+  en_dash     | "–"
+  wide_dash   | "  –\u{2009}"
+  to          | " to "
+  tight_to    | "to"
+  capital_to  | " TO "
+}
+
+type Minutes = Int where 0 <= it < 12 * 60
+
+// What was meant: something that starts on the minute, and lasts for under twelve hours.
+data Class { start: TimeOfDay, length: Minutes, joiner: Joiner, dial: Dial }
+
+// Every way to write it. On a twelve-hour dial, the start may leave out its am or pm.
+fn Class.texts(self) -> List<Text> {
+  end = (@start.hour * 60 + @start.minute + @length) % (24 * 60)
+  var starts = spellings(@start.hour, @start.minute, @dial)
+  if @dial is :twelve_hours(_, _) {
+    starts.append(minute_texts(@start.minute).map(rest => "{(@start.hour + 11) % 12 + 1}{rest}"))
+  }
+
+  ends = spellings(end / 60, end % 60, @dial)
+  starts.flat_map(from => ends.map(to => "{from}{@joiner.written}{to}"))
+}
+
+fn minute_texts(minute: Int) -> List<Text> {
+  digits = minute.zero_pad(2)
+  if minute == 0 { [":00", ".00", ""] } else { [":{digits}", ".{digits}"] }
+}
+
+fn spellings(hour: Int, minute: Int, dial: Dial) -> List<Text> {
+  minute_texts(minute)
+    .filter(rest => dial is :twelve_hours(_, _) or rest.starts_with(":"))
+    .map(rest => times.time_text(hour, rest, dial))
+}
+
+fn Class.instant(self, day: Day) -> Int { instant(day, @start.hour, @start.minute, 0) }
+
+// Each place where a time may stand.
+fn lines_with(range: Str, day: Day, form: DayForm) -> List<Text> {
+  date = day_text(day, form)
+  [" ", ", ", " at ", " - ", "\t", " Wed "].map(between => "{date}{between}{range}")
+    + [" ", ", ", " on ", " · "].map(between => "{range}{between}{date}")
+    + ["{time.month_names[day.month - 1]} {day.day}, {range} {day.year}"]
+}
+
+test "a range of under twelve hours is heard at its start, wherever it stands" (
+  day: Day,
+  form: DayForm,
+  class: Class,
+) {
+  for range in class.texts() {
+    for line in lines_with(range, day, form) {
+      expect heard("{line} tea") == [(class.instant(day), "tea")]
+    }
+  }
+}
+
+test "every pair of bare hours is heard at its start" {
+  day = time.Date { year: 2026, month: 3, day: 4 }
+  for hour in 0..24 {
+    for length in 0..12 {
+      end = (hour + length) % 24
+      range = "{(hour + 11) % 12 + 1}-{(end + 11) % 12 + 1}{if end < 12 { "am" } else { "pm" }}"
+      for line in lines_with(range, day, :iso) {
+        expect instants(line) == [instant(day, hour, 0, 0)]
+      }
+    }
+  }
+}
+
+test "a zone after a range is its start's too" (day: Day, class: Class, zone: Zone) {
+  name = each("", "GMT")
+  for range in class.texts() {
+    zoned = "{range} {name}{Zone { ..zone, form: :packed }.text()}"
+    for line in ["{day} {zoned}", "{zoned} {day}"] {
+      expect_heard_at(line, zone.instant(class.instant(day)))
+    }
+  }
+}
+
+test "neither of two events on a line takes the other's range" (
+  day: Day,
+  form: DayForm,
+  class: Class,
+) {
+  date = day_text(day, form)
+  for range in class.texts() {
+    for line in ["{date} {range}, {date} {range}", "{range}, {date}; {range}, {date}"] {
+      expect instants(line) == [class.instant(day), class.instant(day)]
+    }
+  }
 }

@@ -45,7 +45,7 @@ pub fn time_text(hour: Int, rest: Str, dial: Dial) -> Text {
 }
 
 // The instant and the note of each event, on a line that leaves nothing in doubt.
-fn heard(line: Str) -> List<(Int, Text)> {
+pub fn heard(line: Str) -> List<(Int, Text)> {
   reading = read_text(line, Choices {})
   expect reading.problems.is_empty() and reading.order is none and not reading.has_crowded_lines
   reading.events.map(event => (Int(event.at), event.note))
@@ -112,7 +112,7 @@ test "a time before a year or a zone is heard as it's written" (
 
 type ZoneHours = Int where 0 <= it <= 14
 type ZoneMinutes = Int where 0 <= it < 60
-type ZoneForm = packed | with_colon | shortest
+pub type ZoneForm = packed | with_colon | shortest
 pub data Zone { is_west: Bool, hours: ZoneHours, minutes: ZoneMinutes, form: ZoneForm }
 
 pub fn Zone.text(self) -> Text {
@@ -131,7 +131,7 @@ pub fn Zone.instant(self, shown: Int) -> Int {
 }
 
 // The calendar ends with 9999 in UTC, and a line that's later than that is reported.
-fn expect_heard_at(line: Str, expected: Int) {
+pub fn expect_heard_at(line: Str, expected: Int) {
   if expected <= time.max_millis {
     expect heard("{line} tea") == [(expected, "tea")]
   } else {
@@ -259,7 +259,7 @@ test "numbers aren't a time if they have another shape, or there's no such time"
   expect are_read_apart("2026-03-04", each(" ", "_", " at "), numbers)
 }
 
-fn instants(line: Str) -> List<Int> {
+pub fn instants(line: Str) -> List<Int> {
   read_text(line, Choices {}).events.map(event => Int(event.at))
 }
 
