@@ -11,11 +11,6 @@ bursts as a rattle. The sound is all synthesized in the page, and your dates sta
 
 It's written in Stet, whose pages are experimental. It has only been tried in Chromium.
 
-## Questions for the owner
-
-1. **Should `6:30-7:30 pm` start in the evening?** It starts at 06:30. The start could borrow the
-   end's am or pm.
-
 ## Using it
 
 - **Pick an example, or give your own dates** by typing, pasting or dropping text files. They can
@@ -72,6 +67,7 @@ have a day.
 | A time before the date | `6:30 PM, 4 March 2026`, `18:30 on Wednesday 2026-03-04` |
 | A time between the day and the year | `Mar 4 18:30:00 2026`, `Mar 4 18:30:00 EST 2026` |
 | A file's time, by the rule below | `2026-03-04 at 18.30.00`, `2026-03-04T18-30-00` |
+| A range, by the rule below | `4 March 2026 6-7pm`, `10am - 11am, 4 March 2026` |
 | A zone after seconds, in a `T` timestamp, or after a year that follows the time | `Z`, `UTC`, `-0800`, `+05:30`, `+02`, `GMT+0100` |
 | A zone after any time but a file's, past one space | `-0800`, `UTC+05:30`, `GMT+2` |
 
@@ -92,6 +88,24 @@ A number in a note is taken for part of the date if it's written just as that pa
 zone, and a run of `23:45` beside a date is a time of day. A comma settles all but the last, and a
 word between settles that. A code such as `20-10-12` or `2011-12` is a date of its own, but no part
 of an IP address is.
+
+### A range of times
+
+- Two times joined by a hyphen, an en dash or "to", with or without spaces, are a range. It may stand
+  wherever a time may, before or after its date. The event is at its start.
+- If only the end has am or pm, a start with an hour from 1 to 12 takes the same, unless that puts it
+  later than the end, and then it takes the other. Such a start may be a bare hour, or have a dot as
+  in `6.30-7.30 pm`. So `6-7pm` is at 18:00, `9 to 5 pm` at 09:00 and `11:30 to 12:30 am` at 23:30.
+- Whatever can be read as part of a date, as a zone or as a file's time is read as that, as in
+  `3/4/26 - 7pm` and `18:30:00-05:00`. A time that goes with another date ends no range, so
+  `2026-03-04 6:30 - 7:30 pm 2026-03-05` is at 06:30 on one day and 19:30 on the next.
+
+A zone after the end counts for a start that has none, as in `18:30-19:30 +0200`.
+
+The rule's limit is that it goes by the text alone. `8-9pm` is at 20:00 even if a day of thirteen
+hours was meant, and `chapter 6 - 7pm, 4 March 2026` is at 18:00. Writing `8am` settles the first,
+and a comma for the hyphen settles the second. And `06:30:00-07:30 pm` has a zone, unless there's a
+space after its hyphen.
 
 ### A time, or a short date?
 

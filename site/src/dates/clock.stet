@@ -1,30 +1,89 @@
-// Reads the time of day that may follow a date. Fractions of a second are dropped.
+// Reads the time of day, or the range, that may go with a date. Fractions of a second are dropped.
 import time { TimeOfDay }
 import ./scanner { Scanner }
 
 // `zone_minutes` is how far east of UTC the time says that it is, if it says.
 pub data WallClock { time: TimeOfDay, zone_minutes: Int = 0 }
 
+// A time as it's written, which may be as bare as the 6 of "6-7pm".
+data Face { hour: Int, minute: Int, second: Int, has_colon: Bool, half: Int?, zone_minutes: Int? }
+
+// Without a colon, am or pm, a number such as 6.30 is more likely a price or a distance.
+fn Face.is_a_time(self) -> Bool { @has_colon or @half is not none }
+
+fn Face.time_in(self, half: Int?) -> TimeOfDay? {
+  TimeOfDay.of(full_hour(@hour, half), @minute, @second)
+}
+
+fn Face.time(self) -> TimeOfDay? {
+  if @is_a_time() { @time_in(@half) } else { none }
+}
+
 // Reads a time such as "T14:05:09+02:00", ", 14:05" or " at 2pm", if one comes next.
 pub fn read_clock(edit line: Scanner) -> WallClock? {
   var ahead = copy line
-  is_timestamp = ahead.mark("T") is not none
-  ahead.skip(", \t")
-  if ahead.word(["at"]) { ahead.skip(" ") }
-  hour = try ahead.sized_number(1, 2)
-  minute = read_sixtieths(edit ahead) else read_dotted_minute(edit ahead)
-  second = read_sixtieths(edit ahead)
-  if second is not none and ahead.mark(".") is not none { _ = ahead.number() }
-  half = read_half_of_day(edit ahead)
-  if minute is none and half is none { return none }
+  is_timestamp = read_lead(edit ahead)
+  face = try read_face(edit ahead, is_timestamp)
+  time = try face.time()
+  line.at = ahead.at
+  WallClock { time, zone_minutes: face.zone_minutes else 0 }
+}
 
-  time = try TimeOfDay.of(full_hour(hour, half), minute else 0, second else 0)
+// `end_at` is where its second time starts in the line, in bytes.
+pub data TimeRange { start: WallClock, end_at: Int }
+
+// Reads two times such as " 10:00-11:00" or " at 6 to 7pm", if they come next.
+pub fn read_range(edit line: Scanner) -> TimeRange? {
+  var ahead = copy line
+  is_timestamp = read_lead(edit ahead)
+  start = try read_face(edit ahead, is_timestamp)
+  ahead.skip(" ")
+  if not (ahead.symbol(["-", "–"]) or ahead.word(["to"])) { return none }
+  ahead.skip(" ")
+  end_at = ahead.at
+  end = try read_face(edit ahead, is_timestamp)
+  time = try start_time(start, end)
+  line.at = ahead.at
+  zone_minutes = start.zone_minutes else end.zone_minutes else 0
+  TimeRange { start: WallClock { time, zone_minutes }, end_at }
+}
+
+// A start with no am or pm takes its end's, unless that would put it after the end.
+fn start_time(start: Face, end: Face) -> TimeOfDay? {
+  end_time = try end.time()
+  half = end.half else return start.time()
+  if start.half is not none or not (1 <= start.hour <= 12) { return start.time() }
+  same = try start.time_in(half)
+  is_later = same.ms_since_midnight() > end_time.ms_since_midnight()
+  if is_later { start.time_in(12 - half) } else { same }
+}
+
+// Passes over what leads up to a time, and tells whether that was a timestamp's T.
+fn read_lead(edit line: Scanner) -> Bool {
+  is_timestamp = line.mark("T") is not none
+  line.skip(", \t")
+  if line.word(["at"]) { line.skip(" ") }
+  is_timestamp
+}
+
+fn read_face(edit line: Scanner, is_timestamp: Bool) -> Face? {
+  hour = try line.sized_number(1, 2)
+  after_colon = read_sixtieths(edit line)
+  has_colon = after_colon is not none
+  minute = after_colon else read_sixtieths(edit line, after: ".") else 0
+  second = if has_colon { read_sixtieths(edit line) } else { none }
+  if second is not none and line.mark(".") is not none { _ = line.number() }
+  half = read_half_of_day(edit line)
+  var face = Face { hour, minute, second: second else 0, has_colon, half, zone_minutes: none }
 
   // In "10:00-11:00" the second half is no time zone, so only a full timestamp can have just any.
-  may_have_zone = is_timestamp or second is not none or is_surely_zone(ahead)
-  zone_minutes = if may_have_zone { read_zone(edit ahead) } else { none }
-  line.at = ahead.at
-  WallClock { time, zone_minutes: zone_minutes else 0 }
+  if face.is_a_time() and (is_timestamp or second is not none or is_surely_zone(line)) {
+    zone_at = line.at
+    minutes = read_zone(edit line) else 0
+    if line.at > zone_at { face.zone_minutes = minutes }
+  }
+
+  face
 }
 
 // Reads a time as a file's name has it, such as " at 14.05.09" or "T14-05-09", if one comes next.
@@ -58,30 +117,22 @@ fn read_sixtieths(edit line: Scanner, after: Str = ":") -> Int? {
   value
 }
 
-// Reads the ".30" of "6.30 pm". Without am or pm, that's more likely a price or a distance.
-fn read_dotted_minute(edit line: Scanner) -> Int? {
-  var ahead = copy line
-  minute = try read_sixtieths(edit ahead, after: ".")
-  end = ahead.at
-  if read_half_of_day(edit ahead) is none { return none }
-  line.at = end
-  minute
-}
-
 // Gives the hour at which that half of the day starts.
 fn read_half_of_day(edit line: Scanner) -> Int? {
   var ahead = copy line
   ahead.skip(" ")
-  half = ahead.word_among(["am", "pm"]) else try read_dotted_half(edit ahead)
-  line.at = ahead.at
-  half * 12
+  half = ahead.word_among(["am", "pm", "amto", "pmto"]) else try read_dotted_half(edit ahead)
+
+  // In "6pmto7pm" the word runs into the range's "to", which is left to be read.
+  line.at = if ahead.text.bytes[ahead.at - 1] is 'o' | 'O' { ahead.at - 2 } else { ahead.at }
+  half % 2 * 12
 }
 
 // Gives 0 for "a.m." and 1 for "p.m.", whose last dot may be left out.
 fn read_dotted_half(edit line: Scanner) -> Int? {
   var ahead = copy line
   half = try ahead.word_among(["a", "p"])
-  if ahead.mark(".") is none or not ahead.word(["m"]) { return none }
+  if ahead.mark(".") is none or not ahead.word(["m", "mto"]) { return none }
   ahead.mark(".")
   line.at = ahead.at
   half

@@ -1,6 +1,6 @@
 // Finds the dates in one line, in the forms that people and programs write them.
 import time
-import ./clock { WallClock, read_clock, read_file_clock, read_zone, skip_zone_name }
+import ./clock { WallClock, read_clock, read_file_clock, read_range, read_zone, skip_zone_name }
 import ./scanner { Scanner }
 import ./written { Written }
 
@@ -14,6 +14,7 @@ pub fn find_dates(text: Str) -> List<Found> {
   while not line.is_done() {
     if (date_then_time(line) else time_then_date(line)) is some(next) {
       line.at = next.end
+      if next.date.lacks_time() { pass_bare_start(edit line) }
       found.push(next)
     } else {
       line.pass()
@@ -23,18 +24,33 @@ pub fn find_dates(text: Str) -> List<Found> {
   found
 }
 
+// In "2021-03-04 6 - 7pm 2021-03-05" the 7pm goes with the second date, and the 6 with neither.
+fn pass_bare_start(edit line: Scanner) {
+  var ahead = copy line
+  skip_between(edit ahead)
+  if read_range(edit ahead) is some(range) { line.at = range.end_at }
+}
+
 type Form = numbers | day_then_month | month_then_day | month_and_year | lone_year
 
 // The forms are tried from the most precise to the least.
-fn date_at(line: Scanner) -> Found? {
+fn form_at(line: Scanner) -> Found? {
   for form in Form.all {
     var ahead = copy line
-    var date = read_form(edit ahead, form) else continue
-    if date.lacks_time() { date.clock = clock_after(date, edit ahead) }
+    date = read_form(edit ahead, form) else continue
     return Found { date, start: line.at, end: ahead.at }
   }
 
   none
+}
+
+// Reads a date, with any time that comes right after it.
+fn date_at(line: Scanner) -> Found? {
+  found = try form_at(line)
+  if not found.date.lacks_time() { return found }
+  var ahead = Scanner { ..line, at: found.end }
+  clock = time_after(edit ahead) else file_time_after(found.date, edit ahead)
+  Found { date: Written { ..found.date, clock }, start: found.start, end: ahead.at }
 }
 
 // Reads a date, with a time that may be further off, as in 2021-03-04 - 18:30. This isn't part of
@@ -44,7 +60,7 @@ fn date_then_time(line: Scanner) -> Found? {
   if not found.date.lacks_time() { return found }
   var ahead = Scanner { ..line, at: found.end }
   skip_between(edit ahead)
-  clock = read_clock(edit ahead) else return found
+  clock = time_after(edit ahead) else return found
   ahead.mark(")")
   Found { date: Written { ..found.date, clock }, start: found.start, end: ahead.at }
 }
@@ -66,21 +82,62 @@ fn skip_between(edit line: Scanner) {
 // zone.
 const before_a_time = ascii_set(" \t,;|([\"")
 
+fn may_start_a_time(line: Scanner) -> Bool {
+  line.text.bytes[line.at].is_digit()
+    and (line.at == 0 or before_a_time.has(line.text.bytes[line.at - 1]))
+}
+
 // Reads 6:30 PM, 4 March 2021 or 18:30 on 2021-03-04, if that date has no time of its own.
 fn time_then_date(line: Scanner) -> Found? {
-  if not line.text.bytes[line.at].is_digit() { return none }
-  if line.at > 0 and not before_a_time.has(line.text.bytes[line.at - 1]) { return none }
+  if not may_start_a_time(line) { return none }
   var ahead = copy line
-  clock = try read_clock(edit ahead)
+  clock = try range_or_time(edit ahead)
   skip_between(edit ahead)
   found = try date_at(ahead)
   if not found.date.lacks_time() { return none }
   Found { date: Written { ..found.date, clock }, start: line.at, end: found.end }
 }
 
+fn range_or_time(edit line: Scanner) -> WallClock? {
+  read_range(edit line)?.start else read_clock(edit line)
+}
+
+// Reads the range or the time after a date, and leaves to the next date whatever is its own.
+fn time_after(edit line: Scanner) -> WallClock? {
+  var ahead = copy line
+  range = read_range(edit ahead) else return read_clock(edit line)
+  end = Scanner { ..line, at: range.end_at }
+  if has_date_before(end, ahead.at) or (may_start_a_time(end) and is_timeless_date_next(ahead)) {
+    return read_clock(edit line)
+  }
+
+  line.at = ahead.at
+  range.start
+}
+
+// Whether more than a year starts before `limit`, as one does in "7:30 March 2021".
+fn has_date_before(line: Scanner, limit: Int) -> Bool {
+  var ahead = copy line
+  while ahead.at < limit {
+    if form_at(ahead) is some(found) and found.date.precision is not :year { return true }
+    ahead.pass()
+  }
+
+  false
+}
+
+// This doesn't ask whether that date's range is its own, which could hang on the whole line.
+fn is_timeless_date_next(line: Scanner) -> Bool {
+  var ahead = copy line
+  skip_between(edit ahead)
+  found = form_at(ahead) else return false
+  ahead.at = found.end
+  found.date.lacks_time()
+    and (range_or_time(edit ahead) else file_time_after(found.date, edit ahead)) is none
+}
+
 // After a short date such as 04.03.26, numbers of the same shape are more likely another date.
-fn clock_after(date: Written, edit line: Scanner) -> WallClock? {
-  if read_clock(edit line) is some(clock) { return clock }
+fn file_time_after(date: Written, edit line: Scanner) -> WallClock? {
   if date.has_short_year { none } else { read_file_clock(edit line) }
 }
 
@@ -148,10 +205,14 @@ fn month_then_day(edit line: Scanner) -> Written? {
   month = try read_month(edit line)
   line.skip("-/. ")
   day = try read_day(edit line)
-  var clock = read_clock(edit line)
+  range = read_range(edit line)
+  var clock = range?.start else read_clock(edit line)
   if clock is not none { skip_zone_name(edit line) }
   line.skip("-/, ")
   year = try line.sized_number(4, 4)
+
+  // The year of "Mar 4 6-7pm 2021-03-05" is another date's.
+  if range is not none and line.is_joined_ahead() { return none }
   if edit clock is some(it) and read_zone(edit line) is some(minutes) { it.zone_minutes = minutes }
   Written { year, month, day, clock }
 }

@@ -118,7 +118,9 @@ fn sheet_of(lines: [Line], order: Order) -> Sheet {
       }
       :event(before, stamp, after, separator) => {
         (date, at) = stamp.written(order)
-        between = if would_be_a_day(before, stamp, separator) { ", " } else { separator.written }
+        needs_comma =
+          would_be_a_day(before, stamp, separator) or would_start_a_range(before, stamp, separator)
+        between = if needs_comma { ", " } else { separator.written }
         sheet.lines.push(joined([before.text(), date, after.text()], between))
         sheet.events.push((at, joined([before.text(), after.text()], " ")))
       }
@@ -132,6 +134,13 @@ fn sheet_of(lines: [Line], order: Order) -> Sheet {
 fn would_be_a_day(before: Note, stamp: Stamp, separator: Separator) -> Bool {
   digits = before.text().bytes.reversed().skip(0, ascii_set("0123456789"))
   stamp is :month(_) and separator is :space and 1 <= digits <= 2
+}
+
+// So does "chapter 6 - 7:00pm, 4 March 2026", which is just how a range is written.
+fn would_start_a_range(before: Note, stamp: Stamp, separator: Separator) -> Bool {
+  before is :chapter(1..=12)
+    and separator is :dash
+    and stamp is :time_first(_, _, _, :twelve_hours(_, _))
 }
 
 fn joined(pieces: [Text], separator: Str) -> Text {
@@ -157,6 +166,8 @@ test "a note's number is part of the date only where it's written just as that p
   (line, when) = each(
     ("chapter 12 March 2026", "2026-03-12T00:00:00Z"),
     ("chapter 12, March 2026", "2026-03-01T00:00:00Z"),
+    ("chapter 6 - 7:00pm, 4 March 2026", "2026-03-04T18:00:00Z"),
+    ("chapter 6, 7:00pm, 4 March 2026", "2026-03-04T19:00:00Z"),
     ("2026-03-04, 23:45 for five kilometers", "2026-03-04T23:45:00Z"),
     ("2026-03-04 14:05:09 -12 degrees", "2026-03-05T02:05:09Z"),
     ("2026-03-04 14:05:09, -12 degrees", "2026-03-04T14:05:09Z"),

@@ -126,3 +126,50 @@ test "neither of two events on a line takes the other's range" (
     }
   }
 }
+
+test "only a start from 1 to 12, with no am or pm of its own, takes its end's" {
+  (range, start) = each(
+    ("06:30-7:30 pm", ", 18:30"),
+    ("7:30:01 - 7:30 pm", ", 07:30:01"),
+    ("0:30-1:30 pm", ", 00:30"),
+    ("13:00-2pm", ", 13:00"),
+    ("9pm-8pm", ", 21:00"),
+    ("6:30-19:30", ", 06:30"),
+    ("8-9pm", ", 20:00"),
+    ("13-2pm", ""),
+    ("0-2pm", ""),
+    ("6-7:30", ""),
+    ("6.30-7.30", ""),
+    ("6-7:75pm", ""),
+    ("6—7pm", ""),
+  )
+  expect whens("4 March 2026 {range}") == ["4 Mar 2026{start}"]
+}
+
+test "what could be a range's end is still a date, a zone or a file's time" {
+  expect whens("2026-03-04 6:30 - 7 March 2026") == ["4 Mar 2026, 06:30", "7 Mar 2026"]
+  expect whens("2026-03-04 6:30-7:30 March 2026") == ["4 Mar 2026, 06:30", "30 Mar 2026"]
+  expect whens("2026-03-04 6-07-09 pm") == ["4 Mar 2026, 18:07:09"]
+  expect whens("May 4 6-7pm 2026-03-05") == ["5 Mar 2026, 18:00"]
+  expect instants("2026-03-04 06:30:00-07:30 pm") == instants("2026-03-04 14:00")
+  expect instants("2026-03-04T10:00-11:00") == instants("2026-03-04 21:00")
+  expect instants("2026-03-04 10:00 UTC - 13:00 +0200") == instants("2026-03-04 10:00")
+}
+
+test "a time ends no range if it goes with the next date" {
+  expect whens("2026-03-04 {each("", "at ", "- ")}6 to 7pm 2026-03-05")
+    == ["4 Mar 2026", "5 Mar 2026, 19:00"]
+  expect whens("5pm 2026-03-04, 6 - 7pm 2026-03-05") == ["4 Mar 2026, 17:00", "5 Mar 2026, 18:00"]
+
+  // It doesn't go with a date that has a time or no day, or if it's right after a hyphen.
+  for rest in [" - 7pm 2026-03-05 08:00", " - 7pm 2026-03-05_08-00-00", " - 7pm April 2026"] {
+    expect whens("2026-03-04 6{rest}")[0] == "4 Mar 2026, 18:00"
+  }
+
+  expect whens("2026-03-04 6-7pm 2026-03-05") == ["4 Mar 2026, 18:00", "5 Mar 2026"]
+}
+
+test "one line can hold the most events, each with a range" {
+  line = each("2026-03-04 6 - 7pm ", "Mar 4 6 - 7pm 2026 ").repeat(10_000)
+  expect whens(line) == List.filled(10_000, "4 Mar 2026, 18:00")
+}
