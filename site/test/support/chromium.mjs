@@ -59,7 +59,8 @@ export async function withSite(site, work) {
   const send = connect(chromium)
 
   // Runs `setup` before the page's own script. Gives a function that runs another in the page,
-  // whose `edit` gives one of the browser's own commands, such as "paste", as its key would.
+  // whose `edit` gives one of the browser's own commands, such as "paste", as its key would, and
+  // whose `reload` loads the page again.
   async function open(setup) {
     const { browserContextId } = await send("Target.createBrowserContext")
     const { targetId } = await send("Target.createTarget", { url: "about:blank", browserContextId })
@@ -68,7 +69,9 @@ export async function withSite(site, work) {
     await send("Browser.grantPermissions", { permissions, browserContextId })
     await send("Page.enable", {}, sessionId)
     await send("Page.addScriptToEvaluateOnNewDocument", { source: `(${setup})()` }, sessionId)
-    await send("Page.navigate", { url: `http://127.0.0.1:${server.address().port}/` }, sessionId)
+    const url = `http://127.0.0.1:${server.address().port}/`
+    const visit = () => send("Page.navigate", { url }, sessionId)
+    await visit()
     const inPage = async (code, ...args) => {
       const expression = `(${code})(...${JSON.stringify(args)})`
       const options = { expression, awaitPromise: true, returnByValue: true }
@@ -79,6 +82,7 @@ export async function withSite(site, work) {
 
     inPage.edit = (command) =>
       send("Input.dispatchKeyEvent", { type: "keyDown", commands: [command] }, sessionId)
+    inPage.reload = visit
     return inPage
   }
 
