@@ -130,7 +130,7 @@ test "a tab that has been asleep keeps what the others saved meanwhile" {
   tab.store(:local, "own-list", `{"text":"2021-01-01","pick":"all_dates"}`)
   tab.visit("/")
   expect tab.value("Dates") == "2021-01-01"
-  kept = `{"number":1,"list":{"text":"2021-01-01","pick":"all_dates"}}`
+  kept = `{"number":1,"list":{"text":"2021-01-01","pick":"all_dates"},"event_count":1}`
   tab.store(:local, "earlier-list/0", kept, is_heard: false)
   tab.store(:local, "own-list", `{"text":"2022-01-01","pick":"all_dates"}`, is_heard: false)
   paste_outside(tab, "2023-01-01")

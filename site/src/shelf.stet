@@ -6,8 +6,9 @@ import ./dates/written { Order }
 pub data OwnList { text: Text = "", order: Order? = none, pick: Pick = :all_dates }
 OwnList is Json
 
-// A list that was kept later has a higher number.
-pub data Kept { number: Int, list: OwnList }
+// A list that was kept later has a higher number. Its count is kept with it, since reading a large
+// list would hold up every visit for seconds.
+pub data Kept { number: Int, list: OwnList, event_count: Int }
 Kept is Json { is_saved = true }
 
 pub const most_kept = 5
@@ -55,17 +56,24 @@ pub fn Shelf.put(edit self, kept: Kept) {
 
 pub fn Shelf.remove(edit self, text: Str) {
   claim every place, kept in old @places { kept?.list.text == text or @places[place] == kept }
+  claim if old @place_of(text) is some(place) { @places[place] is none }
 
   if @place_of(text) is some(place) { @places[place] = none }
 }
 
-pub fn Shelf.lists(self) -> List<Kept> { @places.filter_map(kept => kept) }
+pub fn Shelf.lists(self) -> List<Kept> {
+  claim every place in @places {
+    if place is some(kept) { result.has(kept) }
+  }
 
-pub fn as_newest(list: OwnList, others: [Kept]) -> Kept {
-  claim result.list == list
+  @places.filter_map(kept => kept)
+}
+
+pub fn as_newest(list: OwnList, event_count: Int, others: [Kept]) -> Kept {
+  claim result.list == list and result.event_count == event_count
   claim every other in others { other.number < result.number }
 
-  Kept { number: 1 + (others.map(other => other.number).max() else 0), list }
+  Kept { number: 1 + (others.map(other => other.number).max() else 0), list, event_count }
 }
 
 // A text that's on two shelves is listed once, as it was last kept.

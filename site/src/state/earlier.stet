@@ -35,9 +35,9 @@ pub fn find(text: Str) -> OwnList? {
 }
 
 // Returns false if the list is only kept until the page is closed.
-pub fn keep(list: OwnList) -> Bool {
+pub fn keep(list: OwnList, event_count: Int) -> Bool {
   @saved = load()
-  kept = shelf.as_newest(list, @lists)
+  kept = shelf.as_newest(list, event_count, @lists)
   place = @saved.place_for(list.text)
   if not Storage.set(:local, key_of(place), json.encode(kept)) {
     @unsaved.put(kept)

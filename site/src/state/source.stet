@@ -34,7 +34,7 @@ pub live text = @showing.text
 pub live pick = @showing.pick
 pub live found = read(@showing)
 
-pub fn read(list: OwnList) -> Reading {
+fn read(list: OwnList) -> Reading {
   read_text(list.text, Choices { order: list.order, usual_order: @usual_order, pick: list.pick })
 }
 
@@ -57,15 +57,19 @@ pub fn replace_text(fresh: Str) { replace_list(OwnList { text: fresh }) }
 // Shows a list as the listener's own, and keeps the one that it replaces.
 fn replace_list(fresh: OwnList) {
   hidden = hidden_list()
+  (shown, shown_count) = (copy @showing, @found.events.size)
   replaced = swap_in(fresh)
 
   // A save that works has replaced the hidden list too, which may be the only copy of it.
   if hidden is some(list) and not @own.has_failed {
-    if list.text != fresh.text and earlier.find(list.text) is none { _ = earlier.keep(list) }
+    if list.text != fresh.text and earlier.find(list.text) is none {
+      _ = earlier.keep(list, read(list).events.size)
+    }
   }
 
   if is_blank(replaced) or replaced == with_plain_line_ends(fresh) { return }
-  is_saved = earlier.keep(replaced)
+  event_count = if replaced == shown { shown_count } else { read(replaced).events.size }
+  is_saved = earlier.keep(replaced, event_count)
 
   // Only the latest notice shows, since several would cover the earlier lists.
   offer_back.stop()

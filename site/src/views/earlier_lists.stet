@@ -1,6 +1,6 @@
 // The lists that were replaced, to bring back or forget.
 import ../dates/reading { first_line }
-import ../shelf { OwnList }
+import ../shelf { Kept }
 import ../state/earlier
 import ../state/source
 
@@ -10,36 +10,35 @@ pub view EarlierLists() {
       <h2 id="earlier-lists">"Earlier lists"</h2>
       <ul class="list" tabindex="-1">
         for row, kept in earlier.lists key kept.list.text {
-          <EarlierList list={kept.list} is_saved={earlier.is_saved(kept)} row={row}/>
+          <EarlierList kept={kept} row={row}/>
         }
       </ul>
     </section>
   }
 }
 
-view EarlierList(list: OwnList, is_saved: Bool, row: Int) {
-  live title = first_line(list.text) else ""
-  live event_count = source.read(list).events.size
+view EarlierList(kept: Kept, row: Int) {
+  live title = first_line(kept.list.text) else ""
 
   <li>
     <div id="earlier-list-{row}">
       <span>{@title}</span>
-      <small>{@event_count.with_noun("event", "events")}</small>
-      if not is_saved {
+      <small>{kept.event_count.with_noun("event", "events")}</small>
+      if not earlier.is_saved(kept) {
         <small class="warning">"Not saved. It goes when this page is closed."</small>
       }
     </div>
     <button
       class="small"
       aria-describedby="earlier-list-{row}"
-      on.click={source.bring_back(list.text)}
+      on.click={source.bring_back(kept.list.text)}
     >
       "Bring back"
     </button>
     <button
       class="ghost small"
       aria-describedby="earlier-list-{row}"
-      on.click={source.forget(list.text)}
+      on.click={source.forget(kept.list.text)}
     >
       "Forget"
     </button>
