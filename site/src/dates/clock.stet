@@ -19,24 +19,35 @@ fn Face.time(self) -> TimeOfDay? {
   if @is_a_time() { @time_in(@half) } else { none }
 }
 
+fn Face.clock(self) -> WallClock? {
+  WallClock { time: try @time(), zone_minutes: @zone_minutes else 0 }
+}
+
 // Reads a time such as "T14:05:09+02:00", ", 14:05" or " at 2pm", if one comes next.
 pub fn read_clock(edit line: Scanner) -> WallClock? {
   var ahead = copy line
   is_timestamp = read_lead(edit ahead)
-  face = try read_face(edit ahead, is_timestamp)
-  time = try face.time()
+  clock = try read_face(edit ahead, is_timestamp)?.clock()
   line.at = ahead.at
-  WallClock { time, zone_minutes: face.zone_minutes else 0 }
+  clock
 }
 
-// `end_at` is where its second time starts in the line, in bytes.
-pub data TimeRange { start: WallClock, end_at: Int }
+// A time, or a range of two. `end_at` is where a range's second time starts in the line, in bytes.
+pub data Times { start: WallClock, end_at: Int? = none }
 
-// Reads two times such as " 10:00-11:00" or " at 6 to 7pm", if they come next.
-pub fn read_range(edit line: Scanner) -> TimeRange? {
+// Reads a range such as " 10:00-11:00" or " at 6 to 7pm", or else a time, if one comes next.
+pub fn read_times(edit line: Scanner) -> Times? {
   var ahead = copy line
   is_timestamp = read_lead(edit ahead)
   start = try read_face(edit ahead, is_timestamp)
+  times = read_range(start, edit ahead, is_timestamp) else Times { start: try start.clock() }
+  line.at = ahead.at
+  times
+}
+
+// Reads the rest of a range whose start has been read.
+fn read_range(start: Face, edit line: Scanner, is_timestamp: Bool) -> Times? {
+  var ahead = copy line
   ahead.skip(" ")
   if not (ahead.symbol(["-", "–"]) or ahead.word(["to"])) { return none }
   ahead.skip(" ")
@@ -45,7 +56,7 @@ pub fn read_range(edit line: Scanner) -> TimeRange? {
   time = try start_time(start, end)
   line.at = ahead.at
   zone_minutes = start.zone_minutes else end.zone_minutes else 0
-  TimeRange { start: WallClock { time, zone_minutes }, end_at }
+  Times { start: WallClock { time, zone_minutes }, end_at }
 }
 
 // A start with no am or pm takes its end's, unless that would put it after the end.

@@ -1,6 +1,6 @@
 // Finds the dates in one line, in the forms that people and programs write them.
 import time
-import ./clock { WallClock, read_clock, read_file_clock, read_range, read_zone, skip_zone_name }
+import ./clock { WallClock, read_clock, read_file_clock, read_times, read_zone, skip_zone_name }
 import ./scanner { Scanner }
 import ./written { Written }
 
@@ -28,7 +28,7 @@ pub fn find_dates(text: Str) -> List<Found> {
 fn pass_bare_start(edit line: Scanner) {
   var ahead = copy line
   skip_between(edit ahead)
-  if read_range(edit ahead) is some(range) { line.at = range.end_at }
+  if read_times(edit ahead)?.end_at is some(end_at) { line.at = end_at }
 }
 
 type Form = numbers | day_then_month | month_then_day | month_and_year | lone_year
@@ -91,28 +91,26 @@ fn may_start_a_time(line: Scanner) -> Bool {
 fn time_then_date(line: Scanner) -> Found? {
   if not may_start_a_time(line) { return none }
   var ahead = copy line
-  clock = try range_or_time(edit ahead)
+  clock = try read_times(edit ahead)?.start
   skip_between(edit ahead)
   found = try date_at(ahead)
   if not found.date.lacks_time() { return none }
   Found { date: Written { ..found.date, clock }, start: line.at, end: found.end }
 }
 
-fn range_or_time(edit line: Scanner) -> WallClock? {
-  read_range(edit line)?.start else read_clock(edit line)
-}
-
 // Reads the range or the time after a date, and leaves to the next date whatever is its own.
 fn time_after(edit line: Scanner) -> WallClock? {
   var ahead = copy line
-  range = read_range(edit ahead) else return read_clock(edit line)
-  end = Scanner { ..line, at: range.end_at }
-  if has_date_before(end, ahead.at) or (may_start_a_time(end) and is_timeless_date_next(ahead)) {
-    return read_clock(edit line)
+  times = try read_times(edit ahead)
+  if times.end_at is some(at) {
+    end = Scanner { ..line, at }
+    if has_date_before(end, ahead.at) or (may_start_a_time(end) and is_timeless_date_next(ahead)) {
+      return read_clock(edit line)
+    }
   }
 
   line.at = ahead.at
-  range.start
+  times.start
 }
 
 // Whether more than a year starts before `limit`, as one does in "7:30 March 2021".
@@ -133,7 +131,7 @@ fn is_timeless_date_next(line: Scanner) -> Bool {
   found = form_at(ahead) else return false
   ahead.at = found.end
   found.date.lacks_time()
-    and (range_or_time(edit ahead) else file_time_after(found.date, edit ahead)) is none
+    and (read_times(edit ahead)?.start else file_time_after(found.date, edit ahead)) is none
 }
 
 // After a short date such as 04.03.26, numbers of the same shape are more likely another date.
@@ -205,14 +203,14 @@ fn month_then_day(edit line: Scanner) -> Written? {
   month = try read_month(edit line)
   line.skip("-/. ")
   day = try read_day(edit line)
-  range = read_range(edit line)
-  var clock = range?.start else read_clock(edit line)
+  times = read_times(edit line)
+  var clock = times?.start
   if clock is not none { skip_zone_name(edit line) }
   line.skip("-/, ")
   year = try line.sized_number(4, 4)
 
   // The year of "Mar 4 6-7pm 2021-03-05" is another date's.
-  if range is not none and line.is_joined_ahead() { return none }
+  if times?.end_at is not none and line.is_joined_ahead() { return none }
   if edit clock is some(it) and read_zone(edit line) is some(minutes) { it.zone_minutes = minutes }
   Written { year, month, day, clock }
 }
