@@ -32,8 +32,8 @@ When a paste, a file or an edit of an example replaces your list, it's kept in t
 its choices of date order and of which dates count. **It can be brought back exactly as it was,
 until you forget it or five newer ones push it out, unless the page said that it couldn't be saved.**
 
-- "Earlier lists", under the field, has them newest first, each with its count of events and its
-  first line that isn't blank, cut short if it's long.
+- "Earlier lists", under the field, has them newest first, each with the count of events that it
+  had and its first line that isn't blank, cut short if it's long.
 - **Bring back** takes one out and makes it your own, and keeps the list that it replaces. The Undo
   on the notice does the same. Only the latest replacement's notice shows.
 - **Forget** removes one from the browser at once, with no Undo.
@@ -46,7 +46,8 @@ until you forget it or five newer ones push it out, unless the page said that it
   for a replaced list, the notice and its row say so, and it's kept until the page is closed. Up to
   five are kept like that, beside the saved ones, and they push none of those out.
 - If there's no room for your own list, the page says so, and tries again when you forget one. Until
-  then the browser holds the last one that it saved, which is kept too if a replacement overwrites it.
+  then the browser holds the last one that it saved, which is kept too if a replacement overwrites
+  it.
 
 ## Where the brief was open
 
@@ -136,7 +137,7 @@ A comma or a tab between them makes it two.
 
 ## The rules, and what's proved
 
-These are proved for every input, by the claims in site/src/rules, dates/reading.stet,
+These are proved for every input, by the claims in site/src/rules, dates/reading.stet, shelf.stet,
 state/player.stet and app.stet. A claim covers the calls that return, and doesn't say that nothing
 panics.
 
@@ -163,6 +164,9 @@ panics.
 - **The player sends each second of a sound once, in order,** and hushes the speaker first. It sends
   them all unless it's stopped or the browser has no sound, and nothing else on the page sends any.
   This one relies on Stet's model of a page, which is experimental.
+- **The place that's chosen for an earlier list costs no other,** unless that has the same text, or
+  is the oldest of five. Given the lists that are kept, each text is listed once, newest first.
+  Keeping a list when it's replaced, and saving it in that place, are only tested.
 
 One thing is checked at run time. When the page makes its clap, it checks that the clap is no longer
 or louder than those proofs suppose.
@@ -170,9 +174,9 @@ or louder than those proofs suppose.
 These are only tested:
 
 - Finding the dates in the text, and reporting each line that gave none. Tests on generated lists
-  check that the kind of space makes no difference, that the times and zones above are read as the
-  right instants, and that a list which mixes forms and has numbers in its notes gives just its
-  own events.
+  check that the kind of space makes no difference, that the times, ranges and zones above are read
+  as the right instants, and that a list which mixes forms and has numbers in its notes gives just
+  its own events.
 - That each control plays the sound that it names, at the scale that's shown. Page tests find the
   echoes in the samples that a fake speaker is given.
 - When each second starts, that Stop or another clap silences it, and that a stall loses and
@@ -181,6 +185,9 @@ These are only tested:
   No test hears a real speaker.
 - That your own list is kept, and that a paste gives its text even if a picture was copied with it.
   site/test/editing.mjs uses Chromium's own clipboard and undo.
+- That a replaced list is kept, brought back as it was, and forgotten. Random sessions in two tabs
+  are compared with a model, and site/test/room.mjs fills Chromium's own storage with 4 MB lists.
+- That files are opened all together or not at all.
 - That the clap isn't silent, that even steps ring at the stated pitch and quickening ones rise, and
   that the WAV holds the sound that was heard.
 - That shuffles are random, that drawing one comes to an end, and the blind test's odds of luck.
@@ -209,12 +216,12 @@ These are only tested:
 ## The code
 
 In site/src, rules/ has the stairways and the sound, dates/ reads the text, and picture/ works out
-the drawings. None of them has a var or a view. state/ has the vars, views/ has the markup, and
-speaker.stet talks to Web Audio. site/test has the scripts that record the speaker and use the
-clipboard, which need only Node and Chromium.
+the drawings. shelf.stet has the rules for earlier lists. None of them has a var or a view. state/
+has the vars, views/ has the markup, and speaker.stet talks to Web Audio. site/test has the scripts
+that record the speaker, use the clipboard and fill the storage, which need only Node and Chromium.
 
 The page uses Stet's look, icons, dialog, toasts, shortcuts, uploads and code_view's field. It leaves
 tabs, since the three cards have to play again when the chosen one is pressed, and arrow keys
 shouldn't set them off. It leaves tooltips, since the steps are one path and not an element each,
 and zoomable, since a press on the picture is a clap and the whole span is what's heard. It leaves
-extra/undo, since a toast offers to undo each change that replaces a list.
+extra/undo, since earlier lists are brought back in any order, and after a reload.
