@@ -20,6 +20,7 @@ test "a list that can't be saved is said to be, and can still be brought back" {
   expect tab.is_visible(unsaved_notice)
   expect earlier_lists(tab)
     == ["2026-01-05 Emma 3 events Not saved. It goes when this page is closed."]
+  expect not tab.overflows_horizontally(css(".earlier .warning"))
   tab.press_in(each("Undo", "Bring back"), "enter")
   expect tab.value("Dates") == my_books and years_kept(tab) == "2020"
 }
