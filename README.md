@@ -26,14 +26,52 @@ It's written in Stet, whose pages are experimental. It has only been tried in Ch
   the same gaps in another order. The slider sets the scale of all three.
 - **Test your ears** by picking the real stairway from two shuffles, or **save the sound** as a WAV.
 
+## Counting by a unit
+
+"Count by", under the stairway, takes the second, minute, hour, day, week or month. **Each event
+moves back to the start of its own unit. Those that land together add together, and none is dropped.**
+
+- By the minute or hour, an event's written time is cut down, and its zone still applies. By the day,
+  week or month, only its written date counts. Weeks start on Monday, and a Unix time is in UTC.
+- Labels give events' own dates and times. Those that land together stay in order of time, and
+  pointing at them gives the first and the last.
+- A coarse unit can make anything sound steady. So any but the second is named under the verdict,
+  with how many different ones have events. That's of your own stairway, whichever is faced.
+- If first to last would take over 3 seconds at the page's own choice of note, wherever the slider
+  is, a button offers the finest coarser unit that takes 3 or less and isn't one knock. There's no
+  offer if there's no such unit, or no stairway. The page never changes the unit by itself.
+
+## A stretch
+
+"From" and "To" each take a day, or are blank for no limit. **Every event in the stretch gives exactly
+one echo, and no other gives any.** Both days are included, and an event goes by its written date,
+before the unit moves it. `March 2026` goes by 1 March.
+
+- While either is set, the count reads like "3 of 8 events", and "Whole list" blanks both.
+- If From is after To, or the stretch has no event, nothing is built and the page says which.
+- A stretch of over 10,000 events is refused whole. "Hear the latest" then sets From to the earliest
+  event's day that leaves at most 10,000, and keeps To. If the stretch's last day with any events has
+  more by itself, the page says so instead.
+- Date order, and the lines to check, go by the whole list.
+
+These hold for both the unit and the stretch:
+
+- All that's drawn, said, played or saved as a sound is of the stretch, as counted. A change acts as
+  new dates do: you face your own stairway, the page chooses the note afresh, and it waits for a clap.
+- Neither changes your text, or has it read again.
+- They're choices of your list, and outlast a reload and an edit within it. A new list starts whole
+  and by the second, as does an edited example, or a list that was saved before there were units.
+- On an example they last until you leave it or pick it again, and don't make it your list.
+
 ## Earlier lists
 
 When a paste, a file or an edit of an example replaces your list, it's kept in this browser, with
-its choices of date order and of which dates count. **It can be brought back exactly as it was,
-until you forget it or five newer ones push it out, unless the page said that it couldn't be saved.**
+its choices of date order, of which dates count, and of unit and stretch. **It can be brought back
+exactly as it was, until you forget it or five newer ones push it out, unless the page said that it
+couldn't be saved.**
 
-- "Earlier lists", under the field, has them newest first, each with the count of events that it
-  had and its first line that isn't blank, cut short if it's long.
+- "Earlier lists", under the field, has them newest first, each with the count of events that the
+  whole of it had, and its first line that isn't blank, cut short if it's long.
 - **Bring back** takes one out and makes it your own, and keeps the list that it replaces. The Undo
   on the notice does the same. Only the latest replacement's notice shows.
 - **Forget** removes one from the browser at once, with no Undo.
@@ -203,8 +241,8 @@ These are only tested:
 - A year alone counts only in a list that has no fuller dates. Two-digit years run from 1969 to 2068.
 - Whether `3/4/2026` is in March or April is settled by the list's other dates, or else by the
   browser's language. Every date on a line counts. The page has a choice for each of these.
-- A stairway holds 10,000 events, which can take a second to build. A longer list is refused whole.
-  A saved sound can be up to a minute.
+- A stairway holds 10,000 events, which can take a second to build. A saved sound can be up to a
+  minute.
 - The page picks the lowest note from A2 to A6 that fits the echo into half a second, or else A6.
   New dates go back to that choice.
 - Far steps are as loud as near ones, and the first always answers 0.4 seconds after the clap. If
