@@ -1,5 +1,5 @@
 import widgets/toasts
-import ./dates/reading { most_events }
+import ./dates/counting { most_events }
 import ./speaker { BrowserSpeaker, Speaker }
 import ./state/echoes
 import ./state/player

@@ -1,3 +1,4 @@
+import ./dates/counting { stairway_of }
 import ./dates/reading { Choices, read_text }
 import ./rules/character { character_of }
 import ./rules/scale { Scale, typical_gap }
@@ -11,7 +12,7 @@ test "every line of every example is one event" {
 
 test "the examples have the characters that they were chosen for" {
   names = Example.all.map(example => {
-    stairway = read_text(text_of(example), Choices {}).stairway() else panic("it has dates")
+    stairway = stairway_of(read_text(text_of(example), Choices {})) else panic("it has dates")
     scale = Scale { typical_gap: typical_gap(stairway), pitch: 220 }
     words.verdict(character_of(stairway), scale).name
   })

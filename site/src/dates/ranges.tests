@@ -1,5 +1,6 @@
 // Two times that are joined are one event, at the first.
 import time { TimeOfDay }
+import ./counting { stairway_of }
 import ./reading { Choices, read_text }
 import ./times { Day, DayForm, Dial, Zone, day_text, expect_heard_at, heard, instant, instants }
 
@@ -25,7 +26,7 @@ test "a range is one event, at its start" {
 test "a date, a zone and another date's time are no part of a range" {
   expect whens("4 March 2026 6-7") == ["4 Mar 2026"]
   expect whens("3/4/26 - 7pm") == ["3 Apr 2026, 19:00"]
-  expect read_text("2026-03-04 18:30:00-05:00\n2026-03-04 23:30", Choices {}).stairway()?.gaps
+  expect stairway_of(read_text("2026-03-04 18:30:00-05:00\n2026-03-04 23:30", Choices {}))?.gaps
     == [0]
   expect whens("2026-03-04 6:30 - 7:30 pm 2026-03-05") == ["4 Mar 2026, 06:30", "5 Mar 2026, 19:30"]
 }

@@ -1,13 +1,12 @@
 // Turns pasted text into events, and says which lines it couldn't use.
-import ../rules/stairway { Instant, Stairway }
+import time { Date }
+import ../rules/stairway { Instant }
 import ./forms { Found, find_dates }
 import ./written { Order }
 
-// This many can take a second to rebuild, which happens at every key that's typed.
-pub const most_events = 10_000
-
-// `when` is the date as it was understood, and `note` is the rest of its line.
-pub data Event { at: Instant, when: Text, note: Text }
+// `day` and `ms_since_midnight` are as they were written, whatever the zone. `when` spells them
+// out, and `note` is the rest of the line.
+pub data Event { at: Instant, day: Date, ms_since_midnight: Int, when: Text, note: Text }
 
 pub table Fault | explanation: Str {
   no_date       | "has no date"
@@ -36,18 +35,6 @@ pub type Reading {
   pub readonly has_only_years: Bool,
 }
   claim every i in 1..@events.size { @events[i - 1].at <= @events[i].at }
-
-// This is none if there are no events, or too many. None is ever left out to make them fit.
-pub fn Reading.stairway(self) -> Stairway? {
-  claim (result is not none) == (1 <= @events.size <= most_events)
-  claim if result is some(built) {
-    built.step_count() == @events.size
-      and every i in 0..@events.size { built.gaps[..i].sum() == @events[i].at - @events[0].at }
-  }
-
-  if not (1 <= @events.size <= most_events) { return none }
-  Stairway.of(@events.map(event => event.at))
-}
 
 pub fn read_text(text: Str, choices: Choices) -> Reading {
   plain = with_plain_spaces(text)
@@ -113,7 +100,13 @@ fn pick(dates: [Found], which: Pick) -> [Found] {
 fn events_of(dates: [Found], order: Order, note: Str) -> List<Event> {
   dates.filter_map(found => {
     date = found.date.in_order(order)
-    Event { at: try date.instant(), when: date.text(), note }
+    Event {
+      at: try date.instant(),
+      day: try date.date(),
+      ms_since_midnight: date.ms_since_midnight(),
+      when: date.text(),
+      note,
+    }
   })
 }
 

@@ -1,4 +1,5 @@
 import time
+import ./counting { stairway_of }
 
 const day = 86_400_000
 
@@ -13,7 +14,7 @@ fn faults(text: Str) -> List<(Int, Fault)> {
 test "events are put in order, with their notes, and repeats are kept" {
   reading = read_text("2021-03-09 Emma\r\n\r\nDune, 2021-03-04\r\n2021-03-09 - 1984", Choices {})
   expect reading.events.map(event => event.note) == ["Dune", "Emma", "1984"]
-  expect reading.stairway()?.gaps == [5 * day, 0]
+  expect stairway_of(reading)?.gaps == [5 * day, 0]
   expect reading.problems.is_empty() and reading.order is none and not reading.has_crowded_lines
 }
 
@@ -49,9 +50,9 @@ test "the listener picks among a line's dates" {
 }
 
 test "no events, or too many, make no stairway" {
-  expect read_text(" \n", Choices {}).stairway() is none
-  expect read_text("2021-03-04\n".repeat(10_000), Choices {}).stairway()?.step_count() == 10_000
-  expect read_text("2021-03-04\n".repeat(10_001), Choices {}).stairway() is none
+  expect stairway_of(read_text(" \n", Choices {})) is none
+  expect stairway_of(read_text("2021-03-04\n".repeat(10_000), Choices {}))?.step_count() == 10_000
+  expect stairway_of(read_text("2021-03-04\n".repeat(10_001), Choices {})) is none
 }
 
 test "each line of a list becomes an event or a problem" (lines: List<time.Date?>) {
@@ -124,7 +125,7 @@ test "a word that only starts like a.m. or p.m. is left in the note" {
 test "the time in a file's name belongs to the date before it" {
   reading = read_text("2026-03-04_14-05-09.mkv\n2026-03-04 14.05.09-02.jpg", Choices {})
   expect reading.events.map(event => event.when) == ["4 Mar 2026, 14:05:09", "4 Mar 2026, 14:05:09"]
-  expect reading.stairway()?.gaps == [0]
+  expect stairway_of(reading)?.gaps == [0]
   expect whens("2026-03-04T14-05-09") == ["4 Mar 2026, 14:05:09"]
   expect whens("Screenshot 2026-03-04 at 9.41.07\u{202f}PM.png") == ["4 Mar 2026, 21:41:07"]
 }

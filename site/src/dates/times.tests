@@ -1,6 +1,7 @@
 // One date with its time is one event, at the time that's written. These tests start from the
 // instant, write it out as a person or a program would, and expect to get it back.
 import time { Date, TimeOfDay }
+import ./counting { stairway_of }
 import ./reading { Choices, read_text }
 import ./written { Order }
 
@@ -178,7 +179,7 @@ test "zones can put events in another order than their dates, or at one instant"
     """
   reading = read_text(text, Choices {})
   expect reading.events.map(event => event.note) == ["first", "second", "third"]
-  expect reading.stairway()?.gaps == [15 * 60_000, 0]
+  expect stairway_of(reading)?.gaps == [15 * 60_000, 0]
   expect_heard_at("9999-12-31T23:59:59-00:01", time.max_millis + 59_001)
 }
 

@@ -27,12 +27,17 @@ pub fn Written.in_order(self, order: Order) -> Written {
   Written { ..self, day: @month, month: @day }
 }
 
-// This is none if the calendar has no such date. A time with no zone is taken as it's written, so
-// every day is 24 hours long.
+// This is none if the calendar has no such date.
+pub fn Written.date(self) -> Date? { Date.of(@year, @month, @day) }
+
+pub fn Written.ms_since_midnight(self) -> Int { @clock?.time.ms_since_midnight() else 0 }
+
+// This is also none if its zone takes it off the calendar. A time with no zone is taken as it's
+// written, so every day is 24 hours long.
 pub fn Written.instant(self) -> Instant? {
-  midnight = (try Date.of(@year, @month, @day)).start_of_day().ms()
-  clock = @clock else return Instant.of(midnight)
-  Instant.of(midnight + clock.time.ms_since_midnight() - clock.zone_minutes * 60_000)
+  midnight = (try @date()).start_of_day().ms()
+  at = midnight + @ms_since_midnight() - (@clock?.zone_minutes else 0) * 60_000
+  if at < time.min_millis { none } else { Instant.of(at) }
 }
 
 // Spells out a date that exists, so that the listener can see how it was understood.

@@ -3,10 +3,13 @@
 import random
 import time
 
-// When an event happened, in milliseconds since 1970.
-pub type Instant = Int where time.min_millis <= it <= time.max_millis
+// The calendar begins on a Saturday, so its first week begins five days before it does.
+const earliest = time.min_millis - 5 * 86_400_000
 
-pub const longest_span = time.max_millis - time.min_millis
+// When an event happened, or is counted from, in milliseconds since 1970.
+pub type Instant = Int where earliest <= it <= time.max_millis
+
+pub const longest_span = time.max_millis - earliest
 
 pub type Gap = Int where 0 <= it <= longest_span
 

@@ -17,7 +17,7 @@ test "one event is a stairway of one step" {
 }
 
 test "the whole calendar fits in one stairway" {
-  widest = Stairway.of([time.min_millis, 0, time.max_millis])
+  widest = Stairway.of([earliest, 0, time.max_millis])
   expect widest.evened().span == longest_span
 }
 

@@ -13,7 +13,7 @@ var seed = 1
 // This is none while the page is choosing the scale.
 pub var chosen_note: Note? = none
 
-live stairway = source.found.stairway()
+live stairway = source.counted?.stairway
 
 pub live note: Note = @chosen_note else @stairway.map(yours => notes.best_for(yours)) else 0
 pub live built = @stairway.map(yours => Hall(Comparison(yours, notes.pitch(@note), @seed), @clap))

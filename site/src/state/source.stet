@@ -3,6 +3,7 @@ import browser
 import json
 import storage
 import widgets/toasts
+import ../dates/counting
 import ../dates/reading { Choices, Pick, Reading, first_line, read_text }
 import ../dates/written { Order }
 import ../examples { Example }
@@ -33,6 +34,7 @@ live showing = if @example is some(it) {
 pub live text = @showing.text
 pub live pick = @showing.pick
 pub live found = read(@showing)
+pub live counted = counting.count(@found.events, :second)
 
 fn read(list: OwnList) -> Reading {
   read_text(list.text, Choices { order: list.order, usual_order: @usual_order, pick: list.pick })

@@ -1,0 +1,41 @@
+// Turns events into a stairway, with each at the start of its unit.
+import ../rules/stairway { Stairway }
+import ./reading { Event }
+import ./unit { Unit }
+
+// This many can take a second to rebuild, which happens at every key that's typed.
+pub const most_events = 10_000
+
+// A stairway, and the event that each of its steps stands for.
+pub type Counted {
+  pub readonly unit: Unit,
+  pub readonly events: List<Event>,
+  pub readonly stairway: Stairway,
+}
+  claim @stairway.step_count() == @events.size
+  claim every i in 0..@events.size {
+    @stairway.gaps[..i].sum() == @unit.start_of(@events[i]) - @unit.start_of(@events[0])
+  }
+
+// This is none if there are no events, or too many. None is ever left out to make them fit.
+pub fn count(events: [Event], unit: Unit) -> Counted? {
+  claim (result is not none) == (1 <= events.size <= most_events)
+  claim if result is some(counted) {
+    counted.unit == unit and is_permutation(counted.events, events)
+  }
+
+  // Those that land together stay in order of time.
+  claim if result is some(counted) {
+    every i in 1..counted.events.size {
+      unit.start_of(counted.events[i - 1]) < unit.start_of(counted.events[i])
+        or counted.events[i - 1].at <= counted.events[i].at
+    }
+  }
+
+  if not (1 <= events.size <= most_events) { return none }
+
+  // Between zones, the later of two events can have the earlier start.
+  in_order = events.sorted_by(event => (unit.start_of(event), event.at))
+  stairway = Stairway.of(in_order.map(event => unit.start_of(event)))
+  Counted { unit, events: in_order, stairway }
+}

@@ -1,0 +1,90 @@
+import time { Date }
+import ./reading { Choices, Reading, read_text }
+
+// The first is a Monday.
+pub const my_notes = """
+  2026-03-02 09:00:00
+  2026-03-02 09:00:20
+  2026-03-02 09:01:10
+  2026-03-04 23:59:50
+  2026-03-05 00:00:10
+  2026-03-08 18:30:00
+  2026-03-09 07:15:00
+  2026-04-01 12:00:00
+  """
+
+// The stairway of a list that has just been given.
+pub fn stairway_of(reading: Reading) -> Stairway? { count(reading.events, :second)?.stairway }
+
+fn counted_by(text: Str, unit: Unit) -> Counted {
+  count(read_text(text, Choices {}).events, unit) else panic("it has a stairway")
+}
+
+// How far each step is from the first.
+fn steps_by(text: Str, unit: Unit) -> List<Duration> {
+  counted_by(text, unit).stairway.offsets().map(offset => Duration.from_ms(offset))
+}
+
+test "each event moves back to the start of its unit, and none is dropped" {
+  expect steps_by(my_notes, :second)[..3] == [0s, 20s, 70s]
+  expect steps_by(my_notes, :minute)[..5] == [0m, 0m, 1m, 62h + 59m, 63h]
+  expect steps_by(my_notes, :hour) == [0h, 0h, 0h, 62h, 63h, 153h, 166h, 723h]
+  expect steps_by(my_notes, :day) == [0, 0, 0, 2, 3, 6, 7, 30].map(days => 24h * days)
+  expect steps_by(my_notes, :week) == [0, 0, 0, 0, 0, 0, 7, 28].map(days => 24h * days)
+  expect steps_by(my_notes, :month) == [0, 0, 0, 0, 0, 0, 0, 31].map(days => 24h * days)
+}
+
+test "by the hour, the written time is cut down and its zone still applies" {
+  expect steps_by("2026-03-04 14:45:00 +05:30\n2026-03-04T10:10:00Z", :hour) == [0m, 90m]
+}
+
+test "a Unix time is on its day in UTC" {
+  // These are the last second of 3 March 2026, and the first of the next day.
+  expect steps_by("1772582399\n1772582400000\n2026-03-04", :day) == [0h, 24h, 24h]
+}
+
+test "a unit can start before the calendar does, though an event can't" {
+  expect steps_by("0000-01-01\n0000-01-03", :week) == [0h, 24h * 7]
+  expect steps_by("0000-01-01 05:45:00 +05:30\n0000-01-01 00:20", :hour) == [0m, 30m]
+  expect read_text("0000-01-01 05:15:00 +05:30", Choices {}).events.is_empty()
+}
+
+type Days = Int where 0 <= it < 10
+type QuarterHours = Int where -48 <= it <= 56
+
+// These are only days apart, so that they often share a unit, or swap places between zones.
+data Stamp {
+  days: Days,
+  hour: time.Hour,
+  minute: time.MinuteOrSecond,
+  second: time.MinuteOrSecond,
+  zone: QuarterHours,
+}
+
+fn Stamp.day(self, first: Date) -> Date { Date.from_day_number(first.day_number() + @days) }
+
+// Writes the start of its unit, as someone would who was counting by hand.
+fn Stamp.cut_down(self, first: Date, unit: Unit) -> Text {
+  (day, east) = (@day(first), (@zone * 15).abs())
+  zone = "{if @zone < 0 { "-" } else { "+" }}{(east / 60).zero_pad(2)}:{(east % 60).zero_pad(2)}"
+  match unit {
+    :second => "{day} {@hour}:{@minute.zero_pad(2)}:{@second.zero_pad(2)} {zone}"
+    :minute => "{day} {@hour}:{@minute.zero_pad(2)}:00 {zone}"
+    :hour => "{day} {@hour}:00:00 {zone}"
+    :day => "{day}"
+    :week => "{day.monday()}"
+    :month => "{day.year_month()}"
+  }
+}
+
+test "a list is counted as if its lines had been cut down by hand" (
+  stamps: List<Stamp>,
+  unit: Unit,
+) {
+  first = each(Date { year: 1969, month: 12, day: 27 }, Date { year: 2024, month: 2, day: 24 })
+  given = read_text(stamps.map(it => it.cut_down(first, :second)).join("\n"), Choices {})
+  by_hand = read_text(stamps.map(it => it.cut_down(first, unit)).join("\n"), Choices {})
+  expect by_hand.events.size == stamps.size
+  expect (count(given.events, unit)?.stairway.offsets().map(it => Int(it)) else [])
+    == by_hand.events.map(event => event.at - by_hand.events[0].at)
+}
