@@ -6,6 +6,7 @@ import ./state/player
 import ./state/source
 import ./views/answer { Answer }
 import ./views/cards { Cards }
+import ./views/choosing { Choosing }
 import ./views/dates_panel { DatesPanel }
 import ./views/guide { Guide }
 import ./views/keys
@@ -25,6 +26,8 @@ fn paste(event: TextEvent) {
 }
 
 view Page() {
+  live events = source.counted?.events else []
+
   <main on.paste={paste(event)} on.keydown={keys.press(event)}>
     <header class="masthead">
       <h1>"Clap at Your Data"</h1>
@@ -34,15 +37,19 @@ view Page() {
     <section class="hall" aria-label="The stairway">
       if echoes.built is some(hall) {
         <div class="scene voice-{echoes.facing.name}">
-          <Stage comparison={hall.comparison} kind={echoes.facing} events={source.found.events}/>
+          <Stage comparison={hall.comparison} kind={echoes.facing} events={@events}/>
           <Answer comparison={hall.comparison}/>
         </div>
-        <LongSilence comparison={hall.comparison} events={source.found.events}/>
+      } else {
+        <div class="scene"><EmptyStage/><Invitation event_count={source.found.events.size}/></div>
+      }
+      // This stays while the stairway comes and goes, so that its fields keep the focus.
+      <Choosing/>
+      if echoes.built is some(hall) {
+        <LongSilence comparison={hall.comparison} events={@events}/>
         <Cards hall={hall}/>
         <Tools hall={hall}/>
         if hall.comparison.yours.span > 0 { <Tuning comparison={hall.comparison}/> }
-      } else {
-        <div class="scene"><EmptyStage/><Invitation event_count={source.found.events.size}/></div>
       }
     </section>
     <DatesPanel/>

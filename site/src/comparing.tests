@@ -10,7 +10,7 @@ with test_tabs, Speaker = Ears {}
 // The gaps are 11, 0, 22 and 55 days, and 22 is typical. The page plays that at 110 Hz.
 const lopsided = "2026-01-01\n2026-01-12\n2026-01-12\n2026-02-03\n2026-03-30"
 
-fn opened_with(dates: Str) -> BrowserTab {
+pub fn opened_with(dates: Str) -> BrowserTab {
   tab = open_tab("/")
   tab.paste("Dates", dates)
   tab

@@ -1,4 +1,5 @@
 // Puts the page's figures and verdicts into plain English.
+import ./dates/counting { Counted }
 import ./rules/character { Character }
 import ./rules/scale { Scale }
 
@@ -46,6 +47,14 @@ pub fn frequency(hertz: F64) -> Text {
   if hertz < 0.01 { return "< 0.01 Hz" }
   if hertz >= 10_000.0 { return "{figure(hertz / 1000.0)} kHz" }
   "{figure(if hertz >= 20.0 { hertz.round() } else { hertz })} Hz"
+}
+
+// A coarse unit can make anything sound steady, so this goes beside the verdict.
+pub fn as_counted(counted: Counted) -> Text {
+  name = counted.unit.name
+  events = counted.events.size.with_noun("event", "events")
+  filled = counted.filled_units().with_noun(name, "different {name}s")
+  "Counted by the {name}: {events} in {filled}."
 }
 
 pub data Verdict { name: Text, reason: Text }

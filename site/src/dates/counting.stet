@@ -39,3 +39,6 @@ pub fn count(events: [Event], unit: Unit) -> Counted? {
   stairway = Stairway.of(in_order.map(event => unit.start_of(event)))
   Counted { unit, events: in_order, stairway }
 }
+
+// How many different minutes, hours and so on have events.
+pub fn Counted.filled_units(self) -> Int { 1 + @stairway.gaps.count(gap => gap > 0) }

@@ -85,6 +85,8 @@ test "a list is counted as if its lines had been cut down by hand" (
   given = read_text(stamps.map(it => it.cut_down(first, :second)).join("\n"), Choices {})
   by_hand = read_text(stamps.map(it => it.cut_down(first, unit)).join("\n"), Choices {})
   expect by_hand.events.size == stamps.size
-  expect (count(given.events, unit)?.stairway.offsets().map(it => Int(it)) else [])
+  counted = count(given.events, unit)
+  expect (counted?.filled_units() else 0) == Set.of(by_hand.events.map(event => event.at)).size
+  expect (counted?.stairway.offsets().map(it => Int(it)) else [])
     == by_hand.events.map(event => event.at - by_hand.events[0].at)
 }

@@ -42,8 +42,11 @@ pub fn describe(compared: Comparison, kind: Kind, events: [Event], step: Int) ->
 const most_notes = 3
 
 fn named(together: [Event]) -> Text {
+  // Events that share a unit needn't have happened at once.
+  (first, last) = (together[0], together[together.size - 1])
+  when = if first.at == last.at { first.when } else { "{first.when} to {last.when}" }
   notes = together.map(event => event.note).filter(note => not note.is_empty())
-  if notes.is_empty() { return together[0].when }
+  if notes.is_empty() { return when }
   more = if notes.size > most_notes { "; …" } else { "" }
-  "{together[0].when} · {notes[..min(notes.size, most_notes)].join("; ")}{more}"
+  "{when} · {notes[..min(notes.size, most_notes)].join("; ")}{more}"
 }

@@ -25,7 +25,7 @@ pub fn start_over() {
 }
 
 task follow_dates {
-  restart on source.text
+  restart on source.text, source.unit
 
   start_over()
 }

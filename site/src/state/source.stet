@@ -5,6 +5,7 @@ import storage
 import widgets/toasts
 import ../dates/counting
 import ../dates/reading { Choices, Pick, Reading, first_line, read_text }
+import ../dates/unit { Unit }
 import ../dates/written { Order }
 import ../examples { Example }
 import ../shelf { OwnList }
@@ -18,6 +19,9 @@ live own = storage.slot(own_key, OwnList {})
 // This is none while the listener's own list is showing.
 pub var example: Example? = if @own.value.text.is_blank() { :books } else { none }
 
+// What has been chosen for the example since it was picked. This has no text, and isn't saved.
+var example_choices = OwnList {}
+
 var usual_order: Order = if navigator.language == "en-US" { :month_first } else { :day_first }
 
 // A field starts a new line at a bare CR too, so its lines and the reader's have to agree.
@@ -26,21 +30,28 @@ fn with_plain_line_ends(list: OwnList) -> OwnList {
 }
 
 live showing = if @example is some(it) {
-  OwnList { text: examples.text_of(it) }
+  OwnList { ..@example_choices, text: examples.text_of(it) }
 } else {
   with_plain_line_ends(@own.value)
 }
 
 pub live text = @showing.text
 pub live pick = @showing.pick
-pub live found = read(@showing)
-pub live counted = counting.count(@found.events, :second)
+pub live unit = @showing.unit
+live order = @showing.order
+
+// A large list takes seconds to read, so this follows only the choices that reading needs.
+pub live found = read(OwnList { text: @text, order: @order, pick: @pick })
+pub live counted = counting.count(@found.events, @unit)
 
 fn read(list: OwnList) -> Reading {
   read_text(list.text, Choices { order: list.order, usual_order: @usual_order, pick: list.pick })
 }
 
-pub fn show(chosen: Example?) { @example = chosen }
+pub fn show(chosen: Example?) {
+  @example = chosen
+  @example_choices = OwnList {}
+}
 
 // An example that's edited becomes the listener's own list.
 pub fn edit_text(typed: Str) {
@@ -145,9 +156,15 @@ fn swap_in(list: OwnList) -> OwnList {
 
 fn is_blank(list: OwnList) -> Bool { first_line(list.text) is none }
 
-pub fn set_order(order: Order) { @own.change(list => list.order = order) }
+pub fn set_order(chosen: Order) { @own.change(list => list.order = chosen) }
 
 pub fn set_pick(chosen: Pick) { @own.change(list => list.pick = chosen) }
+
+pub fn set_unit(chosen: Unit) { change_showing(list => list.unit = chosen) }
+
+fn change_showing(change: pure fn(edit OwnList)) {
+  if @example is none { @own.change(change) } else { change(edit @example_choices) }
+}
 
 // This leaves room for a long row of a spreadsheet beside each of the most events.
 const most_bytes = 4_000_000

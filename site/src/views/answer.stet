@@ -4,6 +4,7 @@ import ../rules/character { character_of }
 import ../rules/comparison { Comparison }
 import ../state/echoes
 import ../state/player
+import ../state/source
 import ../words
 
 pub view Answer(comparison: Comparison) {
@@ -14,6 +15,9 @@ pub view Answer(comparison: Comparison) {
     <div class="verdict" role="status">
       <h2>{@verdict.name}</h2>
       <p>{@verdict.reason}</p>
+      if source.counted is some(counted) and counted.unit is not :second {
+        <p class="counted">{words.as_counted(counted)}</p>
+      }
     </div>
     <button class="ghost" disabled={not player.is_playing} on.click={player.stop()}>
       <Icon name={icons.square}/>"Stop"
