@@ -1,5 +1,6 @@
 // Counting by the minute, the hour and so on.
 import test_tabs { BrowserTab, css, open_blank_tab, open_tab, wait }
+import time { Date }
 import ./app
 import ./comparing { opened_with }
 import ./dates/counting { my_notes }
@@ -13,6 +14,8 @@ pub fn tally(tab: BrowserTab) -> Text { tab.texts(css(".tally")).join("") }
 pub fn ends(tab: BrowserTab) -> List<Text> { tab.texts(css(".dates text")) }
 
 pub fn gap_and_span(tab: BrowserTab) -> List<Text> { tab.texts(css(".figures strong")) }
+
+pub fn offers(tab: BrowserTab) -> List<Text> { tab.texts(css(".offer")) }
 
 test "each unit but the second is named by the verdict, and none changes the events or the text" {
   tab = opened_with(my_notes)
@@ -69,6 +72,23 @@ test "a new unit is heard as new dates are" {
   tab.type("Count by", "day")
   expect tab.is_disabled("Stop") and tab.texts(css(".pitch")) == ["A2 · 110 Hz"]
   expect tab.attribute("As it happened", "aria-pressed") == "true"
+}
+
+test "sittings that would play for minutes are offered the hour" {
+  mondays = List.filled_by(
+    20,
+    week => Date.from_day_number(Date { year: 2026, month: 1, day: 5 }.day_number() + 7 * week),
+  )
+  tab = opened_with(mondays.map(day => "{day} 20:00:00\n{day} 20:00:30\n{day} 20:01:00").join("\n"))
+  expect tab.is_visible("3.6 minutes of sound") and offers(tab) == ["Count by the hour"]
+  expect tab.value("Count by") == "second"
+  tab.type("Count by", "minute")
+  tab.type("Pitch of the typical gap", "84")
+  tab.click("Count by the hour")
+  expect tab.texts(css(".verdict h2, .counted"))
+    == ["A steady tone", "Counted by the hour: 60 events in 20 different hours."]
+  expect gap_and_span(tab)[0] == "7 days" and tab.texts(css(".pitch")) == ["A2 · 110 Hz"]
+  expect tab.is_visible("173 ms of sound") and offers(tab) == [] and tab.value("Count by") == "hour"
 }
 
 test "a list that was saved before there were units is by the second, until another is chosen" {

@@ -1,4 +1,5 @@
 // Turns events into a stairway, with each at the start of its unit.
+import ../rules/notes
 import ../rules/stairway { Stairway }
 import ./reading { Event }
 import ./unit { Unit }
@@ -42,3 +43,23 @@ pub fn count(events: [Event], unit: Unit) -> Counted? {
 
 // How many different minutes, hours and so on have events.
 pub fn Counted.filled_units(self) -> Int { 1 + @stairway.gaps.count(gap => gap > 0) }
+
+// The unit to offer if the echo is long. It's the finest that would help.
+pub fn Counted.offer(self) -> Unit? {
+  claim (result is none)
+    == (notes.is_brief(@stairway) or every unit: Unit { not @is_helped_by(unit) })
+  claim if result is some(offered) {
+    @is_helped_by(offered)
+      and every unit: Unit { Int(unit) >= Int(offered) or not @is_helped_by(unit) }
+  }
+
+  if notes.is_brief(@stairway) { return none }
+  Unit.all.first_where(unit => @is_helped_by(unit))
+}
+
+// A unit helps if it's coarser, and leaves an echo that's brief but isn't one knock.
+fn Counted.is_helped_by(self, unit: Unit) -> Bool {
+  if Int(unit) <= Int(@unit) { return false }
+  coarser = count(@events, unit) else panic("these events have a stairway")
+  coarser.stairway.span > 0 and notes.is_brief(coarser.stairway)
+}

@@ -49,6 +49,29 @@ test "a unit can start before the calendar does, though an event can't" {
   expect read_text("0000-01-01 05:15:00 +05:30", Choices {}).events.is_empty()
 }
 
+test "a unit is offered only past 3 seconds, and only if it takes 3 or less" {
+  // At A6, 3 seconds hold 5,280 typical gaps. That's 88 minutes of seconds, or 88 hours of minutes.
+  seconds = "2026-03-02 00:00:00\n2026-03-02 00:00:01\n2026-03-02 00:00:02"
+  expect counted_by("{seconds}\n2026-03-02 01:28:00", :second).offer() is none
+  expect counted_by("{seconds}\n2026-03-02 01:28:01", :second).offer() == Unit.minute
+
+  minutes = "{seconds}\n2026-03-02 00:01\n2026-03-02 00:02"
+  expect counted_by("{minutes}\n2026-03-05 16:00", :second).offer() == Unit.minute
+  expect counted_by("{minutes}\n2026-03-05 16:01", :second).offer() == Unit.hour
+}
+
+test "no unit is offered if every one is too long" {
+  for unit in Unit.all {
+    counted = counted_by("1026-01-01\n2026-01-01\n2026-02-01\n2026-03-01", unit)
+    expect not notes.is_brief(counted.stairway) and counted.offer() is none
+  }
+}
+
+test "a unit doesn't help if it's no coarser, or if it would be one knock" {
+  counted = counted_by("2026-03-02\n2026-03-09", :day)
+  expect Unit.all.filter(unit => counted.is_helped_by(unit)) == [Unit.week]
+}
+
 type Days = Int where 0 <= it < 10
 type QuarterHours = Int where -48 <= it <= 56
 

@@ -36,3 +36,11 @@ pub fn best_for(stairway: Stairway) -> Note {
 
   highest_choice
 }
+
+const longest_brief_seconds = 3.0
+
+// Whether first to last is soon over, at the page's own choice of note.
+pub fn is_brief(stairway: Stairway) -> Bool {
+  scale = Scale { typical_gap: typical_gap(stairway), pitch: pitch(best_for(stairway)) }
+  scale.seconds(stairway.span) <= longest_brief_seconds
+}

@@ -2,3 +2,5 @@
 
 label { display: flex; align-items: center; gap: 0.5rem; color: var(--muted-foreground); font-weight: 400; white-space: nowrap; }
 select { width: auto; color: var(--foreground); }
+
+.offer { border: 1px solid var(--yours); color: var(--yours); }

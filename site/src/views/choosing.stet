@@ -3,6 +3,8 @@ import ../dates/unit { Unit }
 import ../state/source
 
 pub view Choosing() {
+  live offer = source.counted?.offer()
+
   <div class="choosing">
     <label>
       "Count by"
@@ -10,5 +12,8 @@ pub view Choosing() {
         for choice in Unit.all { <option value={choice.name}>{choice.name}</option> }
       </select>
     </label>
+    if @offer is some(offer) {
+      <button class="offer" on.click={source.set_unit(offer)}>"Count by the {offer.name}"</button>
+    }
   </div>
 }
