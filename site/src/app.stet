@@ -41,7 +41,7 @@ view Page() {
           <Answer comparison={hall.comparison}/>
         </div>
       } else {
-        <div class="scene"><EmptyStage/><Invitation event_count={source.found.events.size}/></div>
+        <div class="scene"><EmptyStage/><Invitation/></div>
       }
       // This stays while the stairway comes and goes, so that its fields keep the focus.
       <Choosing/>
@@ -58,13 +58,19 @@ view Page() {
   </main>
 }
 
-view Invitation(event_count: Int) {
+view Invitation() {
   <div class="invitation">
-    if event_count > most_events {
+    if source.count_in_stretch > most_events {
       <h2>"That's too many steps"</h2>
       <p>
         "A stairway holds {most_events.with_commas()} events. Try a shorter stretch of your list."
       </p>
+    } else if source.stretch.is_backward() {
+      <h2>"From is after To"</h2>
+      <p>"Change one of them, or go back to the whole list."</p>
+    } else if not source.stretch.is_whole() {
+      <h2>"No event is in the stretch"</h2>
+      <p>"Try other days, or go back to the whole list."</p>
     } else {
       <h2>"Nothing to echo yet"</h2>
       <p>

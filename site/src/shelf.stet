@@ -1,10 +1,18 @@
 // The listener's own list, and the shelf that keeps the ones that it has replaced.
 import json { Json }
 import ./dates/reading { Pick }
+import ./dates/stretch { Stretch }
 import ./dates/unit { Unit }
 import ./dates/written { Order }
 
-pub data OwnList { text: Text = "", order: Order? = none, pick: Pick = :all_dates, unit: Unit = :second }
+pub data OwnList {
+  text: Text = "",
+  order: Order? = none,
+  pick: Pick = :all_dates,
+  unit: Unit = :second,
+  stretch: Stretch = Stretch {},
+}
+
 OwnList is Json
 
 // A list that was kept later has a higher number. Its count is kept with it, since reading a large

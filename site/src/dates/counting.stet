@@ -1,7 +1,8 @@
-// Turns events into a stairway, with each at the start of its unit.
+// Turns the events of a stretch into a stairway, with each at the start of its unit.
 import ../rules/notes
 import ../rules/stairway { Stairway }
 import ./reading { Event }
+import ./stretch { Stretch }
 import ./unit { Unit }
 
 // This many can take a second to rebuild, which happens at every key that's typed.
@@ -18,11 +19,12 @@ pub type Counted {
     @stairway.gaps[..i].sum() == @unit.start_of(@events[i]) - @unit.start_of(@events[0])
   }
 
-// This is none if there are no events, or too many. None is ever left out to make them fit.
-pub fn count(events: [Event], unit: Unit) -> Counted? {
-  claim (result is not none) == (1 <= events.size <= most_events)
+// This is none if the stretch has no events, or too many. None is ever left out to make them fit.
+pub fn count(events: [Event], stretch: Stretch, unit: Unit) -> Counted? {
+  spec wanted = events.filter(event => stretch.holds(event))
+  claim (result is not none) == (1 <= wanted.size <= most_events)
   claim if result is some(counted) {
-    counted.unit == unit and is_permutation(counted.events, events)
+    counted.unit == unit and is_permutation(counted.events, wanted)
   }
 
   // Those that land together stay in order of time.
@@ -33,10 +35,11 @@ pub fn count(events: [Event], unit: Unit) -> Counted? {
     }
   }
 
-  if not (1 <= events.size <= most_events) { return none }
+  if not (1 <= stretch.count(events) <= most_events) { return none }
+  held = events.filter(event => stretch.holds(event))
 
   // Between zones, the later of two events can have the earlier start.
-  in_order = events.sorted_by(event => (unit.start_of(event), event.at))
+  in_order = held.sorted_by(event => (unit.start_of(event), event.at))
   stairway = Stairway.of(in_order.map(event => unit.start_of(event)))
   Counted { unit, events: in_order, stairway }
 }
@@ -60,6 +63,6 @@ pub fn Counted.offer(self) -> Unit? {
 // A unit helps if it's coarser, and leaves an echo that's brief but isn't one knock.
 fn Counted.is_helped_by(self, unit: Unit) -> Bool {
   if Int(unit) <= Int(@unit) { return false }
-  coarser = count(@events, unit) else panic("these events have a stairway")
+  coarser = count(@events, Stretch {}, unit) else panic("these events have a stairway")
   coarser.stairway.span > 0 and notes.is_brief(coarser.stairway)
 }

@@ -14,10 +14,12 @@ pub const my_notes = """
   """
 
 // The stairway of a list that has just been given.
-pub fn stairway_of(reading: Reading) -> Stairway? { count(reading.events, :second)?.stairway }
+pub fn stairway_of(reading: Reading) -> Stairway? {
+  count(reading.events, Stretch {}, :second)?.stairway
+}
 
 fn counted_by(text: Str, unit: Unit) -> Counted {
-  count(read_text(text, Choices {}).events, unit) else panic("it has a stairway")
+  count(read_text(text, Choices {}).events, Stretch {}, unit) else panic("it has a stairway")
 }
 
 // How far each step is from the first.
@@ -108,7 +110,7 @@ test "a list is counted as if its lines had been cut down by hand" (
   given = read_text(stamps.map(it => it.cut_down(first, :second)).join("\n"), Choices {})
   by_hand = read_text(stamps.map(it => it.cut_down(first, unit)).join("\n"), Choices {})
   expect by_hand.events.size == stamps.size
-  counted = count(given.events, unit)
+  counted = count(given.events, Stretch {}, unit)
   expect (counted?.filled_units() else 0) == Set.of(by_hand.events.map(event => event.at)).size
   expect (counted?.stairway.offsets().map(it => Int(it)) else [])
     == by_hand.events.map(event => event.at - by_hand.events[0].at)

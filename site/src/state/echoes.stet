@@ -25,7 +25,7 @@ pub fn start_over() {
 }
 
 task follow_dates {
-  restart on source.text, source.unit
+  restart on source.text, source.unit, source.stretch
 
   start_over()
 }

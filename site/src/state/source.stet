@@ -2,9 +2,11 @@
 import browser
 import json
 import storage
+import time { Date }
 import widgets/toasts
 import ../dates/counting
 import ../dates/reading { Choices, Pick, Reading, first_line, read_text }
+import ../dates/stretch { Stretch }
 import ../dates/unit { Unit }
 import ../dates/written { Order }
 import ../examples { Example }
@@ -38,11 +40,13 @@ live showing = if @example is some(it) {
 pub live text = @showing.text
 pub live pick = @showing.pick
 pub live unit = @showing.unit
+pub live stretch = @showing.stretch
 live order = @showing.order
 
 // A large list takes seconds to read, so this follows only the choices that reading needs.
 pub live found = read(OwnList { text: @text, order: @order, pick: @pick })
-pub live counted = counting.count(@found.events, @unit)
+pub live count_in_stretch = @stretch.count(@found.events)
+pub live counted = counting.count(@found.events, @stretch, @unit)
 
 fn read(list: OwnList) -> Reading {
   read_text(list.text, Choices { order: list.order, usual_order: @usual_order, pick: list.pick })
@@ -161,6 +165,12 @@ pub fn set_order(chosen: Order) { @own.change(list => list.order = chosen) }
 pub fn set_pick(chosen: Pick) { @own.change(list => list.pick = chosen) }
 
 pub fn set_unit(chosen: Unit) { change_showing(list => list.unit = chosen) }
+
+pub fn set_from(day: Date?) { change_showing(list => list.stretch.from = day) }
+
+pub fn set_to(day: Date?) { change_showing(list => list.stretch.to = day) }
+
+pub fn show_whole() { change_showing(list => list.stretch = Stretch {}) }
 
 fn change_showing(change: pure fn(edit OwnList)) {
   if @example is none { @own.change(change) } else { change(edit @example_choices) }

@@ -32,7 +32,10 @@ pub view DatesPanel() {
       <div class="stack" on.paste={paste(event)}>
         <DatesField/>
         <div class="row">
-          <strong class="tally">{source.found.events.size.with_noun("event", "events")}</strong>
+          <strong class="tally">
+            if not source.stretch.is_whole() { "{source.count_in_stretch.with_commas()} of " }
+            {source.found.events.size.with_noun("event", "events")}
+          </strong>
           <uploads.FileButton
             class="ghost small end"
             accept=".txt,.csv,.tsv,.log,text/*"

@@ -41,6 +41,10 @@ pub view Tools(hall: Hall) {
     <button on.click={save_sound(hall)}><Icon name={icons.download}/>"Save the sound"</button>
   </div>
   if @is_testing {
-    <BlindTest key={(source.text, source.unit)} comparison={hall.comparison} on.close={show_test(false)}/>
+    <BlindTest
+      key={(source.text, source.unit, source.stretch)}
+      comparison={hall.comparison}
+      on.close={show_test(false)}
+    />
   }
 }
