@@ -51,6 +51,7 @@ main {
 .invitation { position: absolute; inset: 16% 1.5rem auto; text-align: center; }
 .invitation h2 { margin: 0 0 0.5rem; font-size: 1.7rem; font-weight: 500; }
 .invitation p { max-width: 28rem; margin: 0 auto; color: #d5cde0; }
+.invitation button { margin-top: 0.75rem; }
 
 @media (max-width: 60rem) {
   main { grid-template: "masthead" "lists" "hall" "panel" "guide" / minmax(0, 1fr); padding-inline: 0.75rem; }

@@ -61,10 +61,7 @@ view Page() {
 view Invitation() {
   <div class="invitation">
     if source.count_in_stretch > most_events {
-      <h2>"That's too many steps"</h2>
-      <p>
-        "A stairway holds {most_events.with_commas()} events. Try a shorter stretch of your list."
-      </p>
+      <TooMany/>
     } else if source.stretch.is_backward() {
       <h2>"From is after To"</h2>
       <p>"Change one of them, or go back to the whole list."</p>
@@ -78,4 +75,19 @@ view Invitation() {
       </p>
     }
   </div>
+}
+
+view TooMany() {
+  live latest_from = source.stretch.latest_from(source.found.events, most_events)
+
+  <h2>"That's too many steps"</h2>
+
+  limit = "A stairway holds {most_events.with_commas()} events"
+
+  if @latest_from is some(day) {
+    <p>"{limit}. Try a shorter stretch of your list."</p>
+    <button class="primary" on.click={source.set_from(day)}>"Hear the latest"</button>
+  } else {
+    <p>"{limit}, and the last day alone has more."</p>
+  }
 }

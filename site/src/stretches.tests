@@ -1,12 +1,13 @@
 // Hearing the days from one to another.
 import test_tabs { BrowserTab, css, open_blank_tab, open_tab }
+import time { Date }
 import ./app
 import ./comparing { opened_with }
 import ./dates/counting { my_notes }
 import ./earlier_lists { earlier_lists, paste_outside }
 import ./ears { Ears, sounds }
 import ./speaker { Speaker }
-import ./units { ends, gap_and_span, tally }
+import ./units { ends, gap_and_span, offers, tally }
 
 with test_tabs, Speaker = Ears {}
 
@@ -86,6 +87,38 @@ test "a long silence is named by the stretch's own events" {
   tab = opened_with("1000-01-01\n1026-03-04\n2026-03-04\n2026-03-05\n2026-03-06")
   choose_day(tab, "From", "1001-01-01")
   expect tab.has_text(css(".alert"), "The silence from 4 Mar 1026 to 4 Mar 2026")
+}
+
+test "the latest of too many events can be heard" {
+  set_time_limit(3m)
+  days = Date { year: 2024, month: 1, day: 1 }.through(Date { year: 2026, month: 9, day: 26 })
+  lines = days.flat_map(day => List.filled_by(30, minute => "{day} 12:{minute.zero_pad(2)}"))
+  tab = open_tab("/")
+  tab.add_file("chat.txt", "text/plain", lines.join("\n").bytes)
+  tab.drop_files("Dates", ["chat.txt"])
+  for unit in ["day", "second"] {
+    tab.type("Count by", unit)
+    expect why_not_built(tab) == "That's too many steps" and offers(tab) == []
+  }
+
+  tab.click("Hear the latest")
+  expect choices(tab) == ["second", "2025-10-29", ""] and tally(tab) == "9,990 of 30,000 events"
+  tab.click("Count by the hour")
+  expect gap_and_span(tab)[1] == "332 days" and tab.is_visible("476 ms of sound")
+  tab.type("Pitch of the typical gap", "0")
+  expect offers(tab) == []
+
+  tab.click("Whole list")
+  choose_day(tab, "To", "2024-12-31")
+  tab.click("Hear the latest")
+  expect choices(tab) == ["hour", "2024-02-03", "2024-12-31"]
+}
+
+test "there's no latest to hear if the last day alone has too many" {
+  set_time_limit(2m)
+  tab = opened_with(each("", "2026-03-03\n") + "2026-03-04\n".repeat(10_001))
+  expect tab.is_visible("A stairway holds 10,000 events, and the last day alone has more.")
+  expect not tab.is_visible("Hear the latest")
 }
 
 test "the unit and stretch stay with their list" {

@@ -20,3 +20,23 @@ pub fn Stretch.holds(self, event: Event) -> Bool {
 }
 
 pub fn Stretch.count(self, events: [Event]) -> Int { events.count(event => @holds(event)) }
+
+// The earliest event's day that, as From, leaves at most so many events. This is none if the last
+// day alone has more.
+pub fn Stretch.latest_from(self, events: [Event], most: Size) -> Date? {
+  require @count(events) > most
+  claim if result is some(day) {
+    any event in events { @holds(event) and event.day == day }
+  }
+
+  claim every event in events {
+    if @holds(event) {
+      (Stretch { ..self, from: event.day }.count(events) <= most)
+        == (result is some(day) and day <= event.day)
+    }
+  }
+
+  days = events.filter(event => @holds(event)).map(event => event.day).sorted()
+  last_left_out = days[days.size - most - 1]
+  days.first_where(day => day > last_left_out)
+}
