@@ -121,6 +121,21 @@ test "there's no latest to hear if the last day alone has too many" {
   expect not tab.is_visible("Hear the latest")
 }
 
+test "the controls are just under the picture on a phone, with a stairway or without" {
+  tab = opened_with(
+    each("hello", "2026-03-02 09:00:00, 2026-03-02 09:00:01, 2026-03-02 09:00:02, 2026-04-01")
+  )
+  tab.resize(320, 700)
+  scene = tab.bounding_box(css(".scene"))
+  for control in ["Count by", "From", "To", "Whole list"] {
+    box = tab.bounding_box(control)
+    expect 0.0 < box.y - (scene.y + scene.height) < 200.0
+    expect box.x >= 0.0 and box.x + box.width <= 320.0
+  }
+
+  expect not tab.overflows_horizontally(css("html"))
+}
+
 test "the unit and stretch stay with their list" {
   tab = opened_with(my_notes)
   choose_day(tab, "From", "2026-03-04")

@@ -4,6 +4,9 @@
 label { display: flex; align-items: center; gap: 0.5rem; color: var(--muted-foreground); font-weight: 400; white-space: nowrap; }
 select, input { width: auto; color: var(--foreground); }
 
+/* A day that's left half typed hasn't changed the stretch. */
+input:invalid:not(:focus) { border-color: #f08a5d; }
+
 .offer { border: 1px solid var(--yours); color: var(--yours); }
 
 @media (max-width: 40rem) {

@@ -1,4 +1,5 @@
 // Where the listener chooses which days are heard, and how their events are counted.
+import time { Date }
 import ../dates/unit { Unit }
 import ../state/source
 
@@ -16,24 +17,8 @@ pub view Choosing() {
       <button class="offer" on.click={source.set_unit(offer)}>"Count by the {offer.name}"</button>
     }
     <div class="stretch">
-      <label>
-        "From"
-        <input
-          type="date"
-          max="9999-12-31"
-          value={source.stretch.from}
-          on.change={source.set_from(value)}
-        />
-      </label>
-      <label>
-        "To"
-        <input
-          type="date"
-          max="9999-12-31"
-          value={source.stretch.to}
-          on.change={source.set_to(value)}
-        />
-      </label>
+      <DayField label="From" day={source.stretch.from} on.choose={source.set_from(value)}/>
+      <DayField label="To" day={source.stretch.to} on.choose={source.set_to(value)}/>
       <button
         class="ghost small"
         disabled={source.stretch.is_whole()}
@@ -43,4 +28,12 @@ pub view Choosing() {
       </button>
     </div>
   </div>
+}
+
+// Without `min`, a year before 1000 is taken to be half typed, and can't be chosen.
+view DayField(label: Str, day: Date?, on.choose: Date?) {
+  <label>
+    {label}
+    <input type="date" min="0001-01-01" max="9999-12-31" value={day} on.change={on.choose(value)}/>
+  </label>
 }

@@ -59,8 +59,8 @@ export async function withSite(site, work) {
   const send = connect(chromium)
 
   // Runs `setup` before the page's own script. Gives a function that runs another in the page,
-  // whose `edit` gives one of the browser's own commands, such as "paste", as its key would, and
-  // whose `reload` loads the page again.
+  // whose `edit` gives one of the browser's own commands, such as "paste", as its key would, whose
+  // `press` presses a character, Backspace or Tab, and whose `reload` loads the page again.
   async function open(setup) {
     const { browserContextId } = await send("Target.createBrowserContext")
     const { targetId } = await send("Target.createTarget", { url: "about:blank", browserContextId })
@@ -82,6 +82,13 @@ export async function withSite(site, work) {
 
     inPage.edit = (command) =>
       send("Input.dispatchKeyEvent", { type: "keyDown", commands: [command] }, sessionId)
+    inPage.press = async (key) => {
+      const code = { Backspace: 8, Tab: 9 }[key]
+      const press = code ? { key, windowsVirtualKeyCode: code } : { key, text: key }
+      await send("Input.dispatchKeyEvent", { type: "keyDown", ...press }, sessionId)
+      await send("Input.dispatchKeyEvent", { type: "keyUp", key }, sessionId)
+    }
+
     inPage.reload = visit
     return inPage
   }
