@@ -4,9 +4,11 @@ import random
 import test_tabs { BrowserTab, css, open_tab }
 import ./app
 import ./dates/reading { Pick }
+import ./dates/unit { Unit }
 import ./earlier_lists { earlier_lists }
 import ./ears { Ears }
 import ./speaker { Speaker }
+import ./stretches { choose_day }
 
 with test_tabs, Speaker = Ears {}
 
@@ -22,6 +24,8 @@ type Step =
   | empty_example
   | edit_own(Year)
   | choose(Pick)
+  | count_by(Unit)
+  | start_in_spring(Year)
   | clear
   | bring_back(Row)
   | forget(Row)
@@ -30,10 +34,18 @@ type Step =
 // It has two dates, so its count of events shows which of them were picked.
 fn line_of(year: Year) -> Text { "{year}-01-01, {year}-06-01" }
 
-data Dates { text: Text = "", pick: Pick = :all_dates }
+data Dates { text: Text = "", pick: Pick = :all_dates, unit: Unit = :second, from: Text = "" }
 
 fn Dates.tally(self) -> Text {
   if @text == "" { "0 events" } else if @pick is :all_dates { "2 events" } else { "1 event" }
+}
+
+fn Dates.stretch_tally(self) -> Text {
+  if @from == "" { return @tally() }
+  (first, last) = @text.cut_text(", ")
+  has_first = @pick is not :last_date and first >= @from
+  has_last = @pick is not :first_date and (last else "") >= @from
+  "{Int(has_first) + Int(has_last)} of {@tally()}"
 }
 
 data Model { own: Dates = Dates {}, earlier: List<Dates> = [] }
@@ -89,6 +101,14 @@ fn take_step(step: Step, tab: BrowserTab, edit model: Model) {
       tab.type("On a line with several dates, count", pick.label)
       model.own.pick = pick
     }
+    :count_by(unit) => {
+      tab.type("Count by", unit.name)
+      model.own.unit = unit
+    }
+    :start_in_spring(year) => {
+      model.own.from = "{year}-04-01"
+      choose_day(tab, "From", model.own.from)
+    }
     :clear if model.own.text != "" => {
       tab.press_in("Clear", "enter")
       model.own = Dates {}
@@ -112,11 +132,12 @@ fn take_step(step: Step, tab: BrowserTab, edit model: Model) {
 // Each session opens two tabs in Chromium, which is slow, so there are a few long ones.
 fn session(seed: Int) -> List<(Bool, Step)> {
   var dice = random.new(seed)
-  List.filled_by(36, _ => {
+  List.filled_by(42, _ => {
     (year, row) = (2021 + dice.below(7), dice.below(5))
     steps: List<Step> = [
       :paste(year), :paste_and_undo(year), :drop(year), :edit_example(year), :empty_example,
       :edit_own(year), :choose(Pick.all[row % 3]), :clear, :bring_back(row), :forget(row), :reload,
+      :count_by(Unit.all[year % 6]), :start_in_spring(year),
     ]
     (dice.below(2) == 0, steps[dice.below(steps.size)])
   })
@@ -134,7 +155,8 @@ test "whatever is done in either tab, each list that's replaced is kept as the r
     take_step(step, if is_first { first } else { second }, edit model)
     for tab in [first, second] {
       expect tab.value("Dates") == model.own.text
-      expect tab.texts(css(".tally")) == [model.own.tally()]
+      expect tab.texts(css(".tally")) == [model.own.stretch_tally()]
+      expect tab.value("Count by") == model.own.unit.name
       expect earlier_lists(tab) == model.earlier.map(it => "{it.text} {it.tally()}")
     }
   }

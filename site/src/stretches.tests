@@ -152,6 +152,14 @@ test "the unit and stretch stay with their list" {
   expect tally(tab) == "5 of 9 events" and choices(tab) == ["day", "2026-03-04", ""]
 }
 
+test "a unit and a stretch can be chosen even if they can't be saved" {
+  tab = opened_with(my_notes)
+  tab.set_storage_full(true)
+  tab.type("Count by", "day")
+  choose_day(tab, "To", "2026-03-04")
+  expect tally(tab) == "4 of 8 events" and choices(tab) == ["day", "", "2026-03-04"]
+}
+
 test "an example has a unit and stretch of its own, until it's picked again" {
   tab = opened_with(my_notes)
   tab.type("Count by", "week")
