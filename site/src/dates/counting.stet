@@ -35,11 +35,22 @@ pub fn count(events: [Event], stretch: Stretch, unit: Unit) -> Counted? {
     }
   }
 
+  // Whole and by the second, a list that has been read has a step just where each event happened.
+  spec is_by_time = every i in 1..events.size { events[i - 1].at <= events[i].at }
+  spec is_as_read = is_by_time and stretch.is_whole() and unit is :second
+  claim if is_as_read and result is some(counted) {
+    counted.events == events and every i in 0..events.size {
+      counted.stairway.gaps[..i].sum() == events[i].at - events[0].at
+    }
+  }
+
   if not (1 <= stretch.count(events) <= most_events) { return none }
   held = events.filter(event => stretch.holds(event))
+  prove if is_as_read { held == events }
 
   // Between zones, the later of two events can have the earlier start.
   in_order = held.sorted_by(event => (unit.start_of(event), event.at))
+  prove if is_as_read { in_order == events }
   stairway = Stairway.of(in_order.map(event => unit.start_of(event)))
   Counted { unit, events: in_order, stairway }
 }

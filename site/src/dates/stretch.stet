@@ -38,5 +38,45 @@ pub fn Stretch.latest_from(self, events: [Event], most: Size) -> Date? {
 
   days = events.filter(event => @holds(event)).map(event => event.day).sorted()
   last_left_out = days[days.size - most - 1]
+  prove every event in events {
+    if @holds(event) {
+      (Stretch { ..self, from: event.day }.count(events) <= most) == (event.day > last_left_out)
+    }
+  } by {
+    count_from(self, events, event)
+    few_from(days, most, event.day)
+  }
+
   days.first_where(day => day > last_left_out)
+}
+
+// Moving From up to one of the stretch's events leaves those of that day and later.
+proof fn count_from(stretch: Stretch, events: [Event], first: Event) {
+  claim if stretch.holds(first) {
+    Stretch { ..stretch, from: first.day }.count(events)
+      == events
+        .filter(event => stretch.holds(event))
+        .map(event => event.day)
+        .count(day => day >= first.day)
+  }
+
+  if events.size > 0 { count_from(stretch, events[..events.size - 1], first) }
+}
+
+proof fn few_from(days: [Date], most: Size, first: Date) {
+  require days.size > most
+  require every j in 0..days.size {
+    every i in 0..j { days[i] <= days[j] }
+  }
+
+  claim (days.count(day => day >= first) <= most) == (first > days[days.size - most - 1])
+
+  at = days.size - most - 1
+  if first > days[at] {
+    prove days == days[..at + 1] + days[at + 1..]
+    prove days[..at + 1].count(day => day >= first) == 0
+  } else {
+    prove days == days[..at] + days[at..]
+    prove days[at..].count(day => day >= first) == most + 1
+  }
 }
