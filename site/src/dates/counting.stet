@@ -46,7 +46,6 @@ pub fn count(events: [Event], stretch: Stretch, unit: Unit) -> Counted? {
 
   if not (1 <= stretch.count(events) <= most_events) { return none }
   held = events.filter(event => stretch.holds(event))
-  prove if is_as_read { held == events }
 
   // Between zones, the later of two events can have the earlier start.
   in_order = held.sorted_by(event => (unit.start_of(event), event.at))

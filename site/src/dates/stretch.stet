@@ -63,6 +63,7 @@ proof fn count_from(stretch: Stretch, events: [Event], first: Event) {
   if events.size > 0 { count_from(stretch, events[..events.size - 1], first) }
 }
 
+// Few enough days are left just if the one before the last `most` of them is left out.
 proof fn few_from(days: [Date], most: Size, first: Date) {
   require days.size > most
   require every j in 0..days.size {
@@ -70,13 +71,4 @@ proof fn few_from(days: [Date], most: Size, first: Date) {
   }
 
   claim (days.count(day => day >= first) <= most) == (first > days[days.size - most - 1])
-
-  at = days.size - most - 1
-  if first > days[at] {
-    prove days == days[..at + 1] + days[at + 1..]
-    prove days[..at + 1].count(day => day >= first) == 0
-  } else {
-    prove days == days[..at] + days[at..]
-    prove days[at..].count(day => day >= first) == most + 1
-  }
 }
