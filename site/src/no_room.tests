@@ -93,3 +93,20 @@ test "a tab whose list wasn't saved doesn't lose the one that another tab has sa
   other.reload()
   expect years_kept(other) == "2020 2026"
 }
+
+test "a unit doesn't change the text of a list that wasn't saved" {
+  (tab, other) = (open_tab("/"), open_tab("/"))
+  paste_outside(tab, "2019-01-01")
+  tab.set_storage_full(true)
+  paste_outside(tab, "2020-01-01")
+  has_other_saved = each(true, false)
+  if has_other_saved {
+    tab.set_storage_full(false)
+    other.click("Your own dates")
+    other.type("Dates", my_books)
+  }
+
+  tab.type("Count by", "day")
+  expect tab.value("Dates") == "2020-01-01" and tab.value("Count by") == "day"
+  expect is_stored(tab, "Emma") == has_other_saved
+}
