@@ -22,6 +22,7 @@ It's written in Stet, whose pages are experimental. It has only been tried in Ch
   one isn't text, the page says so and changes nothing.
 - **Clap.** Each star is the pitch of the gap below it. Point at a step, or use the arrow keys, to
   see which event it is.
+- **Count by** a coarser unit, or hear just **a stretch** of the list, as below.
 - **Compare** with the *evened* stairway, which has equal gaps, and the *shuffled* one, which has
   the same gaps in another order. The slider sets the scale of all three.
 - **Test your ears** by picking the real stairway from two shuffles, or **save the sound** as a WAV.
@@ -53,6 +54,8 @@ before the unit moves it. `March 2026` goes by 1 March.
   event's day that leaves at most 10,000, and keeps To. If the stretch's last day with any events has
   more by itself, the page says so instead.
 - Date order, and the lines to check, go by the whole list.
+- A day that's left half typed changes nothing, and its field is marked. A browser's date field can't
+  show the year 0.
 
 These hold for both the unit and the stretch:
 
@@ -175,13 +178,20 @@ A comma or a tab between them makes it two.
 
 ## The rules, and what's proved
 
-These are proved for every input, by the claims in site/src/rules, dates/reading.stet, shelf.stet,
+These are proved for every input, by the claims in site/src/rules, dates/, shelf.stet,
 state/player.stet and app.stet. A claim covers the calls that return, and doesn't say that nothing
-panics.
+panics. What's said of a stairway holds at any unit and stretch.
 
-- **Every event is one step and one echo.** A stairway has a step for each event that was read, at
-  its exact distance from the first. Each step has one delay, in proportion to that distance and
-  rounded down to an eighth of a sample.
+- **Every event in the stretch is one step and one echo, and no other is any.** Given the events that
+  were read, a stairway is built just if from 1 to 10,000 of them are written with a day from From to
+  To. It has a step for each, at the start of its own unit, and those that land together are in order
+  of time. Each step has one delay, in proportion to its distance from the first and rounded down to
+  an eighth of a sample.
+- **Whole and by the second, nothing moves.** Each event is at its exact distance from the first.
+- **The day for "Hear the latest" is the earliest event's that leaves few enough,** and there's none
+  only if no event's day does.
+- **The unit that's offered is the finest that helps,** and there's an offer just if the echo is long
+  and some unit helps. What counts as long, and as helping, is only tested.
 - **Echoes add together.** Each sample of a sound is the listener's clap and, from 0.4 seconds on,
   the exact sum of one clap for each delay at one gain, rounded to a 32-bit float. The gain never
   turns an echo down to zero, and the sound lasts until its last echo is over.
@@ -215,6 +225,10 @@ These are only tested:
   check that the kind of space makes no difference, that the times, ranges and zones above are read
   as the right instants, and that a list which mixes forms and has numbers in its notes gives just
   its own events.
+- That an event has the day and time that were written, and how many different units have events.
+  Generated lists with mixed zones are compared with the same lines cut down by hand.
+- That the unit and stretch are the ones chosen, stay with their list, and leave its text alone.
+  site/test/choosing.mjs types days with Chromium's own keys, and times changes to a 4 MB list.
 - That each control plays the sound that it names, at the scale that's shown. Page tests find the
   echoes in the samples that a fake speaker is given.
 - When each second starts, that Stop or another clap silences it, and that a stall loses and
@@ -253,13 +267,15 @@ These are only tested:
 
 ## The code
 
-In site/src, rules/ has the stairways and the sound, dates/ reads the text, and picture/ works out
-the drawings. shelf.stet has the rules for earlier lists. None of them has a var or a view. state/
-has the vars, views/ has the markup, and speaker.stet talks to Web Audio. site/test has the scripts
-that record the speaker, use the clipboard and fill the storage, which need only Node and Chromium.
+In site/src, rules/ has the stairways and the sound, dates/ reads the text and counts a stretch of
+it, and picture/ works out the drawings. shelf.stet has the rules for earlier lists. None of them has
+a var or a view. state/ has the vars, views/ has the markup, and speaker.stet talks to Web Audio.
+site/test has the scripts that record the speaker, use the clipboard and the keys, and fill the
+storage, which need only Node and Chromium.
 
 The page uses Stet's look, icons, dialog, toasts, shortcuts, uploads and code_view's field. It leaves
 tabs, since the three cards have to play again when the chosen one is pressed, and arrow keys
 shouldn't set them off. It leaves tooltips, since the steps are one path and not an element each,
 and zoomable, since a press on the picture is a clap and the whole span is what's heard. It leaves
-extra/undo, since earlier lists are brought back in any order, and after a reload.
+extra/undo, since earlier lists are brought back in any order, and after a reload. It leaves
+range_slider, since each end of a stretch is an exact day or blank, and a list can span centuries.
