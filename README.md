@@ -25,7 +25,31 @@ It's written in Stet, whose pages are experimental. It has only been tried in Ch
 - **Count by** a coarser unit, or hear just **a stretch** of the list, as below.
 - **Compare** with the *evened* stairway, which has equal gaps, and the *shuffled* one, which has
   the same gaps in another order. The slider sets the scale of all three.
+- **Make it last** as many seconds as you ask, as below.
 - **Test your ears** by picking the real stairway from two shuffles, or **save the sound** as a WAV.
+
+## Making it last
+
+"Make it last", under the slider, takes 0.1 to 30 seconds, in whole tenths. Press Enter, or leave it
+changed, and the page claps. **The typical gap gets the pitch that fits first to last to that length,
+to the nearest hertz, halves up, but never leaves hearing range.**
+
+- So the pitch stops at 20 Hz and at 19,200 Hz, and the page says when that kept it from the length.
+  Any higher, and rounding could put two echoes under 1/20,000 of a second apart.
+- **The pitch and the lengths in the figures are those of the sound that's played and saved,** and not
+  those that were asked for. The pitch is given to the hertz, and the lengths are rounded as ever.
+- The length is from the first echo to the last. A saved sound is 0.416 seconds longer, for the pause
+  after the clap and the last echo's ring.
+- A note is named only if it has just that pitch. The slider stands at the note that's nearest in
+  hertz, or the lower of two. Both go by the slider's own pitches, which are whole hertz.
+- `2.50`, `.5` and `1,5` are taken too. Anything that isn't taken changes nothing, and stays in the
+  field while the page says what it takes.
+- Moving the slider takes over, and blanks the field. "Choose for me", new dates, or a new unit or
+  stretch blank it too, and the page chooses afresh. Blanking it yourself acts as "Choose for me" does.
+- **With the field blank, the scale is the slider's note.** Enter in a field that was already blank does
+  nothing. The length isn't saved.
+- A change of date order, or of which dates on a line count, keeps the length and fits it again, as it
+  keeps the slider's note.
 
 ## Counting by a unit
 
@@ -38,9 +62,9 @@ moves back to the start of its own unit. Those that land together add together, 
   pointing at them gives the first and the last.
 - A coarse unit can make anything sound steady. So any but the second is named under the verdict,
   with how many different ones have events. That's of your own stairway, whichever is faced.
-- If first to last would take over 3 seconds at the page's own choice of note, wherever the slider
-  is, a button offers the finest coarser unit that takes 3 or less and isn't one knock. There's no
-  offer if there's no such unit, or no stairway. The page never changes the unit by itself.
+- If first to last would take over 3 seconds at the page's own choice of note, whatever the slider or
+  the length, a button offers the finest coarser unit that takes 3 or less and isn't one knock. There's
+  no offer if there's no such unit, or no stairway. The page never changes the unit by itself.
 
 ## A stretch
 
@@ -259,6 +283,8 @@ These are only tested:
   minute.
 - The page picks the lowest note from A2 to A6 that fits the echo into half a second, or else A6.
   New dates go back to that choice.
+- If the dates at the stairway's two ends are too long to fit between them, as with times on a phone,
+  they move out to the picture's edges.
 - Far steps are as loud as near ones, and the first always answers 0.4 seconds after the clap. If
   echoes pile up, all three stairways are turned down together.
 - If the browser holds the page up for over two seconds, as it may a hidden tab, the sound and its
