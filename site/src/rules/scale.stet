@@ -7,8 +7,11 @@ pub const sample_rate = 48_000
 pub const ticks_per_sample = 8
 pub const ticks_per_second = sample_rate * ticks_per_sample
 
-// In hertz. Hearing goes on to 20,000, but little is left of a clap up there.
-pub type Pitch = Int where 20 <= it <= 4_000
+// In hertz. Hearing goes on to 20,000, but a period of under 20 ticks can be rounded down past that.
+pub const lowest_pitch = 20
+pub const highest_pitch = 19_200
+
+pub type Pitch = Int where lowest_pitch <= it <= highest_pitch
 
 pub type TypicalGap = Gap where it > 0
 
