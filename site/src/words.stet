@@ -1,7 +1,8 @@
 // Puts the page's figures and verdicts into plain English.
 import ./dates/counting { Counted }
 import ./rules/character { Character }
-import ./rules/scale { Scale }
+import ./rules/notes
+import ./rules/scale { Pitch, Scale }
 
 const units: [(F64, Str); 5] = [
   (365.25 * 86_400.0, "year"),
@@ -47,6 +48,12 @@ pub fn frequency(hertz: F64) -> Text {
   if hertz < 0.01 { return "< 0.01 Hz" }
   if hertz >= 10_000.0 { return "{figure(hertz / 1000.0)} kHz" }
   "{figure(if hertz >= 20.0 { hertz.round() } else { hertz })} Hz"
+}
+
+// A scale's pitch is given to the hertz, with a note's name only if the note has just that pitch.
+pub fn named_pitch(pitch: Pitch) -> Text {
+  (note, hertz) = (notes.nearest(pitch), "{pitch.with_commas()} Hz")
+  if notes.pitch(note) == pitch { "{notes.name(note)} · {hertz}" } else { hertz }
 }
 
 // A coarse unit can make anything sound steady, so this goes beside the verdict.

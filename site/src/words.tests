@@ -1,5 +1,3 @@
-import ./rules/scale { Pitch }
-
 const day = 86_400_000
 
 test "a length of time gets the unit that suits it" {
@@ -17,6 +15,11 @@ test "so do distances and frequencies" {
 }
 
 test "a pitch too low to round isn't called zero" { expect frequency(0.0004) == "< 0.01 Hz" }
+
+test "a scale's pitch isn't rounded, and only a note's own has its name" {
+  expect [54, 55, 56, 1760, 12_345].map(hertz => named_pitch(hertz))
+    == ["54 Hz", "A1 · 55 Hz", "56 Hz", "A6 · 1,760 Hz", "12,345 Hz"]
+}
 
 test "a chirp rises when the gaps shrink" {
   weekly = Scale { typical_gap: 7 * day, pitch: 220 }

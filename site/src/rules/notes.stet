@@ -1,4 +1,4 @@
-// A scale's pitch is always one of the piano's notes, which gives the listener a name for it.
+// The page and the slider choose among the piano's notes, which gives a pitch a name.
 import ./scale { Pitch, Scale, typical_gap }
 import ./stairway { Stairway }
 
@@ -17,6 +17,22 @@ pub fn name(note: Note) -> Text {
 pub fn pitch(note: Note) -> Pitch {
   hertz = 27.5 * (F64(note) / 12.0).exp2()
   hertz.round().to_int() else panic("every note has a finite pitch")
+}
+
+// The note that's nearest in hertz, or the lower of two.
+pub fn nearest(hertz: Pitch) -> Note {
+  claim every other: Note {
+    (pitch(result) - hertz).abs() <= (pitch(other) - hertz).abs()
+  }
+
+  claim every lower in 0..result { (pitch(result) - hertz).abs() < (pitch(lower) - hertz).abs() }
+
+  var best: Note = 0
+  for note in 1..=highest {
+    if (pitch(note) - hertz).abs() < (pitch(best) - hertz).abs() { best = note }
+  }
+
+  best
 }
 
 // From A2 to A6, a small speaker plays a note well and it isn't shrill.

@@ -11,6 +11,14 @@ test "each note is higher than the one before" {
   for note in 1..=84 { expect pitch(note - 1) < pitch(note) }
 }
 
+test "the nearest note goes by hertz, and a tie goes to the lower" {
+  for note in 0..=84 { expect nearest(pitch(note)) == note }
+
+  // A1 is 55 Hz, A♯1 is 58 and B1 is 62.
+  expect [20, 56, 57, 60, 61, 19_200].map(hertz => name(nearest(hertz)))
+    == ["A0", "A1", "A♯1", "A♯1", "B1", "A7"]
+}
+
 test "a longer stairway gets a higher note, within limits" {
   expect name(best_for(steady(0))) == "A2"
   expect name(best_for(steady(20))) == "A2"

@@ -12,7 +12,7 @@ fn let_page_choose() {
 }
 
 pub view Tuning(comparison: Comparison) {
-  live pitch = "{notes.name(echoes.note)} · {words.frequency(F64(comparison.scale.pitch))}"
+  live pitch = words.named_pitch(comparison.scale.pitch)
 
   <div class="tuning">
     <div class="dial">
