@@ -7,7 +7,8 @@ pub const sample_rate = 48_000
 pub const ticks_per_sample = 8
 pub const ticks_per_second = sample_rate * ticks_per_sample
 
-// In hertz. Hearing goes on to 20,000, but a period of under 20 ticks can be rounded down past that.
+// In hertz. Hearing goes on to 20,000, but a period of under 20 ticks can be rounded down past
+// that.
 pub const lowest_pitch = 20
 pub const highest_pitch = 19_200
 

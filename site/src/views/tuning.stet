@@ -1,6 +1,7 @@
 // The scale that all three stairways share, and what it means in time and in stone.
 import ../dates/reading { Event }
 import ../rules/comparison { Comparison }
+import ../rules/length
 import ../rules/notes
 import ../state/echoes
 import ../state/player
@@ -20,7 +21,7 @@ pub view Tuning(comparison: Comparison) {
       <strong class="pitch">{@pitch}</strong>
       <button
         class="ghost small"
-        disabled={echoes.chosen_note is none}
+        disabled={echoes.setting is :page and echoes.typed_length.is_blank()}
         on.click={let_page_choose()}
       >
         "Choose for me"
@@ -31,12 +32,48 @@ pub view Tuning(comparison: Comparison) {
         min="0"
         max={notes.highest}
         aria-valuetext={@pitch}
-        value={echoes.note}
+        value={notes.nearest(comparison.scale.pitch)}
         on.input={echoes.choose_note(value)}
         on.change={player.clap()}
       />
     </div>
+    <LengthField comparison={comparison}/>
     <Figures comparison={comparison}/>
+  </div>
+}
+
+fn enter_length() {
+  if echoes.enter_length() { player.clap() }
+}
+
+view LengthField(comparison: Comparison) {
+  live is_refused =
+    not echoes.entered_length.is_blank() and length.parse(echoes.entered_length) is none
+
+  <div class="length">
+    <label for="length">"Make it last"</label>
+    // on.change wouldn't hear Enter on a length that's unchanged, which claps again.
+    <input
+      id="length"
+      inputmode="decimal"
+      autocomplete="off"
+      aria-describedby="length-unit length-note"
+      aria-invalid={@is_refused}
+      value={echoes.typed_length}
+      on.input={echoes.type_length(value)}
+      on.keydown.enter={enter_length()}
+      on.blur={if echoes.typed_length != echoes.entered_length { enter_length() }}
+    />
+    <span id="length-unit">"seconds"</span>
+    <p id="length-note" class="warning" role="status">
+      if @is_refused {
+        "It takes 0.1 to 30 seconds, in whole tenths."
+      } else if echoes.setting is :length(asked)
+          and length.fit(comparison.yours, asked).is_limited {
+        nearest = words.duration(comparison.scale.seconds(comparison.yours.span))
+        "The nearest in hearing range is {nearest}."
+      }
+    </p>
   </div>
 }
 
