@@ -20,6 +20,24 @@ test "the page fits a phone, with the Clap button on the first screen" {
   expect button.y + button.height < 700.0
 }
 
+test "the dates at the two ends can be read whole on a phone, and don't touch" {
+  tab = open_tab("/")
+  (typed, shown) = each((" 12:35:16", ", 12:35:16"), ("", ""))
+  tab.paste("Dates", "2025-06-23 08:43:17\n2025-09-10 01:53:48\n2025-12-12{typed}")
+  for width in [320, 390, 640, 641] {
+    tab.resize(width, 800)
+    expect tab.texts(css(".dates text")) == ["23 Jun 2025, 08:43:17", "12 Dec 2025{shown}"]
+    [first, last] = tab.bounding_boxes(css(".dates text")) else panic("there are two ends")
+    stage = tab.bounding_box(css(".stage"))
+    expect stage.x < first.x and last.x + last.width < stage.x + stage.width
+    expect first.x + first.width + 8.0 < last.x
+    expect first.y + first.height < stage.y + stage.height
+
+    // Past 640 pixels it's the wide picture, which keeps its own size of text.
+    if width <= 640 { expect first.height >= 11.0 }
+  }
+}
+
 test "nothing that a person does at random breaks the page" {
   set_time_limit(3m)
   open_tab("/").run_random_steps(60)

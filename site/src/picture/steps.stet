@@ -44,6 +44,17 @@ pub fn lay_out(stairway: Stairway, frame: Frame) -> List<Step> {
   })
 }
 
+// This allows for a wide font, at the size that stage.css gives the dates on a phone.
+const letter_width = 11.0
+const edge_margin = 12.0
+
+// Where the first date starts, and where the last one ends. They stand under the stairway's ends if
+// there's room, and otherwise at the picture's edges.
+pub fn Frame.date_places(self, first: Str, last: Str) -> (F64, F64) {
+  has_room = letter_width * F64(first.size + last.size) <= @head - @foot
+  if has_room { (@foot, @head) } else { (edge_margin, @width - edge_margin) }
+}
+
 pub fn point(x: F64, y: F64) -> Text { "{x.to_fixed(1)},{y.to_fixed(1)}" }
 
 fn far(x: F64, y: F64) -> Text { point(x - depth_x, y - depth_y) }

@@ -21,3 +21,11 @@ test "one event is one sheer step" {
   expect wall(steps, square) == "M10.0,100.0L10.0,20.0L154.0,20.0L154.0,100.0Z"
   expect risers(steps) == "M10.0,100.0L10.0,20.0L-24.0,3.0L-24.0,83.0Z"
 }
+
+test "dates leave the stairway's ends only when they need the room" {
+  (day, moment) = ("23 Jun 2025", "23 Jun 2025, 08:43:17")
+  expect narrow.date_places(day, day) == (112.0, 420.0)
+  expect narrow.date_places(moment, "") == (112.0, 420.0)
+  expect narrow.date_places(moment, moment) == (12.0, 488.0)
+  expect wide.date_places(moment, moment) == (190.0, 890.0)
+}

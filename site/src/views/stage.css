@@ -24,5 +24,5 @@ svg { display: block; width: 100%; user-select: none; }
 .stage.captioned :global(.legend) { visibility: hidden; }
 
 @media (max-width: 40rem) {
-  .dates { font-size: 16px; }
+  .dates { font-size: 19px; }
 }

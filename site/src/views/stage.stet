@@ -81,10 +81,11 @@ pub view Stage(comparison: Comparison, kind: Kind, events: List<Event>) {
     if @pointed is some(step) { <Marker frame={@frame} step={@laid[step]}/> }
     <Listener frame={@frame} is_clapping={(player.elapsed else 1.0) < 0.18}/>
     <g class="dates" transform="translate(0 {@frame.ground + 26.0})">
-      <text x={@frame.foot}>{events.first()?.when else ""}</text>
-      if comparison.yours.span > 0 {
-        <text x={@frame.head} text-anchor="end">{events.last()?.when else ""}</text>
-      }
+      first = events.first()?.when else ""
+      last = if comparison.yours.span > 0 { events.last()?.when else "" } else { "" }
+      (left, right) = @frame.date_places(first, last)
+      <text x={left}>{first}</text>
+      if not last.is_empty() { <text x={right} text-anchor="end">{last}</text> }
     </g>
   </svg>
   <p class="caption" aria-live="polite">
