@@ -1,6 +1,7 @@
 // How long the listener asks an echo to last, from first to last, and the pitch that fits it.
-import ./scale { Pitch, highest_pitch, lowest_pitch, typical_gap }
-import ./stairway { Stairway }
+import ./comparison { Comparison, Kind }
+import ./scale { Pitch, TypicalGap, highest_pitch, lowest_pitch, typical_gap }
+import ./stairway { Gap, Stairway }
 
 // In tenths of a second.
 pub type Length = Int where 1 <= it <= 300
@@ -37,4 +38,39 @@ pub fn fit(stairway: Stairway, length: Length) -> Fit {
 // Whether the pitch that gives just this length is more than half a hertz below `hertz`.
 spec fn rounds_below(stairway: Stairway, length: Length, hertz: Int) -> Bool {
   20 * stairway.span < (2 * hertz - 1) * typical_gap(stairway) * length
+}
+
+// What's heard misses the length only by the rounding, or else to stay in hearing.
+pub proof fn lasts_as_asked(compared: Comparison, kind: Kind, length: Length) {
+  require compared.scale.pitch == fit(compared.yours, length).pitch
+
+  spec pitch = compared.scale.pitch
+  spec asked = length * 38_400
+  spec heard = compared.delays(kind)[compared.yours.gaps.size]
+  claim if fit(compared.yours, length).is_limited {
+    (pitch == 20 and heard < asked) or (pitch == 19_200 and heard > asked)
+  } else {
+    2 * pitch * ((heard - asked).abs() - 1) <= asked
+  }
+
+  (span, gap) = (compared.yours.span, compared.scale.typical_gap)
+  prove heard == span * 384_000 / (gap * pitch)
+  rounding_carries_over(span, gap, pitch, length)
+}
+
+// Half a hertz in the pitch is the same share of the length, give or take a tick.
+proof fn rounding_carries_over(span: Gap, gap: TypicalGap, pitch: Pitch, length: Length) {
+  spec heard = span * 384_000 / (gap * pitch)
+  claim if 20 * span < (2 * pitch + 1) * gap * length {
+    heard * pitch < (2 * pitch + 1) * length * 19_200
+  }
+
+  claim if 20 * span >= (2 * pitch - 1) * gap * length {
+    (heard + 1) * pitch > (2 * pitch - 1) * length * 19_200
+  }
+
+  claim if pitch == 20 and 20 * span < 39 * gap * length { heard < length * 38_400 }
+  claim if pitch == 19_200 and 20 * span >= 38_401 * gap * length { heard > length * 38_400 }
+
+  prove heard * pitch * gap <= span * 384_000 < (heard + 1) * pitch * gap
 }
