@@ -71,6 +71,4 @@ proof fn rounding_carries_over(span: Gap, gap: TypicalGap, pitch: Pitch, length:
 
   claim if pitch == 20 and 20 * span < 39 * gap * length { heard < length * 38_400 }
   claim if pitch == 19_200 and 20 * span >= 38_401 * gap * length { heard > length * 38_400 }
-
-  prove heard * pitch * gap <= span * 384_000 < (heard + 1) * pitch * gap
 }

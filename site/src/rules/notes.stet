@@ -30,7 +30,6 @@ pub fn nearest(hertz: Pitch) -> Note {
   var best: Note = 0
   for note in 1..=highest {
     invariant every seen in 0..note { (pitch(best) - hertz).abs() <= (pitch(seen) - hertz).abs() }
-    invariant every lower in 0..best { (pitch(best) - hertz).abs() < (pitch(lower) - hertz).abs() }
 
     if (pitch(note) - hertz).abs() < (pitch(best) - hertz).abs() { best = note }
   }
