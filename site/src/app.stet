@@ -28,7 +28,12 @@ fn paste(event: TextEvent) {
 view Page() {
   live events = source.counted?.events else []
 
-  <main on.paste={paste(event)} on.keydown={keys.press(event)}>
+  <main
+    on.paste={paste(event)}
+    on.keydown={keys.press(event)}
+    on.mousedown={tuning.press_down(event)}
+    on.mouseup={tuning.release(event)}
+  >
     <header class="masthead">
       <h1>"Clap at Your Data"</h1>
       <p>"Every date becomes a stone step. Clap, and hear the shape of the time between them."</p>

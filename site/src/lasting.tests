@@ -221,3 +221,33 @@ test "another date order keeps the length, and fits it again" {
   tab.type("3/4/2026 means", "day_first")
   expect tab.value(field) == "0.5" and pitch(tab) == "732 Hz"
 }
+
+test "dragging the slider takes over from a length that's half typed" {
+  tab = with_my_days()
+  tab.type(field, "2")
+  tab.point_at(slider, 100.0, 8.0)
+  tab.pointer_down()
+  tab.point_at(slider, 0.0, 8.0)
+  tab.pointer_up()
+  expect tab.value(field) == "" and pitch(tab) == "A0 · 28 Hz"
+  enter(tab, "2")
+  expect slider_note(tab) == "G1"
+}
+
+test "the Save button is pressed, though leaving the field for it takes a warning away" {
+  tab = opened_with("2026-01-01\n2026-01-02\n2026-01-03\n2126-01-01")
+  tab.resize(1280, each(800, 1400))
+  expect tab.count(css(".alert")) == 1
+  tab.type(field, "2")
+  tab.click("Save the sound")
+  expect tab.count(css(".alert")) == 0 and tab.downloads().size == 1
+  expect tab.is_focused("Save the sound") and sounds().size == 1
+}
+
+test "Choose for me drops a length that's half typed" {
+  tab = with_my_days()
+  tab.type(field, "2")
+  tab.click("Choose for me")
+  tab.focus("Clap")
+  expect tab.value(field) == "" and pitch(tab) == "G♯3 · 208 Hz" and first_to_last() == 23_077
+}

@@ -22,6 +22,7 @@ pub var setting = Setting.page
 // length.
 pub var typed_length = ""
 pub var entered_length = ""
+pub live is_length_changed = @typed_length != @entered_length
 
 live stairway = source.counted?.stairway
 

@@ -1,4 +1,5 @@
 // The scale that all three stairways share, and what it means in time and in stone.
+import browser
 import ../dates/reading { Event }
 import ../rules/comparison { Comparison }
 import ../rules/length
@@ -46,6 +47,22 @@ fn enter_length() {
   if echoes.enter_length() { player.clap() }
 }
 
+// Leaving a changed length can make a warning come or go, which would move a button from under its
+// press. So the button takes the focus only as it's released, just before its click.
+pub fn press_down(event: PointerEvent) {
+  if button_left_for(event) is not none { event.prevent_default() }
+}
+
+pub fn release(event: PointerEvent) {
+  if button_left_for(event) is some(button) { button.focus() }
+}
+
+fn button_left_for(event: PointerEvent) -> HTMLButtonElement? {
+  if not echoes.is_length_changed { return none }
+  target = try browser.event_of(event.handle)?.target
+  target.as<Element>()?.closest("button")
+}
+
 view LengthField(comparison: Comparison) {
   live is_refused =
     not echoes.entered_length.is_blank() and length.parse(echoes.entered_length) is none
@@ -62,7 +79,7 @@ view LengthField(comparison: Comparison) {
       value={echoes.typed_length}
       on.input={echoes.type_length(value)}
       on.keydown.enter={enter_length()}
-      on.blur={if echoes.typed_length != echoes.entered_length { enter_length() }}
+      on.blur={if echoes.is_length_changed { enter_length() }}
     />
     <span id="length-unit">"seconds"</span>
     <p id="length-note" class="warning" role="status">
