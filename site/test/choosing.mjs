@@ -1,6 +1,6 @@
 #!/usr/bin/env node
-// Types days with Chromium's own keys, and times changes to the largest lists. A page test gives a
-// date field its whole value at once, and has no real clock.
+// Types days and lengths with Chromium's own keys, and times changes to the largest lists. A page
+// test gives a field its whole value at once, and has no real clock.
 import assert from "node:assert/strict"
 import { withSite } from "./support/chromium.mjs"
 
@@ -53,6 +53,11 @@ function setUpDesk() {
         find(selector).dispatchEvent(new Event("change", { bubbles: true }))
       }),
 
+    async tuning() {
+      await settle()
+      return [find("#length").value, find(".pitch").innerText]
+    },
+
     async shown() {
       await settle()
       return `${find(".tally").innerText}, ${find(".cards [aria-pressed=true] strong").innerText}`
@@ -101,4 +106,21 @@ await withSite(process.env.SITE, async (open) => {
     assert.ok(best < opening / 4, `${field} took ${best} ms, and opening took ${opening} ms`)
     await expectCount("9,170 of 200,000")
   }
+
+  console.log("a length is fitted as quickly, and its digits set off no shortcut")
+  await desk.set(unit, "day")
+  await type("#length", "2.3")
+  assert.deepEqual(await desk.tuning(), ["2.3", "D♯5 · 622 Hz"])
+
+  // The stretch spans 305 days.
+  let best = Infinity
+  for (const [tenth, pitch] of [["2", "C♯3 · 139 Hz"], ["3", "133 Hz"], ["5", "122 Hz"]]) {
+    const start = performance.now()
+    for (const key of ["Backspace", tenth, "Enter"]) await inPage.press(key)
+    assert.deepEqual(await desk.tuning(), [`2.${tenth}`, pitch])
+    best = Math.min(best, performance.now() - start)
+    await expectCount("9,170 of 200,000")
+  }
+
+  assert.ok(best < opening / 4, `a length took ${best} ms, and opening took ${opening} ms`)
 })

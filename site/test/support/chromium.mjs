@@ -60,7 +60,7 @@ export async function withSite(site, work) {
 
   // Runs `setup` before the page's own script. Gives a function that runs another in the page,
   // whose `edit` gives one of the browser's own commands, such as "paste", as its key would, whose
-  // `press` presses a character, Backspace or Tab, and whose `reload` loads the page again.
+  // `press` presses a character, Backspace, Tab or Enter, and whose `reload` loads the page again.
   async function open(setup) {
     const { browserContextId } = await send("Target.createBrowserContext")
     const { targetId } = await send("Target.createTarget", { url: "about:blank", browserContextId })
@@ -83,7 +83,7 @@ export async function withSite(site, work) {
     inPage.edit = (command) =>
       send("Input.dispatchKeyEvent", { type: "keyDown", commands: [command] }, sessionId)
     inPage.press = async (key) => {
-      const code = { Backspace: 8, Tab: 9 }[key]
+      const code = { Backspace: 8, Tab: 9, Enter: 13 }[key]
       const press = code ? { key, windowsVirtualKeyCode: code } : { key, text: key }
       await send("Input.dispatchKeyEvent", { type: "keyDown", ...press }, sessionId)
       await send("Input.dispatchKeyEvent", { type: "keyUp", key }, sessionId)
