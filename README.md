@@ -199,6 +199,9 @@ A comma or a tab between them makes it two.
 - **A zone's name such as `EST` moves no time,** so a list that mixes them can be hours out.
 - **The evened stairway may be out of hearing.** The scale follows only your typical gap, so the
   evened one can be too slow or too high for a tone, and its card says so.
+- **A short list can't last long.** At 20 Hz, two seconds take a span of 40 typical gaps.
+- **A steady tone is faint above about 8,000 Hz,** since little of a clap is that high. Only a short
+  length for a long list gets there, and a coarser unit brings it down.
 
 ## The rules, and what's proved
 
@@ -229,6 +232,12 @@ panics. What's said of a stairway holds at any unit and stretch.
   At any scale that the page can have, the two delays on either side of such a gap are from 1/20,000
   to 1/20 of a second apart, in the listener's stairway and the shuffled one. The evened stairway's
   gap is the mean, which a lopsided list can put out of hearing.
+- **A length gets the nearest pitch,** halves up, or 20 or 19,200 Hz if that would be beyond them. Short
+  of those limits, each stairway at that pitch misses the length by no more than half a hertz makes,
+  which is at most 2.5%, and an eighth of a sample. Reading the field, and using that pitch, are only
+  tested.
+- **The note that's found for a pitch is the nearest,** or the lower of two. The notes' own pitches and
+  names, and standing the slider there, are only tested.
 - **The three stairways share one scale and one loudness,** and their echoes start and end together.
 - **The blind test has one right door,** and can be drawn whenever the gaps differ. The others have
   the same gaps in a different order, and all three have one scale, clap, loudness and length. The
@@ -253,6 +262,8 @@ These are only tested:
   Generated lists with mixed zones are compared with the same lines cut down by hand.
 - That the unit and stretch are the ones chosen, stay with their list, and leave its text alone.
   site/test/choosing.mjs types days with Chromium's own keys, and times changes to a 4 MB list.
+- What "Make it last" takes, when it claps and what blanks it, and that the figures match the sound.
+  site/test/choosing.mjs enters lengths too, on that list.
 - That each control plays the sound that it names, at the scale that's shown. Page tests find the
   echoes in the samples that a fake speaker is given.
 - When each second starts, that Stop or another clap silences it, and that a stall loses and
