@@ -206,48 +206,50 @@ A comma or a tab between them makes it two.
 ## The rules, and what's proved
 
 These are proved for every input, by the claims in site/src/rules, dates/, shelf.stet,
-state/player.stet and app.stet. A claim covers the calls that return, and doesn't say that nothing
-panics. What's said of a stairway holds at any unit and stretch.
+state/player.stet and app.stet. What's said of a stairway holds at any unit and stretch.
 
-- **Every event in the stretch is one step and one echo, and no other is any.** Given the events that
-  were read, a stairway is built just if from 1 to 10,000 of them are written with a day from From to
-  To. It has a step for each, at the start of its own unit, and those that land together are in order
-  of time. Each step has one delay, in proportion to its distance from the first and rounded down to
-  an eighth of a sample.
+The proofs start from the events that were read, so a misread date still gives a wrong stairway.
+Reading the dates, and joining the controls to these rules, are only tested. Nor do the proofs say
+that the page never stops with an error.
+
+- **Every event in the stretch is one step and one echo, and no other is any.** A stairway is built
+  whenever the stretch has from 1 to 10,000 events. Each step is at the start of its event's unit, and
+  those that land together are in order of time. Its echo's delay is in proportion to its distance
+  from the first, rounded down to an eighth of a sample.
 - **Whole and by the second, nothing moves.** Each event is at its exact distance from the first.
-- **The day for "Hear the latest" is the earliest event's that leaves few enough,** and there's none
-  only if no event's day does.
-- **The unit that's offered is the finest that helps,** and there's an offer just if the echo is long
-  and some unit helps. What counts as long, and as helping, is only tested.
-- **Echoes add together.** Each sample of a sound is the listener's clap and, from 0.4 seconds on,
-  the exact sum of one clap for each delay at one gain, rounded to a 32-bit float. The gain never
-  turns an echo down to zero, and the sound lasts until its last echo is over.
-- **Nothing clips.** No sample goes past 0.901 of what a speaker takes. A pile of echoes is turned
-  down just enough to fit the highest peak that the compared sounds really have.
+- **"Hear the latest" keeps as much as fits.** Of the days that have events, it finds the earliest that
+  leaves at most 10,000, if there is one.
+- **The unit that's offered is the finest that helps.** There's an offer whenever the echo is long and
+  some unit helps, and at no other time. What counts as long, and as helping, is only tested.
+- **Echoes add together.** A sound is your clap and, from 0.4 seconds on, the sum of one equally strong
+  echo for each step. It lasts until its last echo is over.
+- **Nothing clips.** No sample goes past 0.901 of what a speaker takes. If echoes pile up, they're all
+  turned down just enough to fit the highest peak in the compared sounds. None is turned down to zero,
+  but a lone echo beside a pile of hundreds can be too faint to hear.
 - **A shuffle keeps every gap, and the span.** It's in a new order unless all the gaps are equal,
   because it's drawn again until it is.
 - **Evening keeps the span and the number of steps.** Each step is within a millisecond of its even
   place.
-- **The typical gap is in hearing range.** It's a median of the listener's gaps that aren't zero.
-  At any scale that the page can have, the two delays on either side of such a gap are from 1/20,000
-  to 1/20 of a second apart, in the listener's stairway and the shuffled one. The evened stairway's
-  gap is the mean, which a lopsided list can put out of hearing.
-- **A length gets the nearest pitch,** halves up, or 20 or 19,200 Hz if that would be beyond them. Short
-  of those limits, each stairway at that pitch misses the length by no more than half a hertz makes,
-  which is at most 2.5%, and an eighth of a sample. Reading the field, and using that pitch, are only
-  tested.
+- **The typical gap is in hearing range.** It's a median of your gaps that aren't zero. At any scale,
+  its two echoes are from 1/20,000 to 1/20 of a second apart, in your stairway and the shuffled one.
+  That doesn't promise a tone that you can hear: a high one is very faint, and the evened stairway's
+  gap can be out of range.
+- **A length gets the nearest whole hertz,** halves up, from 20 to 19,200 Hz. Unless it needs a pitch
+  beyond those, all three stairways last that long, give or take 2.5% and an eighth of a sample. The
+  higher the pitch, the smaller that share.
 - **The note that's found for a pitch is the nearest,** or the lower of two. The notes' own pitches and
-  names, and standing the slider there, are only tested.
-- **The three stairways share one scale and one loudness,** and their echoes start and end together.
-- **The blind test has one right door,** and can be drawn whenever the gaps differ. The others have
-  the same gaps in a different order, and all three have one scale, clap, loudness and length. The
-  two wrong doors may be alike.
+  names are only tested.
+- **The three stairways share one scale and one volume,** and their echoes start and end together. One
+  whose echoes pile up more can still sound louder.
+- **The blind test has one right door,** and can be played whenever the gaps differ. The other two have
+  the same gaps in a different order, and may be alike. All three share one scale, clap, volume and
+  length.
 - **The player sends each second of a sound once, in order,** and hushes the speaker first. It sends
   them all unless it's stopped or the browser has no sound, and nothing else on the page sends any.
   This one relies on Stet's model of a page, which is experimental.
-- **The place that's chosen for an earlier list costs no other,** unless that has the same text, or
-  is the oldest of five. Given the lists that are kept, each text is listed once, newest first.
-  Keeping a list when it's replaced, and saving it in that place, are only tested.
+- **Making room for an earlier list pushes out no other,** unless that has the same text, or is the
+  oldest of five. Each text is listed once, newest first. That a replaced list is really kept and
+  saved is only tested.
 
 One thing is checked at run time. When the page makes its clap, it checks that the clap is no longer
 or louder than those proofs suppose.
