@@ -27,6 +27,12 @@ function setUpDesk() {
 
     focus: (label) => (label === "Dates" ? field() : button(label)).focus(),
 
+    // Selects the field's text from this place to its end.
+    selectFrom(start) {
+      field().focus()
+      field().setSelectionRange(start, field().value.length)
+    },
+
     // A spreadsheet copies its cells both as text and as a picture.
     async copy(text, { hasPicture }) {
       const canvas = new OffscreenCanvas(1, 1)
@@ -53,6 +59,13 @@ function setUpDesk() {
       await settle()
       return { dates: field().value, hasError: !!document.querySelector("[data-kind=error]") }
     },
+
+    async tally() {
+      await settle()
+      return document.querySelector(".tally").innerText
+    },
+
+    earlierCount: () => Object.keys(localStorage).filter((key) => key.includes("earlier")).length,
   }
 }
 
