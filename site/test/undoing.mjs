@@ -71,4 +71,85 @@ const tests = {
   },
 }
 
+// This leaves the first two of my three, with a deletion, a paste and keys both to undo and to redo.
+// Each paste is over part of one line, since Chromium can't undo one over several, on any page.
+async function makeHistory(desk, edit, page) {
+  await startWithMyThree(desk, edit)
+  for (const kept of [firstTwo.length, 10]) {
+    await desk.selectFrom(kept + 4)
+    await paste(desk, edit, "pasted")
+    await desk.selectFrom(kept + 2)
+    for (const key of "22") await page.press(key)
+    await deleteFrom(desk, edit, kept)
+  }
+
+  for (let step = 0; step < 3; step++) await edit("undo")
+  assert.equal((await desk.shown()).dates, firstTwo)
+}
+
+const waysToAnotherList = {
+  "a file": (desk) => desk.choose([theTwo]),
+  "a file of the same text": (desk) => desk.choose([firstTwo]),
+  "an example": (desk) => desk.click("Swims"),
+  "Clear": (desk) => desk.click("Clear"),
+  "another tab's list": (desk) => desk.saveElsewhere(theTwo),
+
+  async "an example and back"(desk) {
+    await desk.click("Swims")
+    await desk.click("Your own dates")
+  },
+
+  async "a paste outside the field"(desk, edit) {
+    await desk.focus("Full moons")
+    await paste(desk, edit, theTwo)
+  },
+
+  async "a paste over an example"(desk, edit) {
+    await desk.click("Swims")
+    await desk.focus("Dates")
+    await paste(desk, edit, theTwo)
+  },
+
+  async "Clear and its Undo"(desk) {
+    await desk.click("Clear")
+    await desk.click("Undo")
+  },
+
+  async "Bring back"(desk, edit) {
+    await desk.choose([theTwo])
+    await deleteFrom(desk, edit, 5)
+    await desk.click("Bring back")
+  },
+}
+
+// However a list came to be shown, there's nothing in it to take back or repeat until it's edited,
+// and then there's just that edit.
+for (const [way, showAnother] of Object.entries(waysToAnotherList)) {
+  tests[`after ${way}, only new edits are undone and redone`] = async (desk, edit, page) => {
+    const state = async () => [await desk.shown(), await desk.saved()]
+    const expectAfterEach = async (command, expected) => {
+      for (let step = 0; step < 4; step++) {
+        await edit(command)
+        assert.deepEqual(await state(), expected)
+      }
+    }
+
+    await makeHistory(desk, edit, page)
+    await showAnother(desk, edit)
+    const arrived = await state()
+    for (const place of ["Open a file", "Dates"]) {
+      await desk.focus(place)
+      for (const command of ["redo", "undo", "redo"]) await expectAfterEach(command, arrived)
+    }
+
+    await desk.selectFrom(0)
+    await page.press("x")
+    const edited = await state()
+    assert.equal(edited[0].dates, "x")
+    for (let step = 0; step < 4; step++) await edit("undo")
+    assert.deepEqual(await desk.shown(), arrived[0])
+    await expectAfterEach("redo", edited)
+  }
+}
+
 await runAtDesk(tests)

@@ -53,6 +53,14 @@ function setUpDesk() {
       for (const _ of texts) await this.shown()
     },
 
+    // A frame's storage is the page's, and the page hears of its changes as it does another tab's.
+    async saveElsewhere(text) {
+      const { localStorage } = document.body.appendChild(document.createElement("iframe")).contentWindow
+      const heard = new Promise((resolve) => addEventListener("storage", resolve))
+      localStorage["own-list"] = JSON.stringify({ ...JSON.parse(localStorage["own-list"]), text })
+      await heard
+    },
+
     async shown() {
       await settle()
       await Promise.all(reads)
@@ -64,6 +72,8 @@ function setUpDesk() {
       await settle()
       return document.querySelector(".tally").innerText
     },
+
+    saved: () => ({ ...localStorage }),
 
     earlierCount: () => Object.keys(localStorage).filter((key) => key.includes("earlier")).length,
   }
