@@ -20,6 +20,8 @@ It's written in Stet, whose pages are experimental. It has only been tried in Ch
 - **Several files** are joined into one list, in the order given, each starting on a new line, and no
   duplicates are removed. They're opened all together or not at all: if they're over 4 MB in all, or
   one isn't text, the page says so and changes nothing.
+- **Undo and redo** in the field only take back or repeat edits to the list that's showing. Once
+  another list has been shown, or another tab has changed yours, they can't reach the earlier edits.
 - **Clap.** Each star is the pitch of the gap below it. Point at a step, or use the arrow keys, to
   see which event it is.
 - **Count by** a coarser unit, or hear just **a stretch** of the list, as below.
@@ -199,6 +201,8 @@ A comma or a tab between them makes it two.
 - **A zone's name such as `EST` moves no time,** so a list that mixes them can be hours out.
 - **The evened stairway may be out of hearing.** The scale follows only your typical gap, so the
   evened one can be too slow or too high for a tone, and its card says so.
+- **Within one list, undo is the browser's own.** Chromium 156 can leave some of the pasted text
+  behind when it undoes a paste over several lines, as it does on any page.
 - **A short list can't last long.** At 20 Hz, two seconds take a span of 40 typical gaps.
 - **A steady tone is faint above about 8,000 Hz,** since little of a clap is that high. Only a short
   length for a long list gets there, and a coarser unit brings it down.
@@ -273,7 +277,9 @@ These are only tested:
   Web Audio renders, on a clock that it moves itself, and compares every sample with the saved WAV.
   No test hears a real speaker.
 - That your own list is kept, and that a paste gives its text even if a picture was copied with it.
-  site/test/editing.mjs uses Chromium's own clipboard and undo.
+  site/test/editing.mjs uses Chromium's own clipboard.
+- That no undo or redo puts one list's text into another. site/test/undoing.mjs tries Chromium's own,
+  after each way of coming to another list.
 - That a replaced list is kept, brought back as it was, and forgotten. Random sessions in two tabs
   are compared with a model, and site/test/room.mjs fills Chromium's own storage with 4 MB lists.
 - That files are opened all together or not at all.

@@ -69,6 +69,43 @@ const tests = {
     await edit("undo")
     await expectOwnList(desk, page, myThree)
   },
+
+  async "an edit can be undone after a press on the list that's already showing"(desk, edit, page) {
+    await startWithMyThree(desk, edit)
+    await deleteFrom(desk, edit, firstTwo.length)
+    await desk.click("Your own dates")
+    await edit("undo")
+    await expectOwnList(desk, page, myThree)
+  },
+
+  async "typing goes on in its place as an example becomes one's own"(desk, edit, page) {
+    await desk.click("Swims")
+    const { dates } = await desk.shown()
+    await desk.focus("Dates")
+    await edit("moveToBeginningOfDocument")
+    for (const key of "ab") await page.press(key)
+    assert.equal((await desk.shown()).dates, `ab${dates}`)
+    await edit("undo")
+    await expectOwnList(desk, page, dates)
+  },
+
+  async "typing goes on at the end of a list that replaces an edited one"(desk, edit, page) {
+    await startWithMyThree(desk, edit)
+    for (const [arrive, dates] of [[desk.choose, [theTwo]], [desk.saveElsewhere, firstTwo]]) {
+      await arrive(dates)
+      await desk.shown()
+      await page.press("x")
+      assert.equal((await desk.shown()).dates, `${dates}x`)
+    }
+  },
+
+  async "a new list doesn't draw the focus back to the field"(desk, edit, page) {
+    await startWithMyThree(desk, edit)
+    await desk.focus("Open a file")
+    await desk.choose([theTwo])
+    await page.press("x")
+    assert.equal((await desk.shown()).dates, theTwo)
+  },
 }
 
 // This leaves the first two of my three, with a deletion, a paste and keys both to undo and to redo.
@@ -142,10 +179,10 @@ for (const [way, showAnother] of Object.entries(waysToAnotherList)) {
       for (const command of ["redo", "undo", "redo"]) await expectAfterEach(command, arrived)
     }
 
-    await desk.selectFrom(0)
+    await edit("moveToBeginningOfDocument")
     await page.press("x")
     const edited = await state()
-    assert.equal(edited[0].dates, "x")
+    assert.equal(edited[0].dates, `x${arrived[0].dates}`)
     for (let step = 0; step < 4; step++) await edit("undo")
     assert.deepEqual(await desk.shown(), arrived[0])
     await expectAfterEach("redo", edited)

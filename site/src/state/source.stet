@@ -52,21 +52,43 @@ fn read(list: OwnList) -> Reading {
   read_text(list.text, Choices { order: list.order, usual_order: @usual_order, pick: list.pick })
 }
 
+// The browser's undo replays a field's edits on whatever text the field has by then. So one that
+// has been edited gives way to a new field, with the next number, when another list is shown.
+pub var field_number = 0
+
+// The text that this field's latest edit left.
+var edited: Text? = none
+
+fn retire_field() {
+  if @edited is not none { @field_number += 1 }
+  @edited = none
+}
+
+// Another tab can change the text too.
+task follow_text {
+  restart on @text
+
+  if @edited != @text { retire_field() }
+}
+
 pub fn show(chosen: Example?) {
+  if chosen != @example { retire_field() }
   @example = chosen
   @example_choices = OwnList {}
 }
 
-// An example that's edited becomes the listener's own list.
+// An example that's edited becomes the listener's own list, and stays in its field.
 pub fn edit_text(typed: Str) {
-  // The browser reports an edit for Ctrl+Z, even if what it would undo was in another list.
-  if typed == @text { return }
-
-  if @example is none {
-    @own.set(OwnList { ..@own.value, text: typed })
-  } else {
-    replace_text(typed)
+  @edited = none
+  if typed != @text {
+    if @example is none {
+      @own.set(OwnList { ..@own.value, text: typed })
+    } else {
+      replace_text(typed)
+    }
   }
+
+  @edited = typed
 }
 
 pub fn replace_text(fresh: Str) { replace_list(OwnList { text: fresh }) }
@@ -151,6 +173,7 @@ pub action clear() {
 
 // Shows a list as the listener's own, and returns the one that it displaces.
 fn swap_in(list: OwnList) -> OwnList {
+  retire_field()
   @own.read_again()
   displaced = with_plain_line_ends(@own.value)
   @own.set(list)

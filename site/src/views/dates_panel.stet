@@ -24,13 +24,15 @@ fn paste(event: TextEvent) {
 }
 
 pub view DatesPanel() {
+  var is_in_field = false
+
   <section class="panel" aria-label="Dates to listen to">
     <p class="about">
       {source.example?.about else "They're kept in this browser, and sent nowhere."}
     </p>
     <uploads.DropZone on.files={source.open_files(value)}>
       <div class="stack" on.paste={paste(event)}>
-        <DatesField/>
+        <DatesField key={source.field_number} has_focus={edit @is_in_field}/>
         <div class="row">
           <strong class="tally">
             if not source.stretch.is_whole() { "{source.count_in_stretch.with_commas()} of " }
@@ -62,8 +64,9 @@ fn let_tab_pass(wrapper: HTMLElement) {
   wrapper.on_keydown(press => if press.key == "Tab" { press.stop_propagation() }, capture: true)
 }
 
-// The lines are numbered, and those that need checking are marked.
-view DatesField() {
+// The lines are numbered, and those that need checking are marked. A field takes over the focus
+// from the one that it replaces, even while another window is in front.
+view DatesField(edit has_focus: Bool) {
   var draft = source.text
   live lines = source.text.lines()
   live marks = source.found.problems.map(problem => {
@@ -83,7 +86,10 @@ view DatesField() {
       placeholder={placeholder}
       value={edit @draft}
       marks={@marks}
+      autofocus={@has_focus}
       on.input={source.edit_text(@draft)}
+      on.focus={@has_focus = true}
+      on.blur={@has_focus = document.active_element?.id == "dates"}
     />
   </div>
 }
