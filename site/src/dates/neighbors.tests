@@ -1,5 +1,8 @@
 // What stands beside a date, such as a folder's name, gives no date and spoils none.
+import time { TimeOfDay }
+import ./forms { find_dates }
 import ./reading { Choices, read_text }
+import ./times { Day, file_time_text, instant }
 
 // The labels of a line's events, which leaves nothing to check.
 fn whens(line: Str) -> List<Text> {
@@ -19,4 +22,42 @@ test "a folder or a word before a full date takes no part of it" {
   expect whens(line) == ["4 Mar 2026"]
   expect whens("cam1/2026-03-04_14-05-09.mkv") == ["4 Mar 2026, 14:05:09"]
   expect whens("chapter 12 March 2026") == ["12 Mar 2026"]
+}
+
+// Between them, these make the start of every other form of date.
+table Word | written: Str {
+  digit    | "1"
+  pair     | "03"
+  year     | "2025"
+  ordinal  | "4th"
+  month    | "May"
+  folder   | "cam2"
+  code     | "b5dec"
+}
+
+const joins = ["/", "-", ".", "_", " ", ", ", ". ", "\\"]
+
+// Every run of up to three words, with one kind of join after each.
+fn leads(join: Str) -> List<Text> {
+  words: List<Text> = [""] + Word.all.map(word => "{word.written}{join}")
+  words.flat_map(a => words.flat_map(b => words.map(c => "{a}{b}{c}")))
+}
+
+test "a date with its year first is read whole, with its time, whatever comes before it" (
+  day: Day,
+  at: TimeOfDay,
+  join: u8,
+) {
+  date = "{day}".replace("-", each("-", "/", "."))
+  (clock, expected) = each(
+    ("", instant(day, 0, 0, 0)),
+    ("_{file_time_text(at, "-", :twenty_four_hours)}", instant(day, at.hour, at.minute, at.second)),
+  )
+  for lead in leads(joins[join % joins.size]) {
+    line = "{lead}{date}{clock}"
+    last = find_dates("{line}.jpg")
+      .last()
+      .map(it => (line.bytes[..it.start].utf8_lossy(), it.end, it.date.instant()))
+    expect last == (lead, line.size, expected)
+  }
 }
