@@ -193,6 +193,19 @@ like one.
 The rule's limit is that `2026-03-04 09.03.26` is one event, at 09:03:26, even if 9 March was meant.
 A comma or a tab between them makes it two.
 
+## What stands beside a date
+
+### A folder or a word
+
+**A date with its year first, such as `2026-03-04`, `2026/03/04` or `2026.03.04`, is read whole, with its
+time, whatever comes before it.** Its year isn't the end of another date, so `camera1/2026-01-08.jpg`
+is on 8 January. Folders that make a date by themselves, as `2026/03/04/` does, still give theirs.
+
+The rule's limit is that `04-03-2026-10-30` is on 30 October, even if 10:30 on 4 March was meant.
+Another mark after the year settles that. A date with a day does keep its year if the one that would
+start there has a number of one digit, doesn't exist, or goes on to the same year or the next. So
+`4 March 2026-6-7pm` and `04-03-2026-18-30` are on 4 March, and `03-01-2026-03-31-2026` is two dates.
+
 ## Limits
 
 - **Fractions of a second are dropped,** so beats 1.5 seconds apart are a buzz and not a tone. If they

@@ -31,17 +31,44 @@ fn pass_bare_start(edit line: Scanner) {
   if read_times(edit ahead)?.end_at is some(end_at) { line.at = end_at }
 }
 
-type Form = numbers | day_then_month | month_then_day | month_and_year | lone_year
+type Form = year_first | numbers | day_then_month | month_then_day | month_and_year | lone_year
 
 // The forms are tried from the most precise to the least.
 fn form_at(line: Scanner) -> Found? {
   for form in Form.all {
     var ahead = copy line
     date = read_form(edit ahead, form) else continue
-    return Found { date, start: line.at, end: ahead.at }
+    found = Found { date, start: line.at, end: ahead.at }
+    if form is :year_first or not takes_anothers_year(line.text, found) { return found }
   }
 
   none
+}
+
+// In "camera1/2026-01-08" the year is the whole date's, so 1/2026 is no month.
+fn takes_anothers_year(text: Str, found: Found) -> Bool {
+  var line = Scanner { text, at: found.start }
+  while line.at < found.end {
+    var ahead = copy line
+    if year_first(edit ahead) is some(date) {
+      other = Found { date, start: line.at, end: ahead.at }
+      return found.date.precision is not :day or is_beyond_doubt(text, other)
+    }
+
+    line.pass()
+  }
+
+  false
+}
+
+// A year-first date only seems to start in "4 March 2026-6-7pm", "04-03-2026-18-30" and
+// "03-01-2026-03-31-2026".
+fn is_beyond_doubt(text: Str, found: Found) -> Bool {
+  var rest = Scanner { text, at: found.end }
+  ends_range = rest.mark("-/.") is not none
+    and rest.sized_number(4, 4) is some(year)
+    and 0 <= year - found.date.year <= 1
+  found.end - found.start == "2026-03-04".size and found.date.date() is not none and not ends_range
 }
 
 // Reads a date, with any time that comes right after it.
@@ -141,6 +168,7 @@ fn file_time_after(date: Written, edit line: Scanner) -> WallClock? {
 
 fn read_form(edit line: Scanner, form: Form) -> Written? {
   match form {
+    :year_first => year_first(edit line)
     :numbers => numbers(edit line)
     :day_then_month => day_then_month(edit line)
     :month_then_day => month_then_day(edit line)
@@ -149,7 +177,16 @@ fn read_form(edit line: Scanner, form: Form) -> Written? {
   }
 }
 
-// Reads 2021-03-04, 3/4/2021, 03.04.21, 2021-03 or 3/2021.
+// Reads 2021-03-04, 2021/3/4 or 2021.03.04.
+fn year_first(edit line: Scanner) -> Written? {
+  year = try line.sized_number(4, 4)
+  separator = try line.mark("-/.")
+  month = try line.sized_number(1, 2)
+  if line.mark("-/.") != separator { return none }
+  Written { year, month, day: try line.sized_number(1, 2) }
+}
+
+// Reads 3/4/2021, 03.04.21, 2021-03 or 3/2021.
 fn numbers(edit line: Scanner) -> Written? {
   follows_dotted_number = line.text.bytes[..line.at] is [.., '0'..='9', '.']
   first = try line.number()
@@ -168,7 +205,6 @@ fn numbers(edit line: Scanner) -> Written? {
 
   (a, b, c) = (first.value, second.value, third?.value else 0)
   match (first.digits, second.digits, third?.digits else 0) {
-    (4, 1 | 2, 1 | 2) => Written { year: a, month: b, day: c }
     (1 | 2, 1 | 2, 4) => Written { year: c, month: b, day: a, is_ambiguous: true }
     (1 | 2, 1 | 2, 2) if may_be_short => Written {
       year: full_year(c),

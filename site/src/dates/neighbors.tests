@@ -24,6 +24,20 @@ test "a folder or a word before a full date takes no part of it" {
   expect whens("chapter 12 March 2026") == ["12 Mar 2026"]
 }
 
+test "a date with a day keeps its year, unless another surely starts there" {
+  expect whens("04-03-2026-10-30") == ["30 Oct 2026"]
+  expect whens(each("04-03-2026-18-30", "04-03-2026_10-30")) == ["4 Mar 2026"]
+  expect whens("4 March 2026-6-7pm") == ["4 Mar 2026, 18:00"]
+  expect whens("01-12-2025-01-02-2026") == ["1 Dec 2025", "1 Feb 2026"]
+  expect whens("1. May, 2026-03-04-0001.jpg") == ["4 Mar 2026"]
+}
+
+test "a month keeps no year that starts a whole date, even a short or a wrong one" {
+  expect whens("camera1/2026-3-4.jpg") == ["4 Mar 2026"]
+  expect read_text("camera1/2026-02-30.jpg", Choices {}).problems.map(problem => problem.fault)
+    == [:no_such_date]
+}
+
 // Between them, these make the start of every other form of date.
 table Word | written: Str {
   digit    | "1"
