@@ -75,3 +75,14 @@ test "a date with its year first is read whole, with its time, whatever comes be
     expect last == (lead, line.size, expected)
   }
 }
+
+test "no part of a hash or a UUID is an event" {
+  expect whens("578a34f7db816c313c3bd23afcff9dec3665e2c3 2022-04-07") == ["7 Apr 2022"]
+  expect whens("3a2dc677d8e85ac856541744e288d504882feb36 2020-07-09") == ["9 Jul 2020"]
+  expect whens("af3e1334-08b9-425c-a5bc-59fe534248e6,2020-02-10") == ["10 Feb 2020"]
+}
+
+test "a date may touch a word" {
+  line = each("report2026-03-04.pdf", "2026-03-04notes", "04Mar2026", "会议2026-03-04开始")
+  expect whens(line) == ["4 Mar 2026"]
+}

@@ -73,6 +73,8 @@ function setUpDesk() {
       return document.querySelector(".tally").innerText
     },
 
+    texts: (selector) => [...document.querySelectorAll(selector)].map((it) => it.textContent),
+
     saved: () => ({ ...localStorage }),
 
     earlierCount: () => Object.keys(localStorage).filter((key) => key.includes("earlier")).length,
