@@ -1,4 +1,5 @@
 // What stands beside a date, such as a folder's name, gives no date and spoils none.
+import random
 import time { TimeOfDay }
 import ./forms { find_dates }
 import ./reading { Choices, read_text }
@@ -85,4 +86,60 @@ test "no part of a hash or a UUID is an event" {
 test "a date may touch a word" {
   line = each("report2026-03-04.pdf", "2026-03-04notes", "04Mar2026", "会议2026-03-04开始")
   expect whens(line) == ["4 Mar 2026"]
+}
+
+// Hex digits, which have a month, a day or a year among them much more often than by chance.
+fn hex_digits(count: Int, edit dice: random.Rng) -> Text {
+  pieces = ["dec", "feb", "a", "e", "0", "1", "04", "12", "1334", "3665"]
+  var digits = ""
+  while digits.size < count { digits.add(pieces[dice.below(pieces.size)]) }
+  digits.first_bytes(count)
+}
+
+fn codes(seed: Int) -> List<Text> {
+  var dice = random.new(seed), made = List<Text>(), groups = List<Text>()
+  for size in [7, 8, 12, 32, 40, 64] {
+    hash = hex_digits(size, edit dice)
+
+    // With no letter it's a plain number, and lists.tests has those.
+    if hash.bytes.all(byte => byte.is_digit()) { continue }
+    made.extend([hash, hash.upper_ascii(), "0x{hash}", "g{hash}"])
+  }
+
+  for size in [8, 4, 4, 4, 12] { groups.push(hex_digits(size, edit dice)) }
+  uuid = groups.join("-")
+  made + [uuid, uuid.upper_ascii(), "user{uuid}", "commit{hex_digits(39, edit dice)}a"]
+}
+
+test "a hash or a UUID gives no date, not even a year" (seed: Int) {
+  for code in codes(seed) { expect (code, find_dates(code).size) == (code, 0) }
+}
+
+const dates = [
+  "2026-03-04",
+  "2026/03/04",
+  "1850-03-04 18:30:00",
+  "2026-03-04_14-05-09",
+  "report2026-03-04.pdf",
+  "04Mar2026",
+  "04dec2026",
+  "4.3.2026",
+  "04-03-2026",
+  "04.03.26",
+  "4 March 2026 6-7pm",
+  "Mar 4, 2026",
+  "March 2026",
+  "3/2026",
+]
+
+test "a hash or a UUID beside a date changes nothing that's read" (seed: Int, join: u8) {
+  between = [" ", ",", "\t", "-", "_", "/", ".", ": "][join % 8]
+  for date in dates {
+    alone = find_dates(date).map(found => found.date)
+    for code in codes(seed) {
+      for line in ["{code}{between}{date}", "{date}{between}{code}"] {
+        expect (line, find_dates(line).map(found => found.date)) == (line, alone)
+      }
+    }
+  }
 }
