@@ -206,6 +206,20 @@ Another mark after the year settles that. A date with a day does keep its year i
 start there has a number of one digit, doesn't exist, or goes on to the same year or the next. So
 `4 March 2026-6-7pm` and `04-03-2026-18-30` are on 4 March, and `03-01-2026-03-31-2026` is two dates.
 
+### A hash or a UUID
+
+**A hash or a UUID gives no date and spoils none.** It stays in the note.
+
+- A UUID is groups of 8, 4, 4, 4 and 12 hex digits, joined by hyphens.
+- A hash is a whole word of 7 or more hex digits, which may start with `0x` or git's `g`, and has letters
+  in just one case. So is any run of 16 or more that has a letter.
+- A word that's just a date from 1900 to 2099, as `04dec2026` is, is no hash. And a year-first date is
+  read even if it runs into one, as in `cafe2026-03-04`, unless its year does and is outside those.
+
+The rule's limit is that it goes by the look of a word. The hash `9dec2019` is a date, and so is the start
+of `2026-03-12ab34f`. `04dec1850`, `cafe1850-03-04` and `4.3.2026added` are lines to check. A shorter
+hash, or one that isn't in hex, is like any other word.
+
 ## Limits
 
 - **Fractions of a second are dropped,** so beats 1.5 seconds apart are a buzz and not a tone. If they

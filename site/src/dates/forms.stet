@@ -1,6 +1,7 @@
 // Finds the dates in one line, in the forms that people and programs write them.
 import time
 import ./clock { WallClock, read_clock, read_file_clock, read_times, read_zone, skip_zone_name }
+import ./hashes { Hash, find_hashes }
 import ./scanner { Scanner }
 import ./written { Written }
 
@@ -10,6 +11,38 @@ pub data Found { date: Written, start: Int, end: Int }
 pub fn find_dates(text: Str) -> List<Found> {
   if unix_time(text.trim()) is some(date) { return [Found { date, start: 0, end: text.size }] }
 
+  hashes = find_hashes(text)
+  if hashes.is_empty() { scan(text) } else { scan(without_hashes(text, hashes)) }
+}
+
+// Writes over each hash with letters that mean nothing, so that every date keeps its place.
+fn without_hashes(text: Str, hashes: [Hash]) -> Text {
+  var bytes = concat([text])
+  for hash in hashes {
+    is_a_date = form_at(Scanner { text, at: hash.start }) is some(found)
+      and found.end == hash.end
+      and is_recent(found.date)
+    if not is_a_date { bytes[hash.start..hash.end].fill('x') }
+  }
+
+  // The words in "cafe2026-03-04" and "1850-03-04added" only look like hashes.
+  var line = Scanner { text }
+  while not line.is_done() {
+    var ahead = copy line
+    if year_first(edit ahead) is some(date) and (is_recent(date) or bytes[line.at] != 'x') {
+      for at in line.at..ahead.at { bytes[at] = text[at] }
+    }
+
+    line.pass()
+  }
+
+  bytes.utf8_lossy()
+}
+
+// 04dec2026 is more likely a date than a hash, and 9dec3665 isn't.
+fn is_recent(date: Written) -> Bool { 1900 <= date.year <= 2099 }
+
+fn scan(text: Str) -> List<Found> {
   var found = List<Found>(), line = Scanner { text }
   while not line.is_done() {
     if (date_then_time(line) else time_then_date(line)) is some(next) {

@@ -88,6 +88,33 @@ test "a date may touch a word" {
   expect whens(line) == ["4 Mar 2026"]
 }
 
+test "a date isn't lost for looking like a hash, or for touching a word that does" {
+  line = each(
+    "04dec2026",
+    "04DEC2026",
+    "4 dec2026",
+    "cafe2026-12-04",
+    "2026-12-04added",
+    "a1b5dec2026-12-04",
+    "typeface04dec2026",
+    "a04Dec2026",
+  )
+  expect whens(line) == ["4 Dec 2026"]
+  expect whens(each("04Dec1850", "1850-12-04added")) == ["4 Dec 1850"]
+  expect find_dates("1970-01-01T02:00:00.1234567+02:00").map(found => found.date.instant()) == [0]
+}
+
+test "a line's note keeps its hash" {
+  expect read_text("é 9dec3665 2026-03-04 Fix", Choices {}).events.map(event => event.note)
+    == ["é 9dec3665 Fix"]
+}
+
+test "the rule for hashes has the limits that README.md gives" {
+  expect find_dates(each("04dec1850", "cafe1850-03-04", "4.3.2026added")).is_empty()
+  expect whens("9dec2019") == ["9 Dec 2019"]
+  expect whens("2026-03-12ab34f") == ["12 Mar 2026"]
+}
+
 // Hex digits, which have a month, a day or a year among them much more often than by chance.
 fn hex_digits(count: Int, edit dice: random.Rng) -> Text {
   pieces = ["dec", "feb", "a", "e", "0", "1", "04", "12", "1334", "3665"]
