@@ -173,3 +173,10 @@ test "numbers settle the order only if they could be a day and a month in just o
 
   expect read_text("3/4/2026\n{first}-{second}-22", Choices { usual_order }).order == expected
 }
+
+test "a month's name may follow the year, and a space may follow a dot" {
+  expect whens("2021-Mar-04 18:30") == ["4 Mar 2021, 18:30"]
+  expect whens("14. 3. 2021\n4. 3. 2021", Choices { usual_order: :month_first })
+    == ["4 Mar 2021", "14 Mar 2021"]
+  expect faults("30. 2. 2021") == [(1, :no_such_date)]
+}
