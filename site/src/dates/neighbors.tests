@@ -3,7 +3,7 @@ import random
 import time { TimeOfDay }
 import ./forms { find_dates }
 import ./reading { Choices, read_text }
-import ./times { Day, file_time_text, instant }
+import ./times { Day, DayForm, day_text, file_time_text, instant }
 
 // The labels of a line's events, which leaves nothing to check.
 fn whens(line: Str) -> List<Text> {
@@ -63,7 +63,7 @@ test "a date with its year first is read whole, with its time, whatever comes be
   at: TimeOfDay,
   join: u8,
 ) {
-  date = "{day}".replace("-", each("-", "/", "."))
+  date = day_text(day, each(DayForm.iso, :year_then_month)).replace("-", each("-", "/", "."))
   (clock, expected) = each(
     ("", instant(day, 0, 0, 0)),
     ("_{file_time_text(at, "-", :twenty_four_hours)}", instant(day, at.hour, at.minute, at.second)),
@@ -150,7 +150,9 @@ const dates = [
   "report2026-03-04.pdf",
   "04Mar2026",
   "04dec2026",
+  "2021-Mar-04",
   "4.3.2026",
+  "4. 3. 2021",
   "04-03-2026",
   "04.03.26",
   "4 March 2026 6-7pm",

@@ -180,3 +180,36 @@ test "a month's name may follow the year, and a space may follow a dot" {
     == ["4 Mar 2021", "14 Mar 2021"]
   expect faults("30. 2. 2021") == [(1, :no_such_date)]
 }
+
+// All that's made of a line but the quoting of it.
+fn outcome(line: Str, choices: Choices) -> (List<Event>, List<Fault>, Order?) {
+  reading = read_text(line, choices)
+  (reading.events, reading.problems.map(problem => problem.fault), reading.order)
+}
+
+type Year = Int where 1000 <= it <= 9999
+type Month = Int where 1 <= it <= 12
+
+test "a date is read the same with a month's name or with spaces, even if it doesn't exist" (
+  year: Year,
+  month: Month,
+  number: TwoDigits,
+  choices: Choices,
+) {
+  name = time.month_names[month - 1]
+  (written, plain) = each(
+    (
+      "{year}-{name.first_bytes(3)}-{number.zero_pad(2)}",
+      "{year}-{month.zero_pad(2)}-{number.zero_pad(2)}",
+    ),
+    ("{year}/{name.upper_ascii()}/{number}", "{year}/{month}/{number}"),
+    ("{number}. {month}. {year}", "{number}.{month}.{year}"),
+    ("{month.zero_pad(2)}.\u{a0}{number}.  {year}", "{month}.{number}.{year}"),
+  )
+  for before in ["", "1. ", "Emma,", "6pm "] {
+    for after in ["", ".", ",1500", " 18:30", "T18:30:00+02:00", " 14.05.09", " 2026-03-04"] {
+      expect outcome("{before}{written}{after}", choices)
+        == outcome("{before}{plain}{after}", choices)
+    }
+  }
+}

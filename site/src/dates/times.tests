@@ -8,13 +8,14 @@ import ./written { Order }
 pub type Day = Date where it.year >= 1000
 
 // A day with a four-digit year, in the forms that can't be read two ways.
-pub type DayForm = iso | dotted | day_then_month | dashed | month_then_day
+pub type DayForm = iso | dotted | year_then_month | day_then_month | dashed | month_then_day
 
 pub fn day_text(day: Day, form: DayForm) -> Text {
   month = time.month_names[day.month - 1]
   match form {
     :iso => "{day}"
     :dotted => "{day}".replace("-", ".")
+    :year_then_month => "{day.year}-{month.first_bytes(3)}-{day.day.zero_pad(2)}"
     :day_then_month => "{day.day} {month} {day.year}"
     :dashed => "{day.day}-{month.first_bytes(3)}-{day.year}"
     :month_then_day => "{month.first_bytes(3)} {day.day}, {day.year}"
