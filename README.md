@@ -322,6 +322,8 @@ These are only tested:
 - `a.m.` and `p.m.` mean what `am` and `pm` do, in either case and with or without the last dot.
 - A no-break, narrow no-break or thin space (U+00A0, U+202F or U+2009) is read as a plain space,
   anywhere in a line. The text in the field stays as it was given.
+- `2021-Mar-04` is read as `2021-03-04` is, and `4. 3. 2021` as `4.3.2021` is. But four digits outside 1900
+  to 2099 are no year if another follows, as in `IMG_1234-Mar-04-2026`.
 - A year alone counts only in a list that has no fuller dates. Two-digit years run from 1969 to 2068.
 - Whether `3/4/2026` is in March or April is settled by the list's other dates, or else by the
   browser's language. Every date on a line counts. The page has a choice for each of these.

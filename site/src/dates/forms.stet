@@ -64,7 +64,14 @@ fn pass_bare_start(edit line: Scanner) {
   if read_times(edit ahead)?.end_at is some(end_at) { line.at = end_at }
 }
 
-type Form = year_first | numbers | day_then_month | month_then_day | month_and_year | lone_year
+type Form =
+  | year_first
+  | numbers
+  | spaced_numbers
+  | day_then_month
+  | month_then_day
+  | month_and_year
+  | lone_year
 
 // The forms are tried from the most precise to the least.
 fn form_at(line: Scanner) -> Found? {
@@ -97,11 +104,9 @@ fn takes_anothers_year(text: Str, found: Found) -> Bool {
 // A year-first date only seems to start in "4 March 2026-6-7pm", "04-03-2026-18-30" and
 // "03-01-2026-03-31-2026".
 fn is_beyond_doubt(text: Str, found: Found) -> Bool {
-  var rest = Scanner { text, at: found.end }
-  ends_range = rest.mark("-/.") is not none
-    and rest.sized_number(4, 4) is some(year)
-    and 0 <= year - found.date.year <= 1
-  found.end - found.start == "2026-03-04".size and found.date.date() is not none and not ends_range
+  ends_range =
+    year_after(Scanner { text, at: found.end }) is some(year) and 0 <= year - found.date.year <= 1
+  found.end - found.start >= "2026-03-04".size and found.date.date() is not none and not ends_range
 }
 
 // Reads a date, with any time that comes right after it.
@@ -203,6 +208,7 @@ fn read_form(edit line: Scanner, form: Form) -> Written? {
   match form {
     :year_first => year_first(edit line)
     :numbers => numbers(edit line)
+    :spaced_numbers => spaced_numbers(edit line)
     :day_then_month => day_then_month(edit line)
     :month_then_day => month_then_day(edit line)
     :month_and_year => month_and_year(edit line)
@@ -210,13 +216,24 @@ fn read_form(edit line: Scanner, form: Form) -> Written? {
   }
 }
 
-// Reads 2021-03-04, 2021/3/4 or 2021.03.04.
+// Reads 2021-03-04, 2021/3/4, 2021.03.04 or 2021-Mar-04.
 fn year_first(edit line: Scanner) -> Written? {
   year = try line.sized_number(4, 4)
   separator = try line.mark("-/.")
-  month = try line.sized_number(1, 2)
+  named = read_month(edit line)
+  month = named else try line.sized_number(1, 2)
   if line.mark("-/.") != separator { return none }
-  Written { year, month, day: try line.sized_number(1, 2) }
+  date = Written { year, month, day: try line.sized_number(1, 2) }
+
+  // In "IMG_1234-Mar-04-2026" the year comes last.
+  if named is not none and not is_recent(date) and year_after(line) is not none { return none }
+  date
+}
+
+fn year_after(line: Scanner) -> Int? {
+  var ahead = copy line
+  _ = try ahead.mark("-/.")
+  ahead.sized_number(4, 4)
 }
 
 // Reads 3/4/2021, 03.04.21, 2021-03 or 3/2021.
@@ -251,6 +268,20 @@ fn numbers(edit line: Scanner) -> Written? {
     (1 | 2, 4, 0) if separator == "/" => Written { year: b, month: a, precision: :month }
     else => none
   }
+}
+
+// Reads 4. 3. 2021.
+fn spaced_numbers(edit line: Scanner) -> Written? {
+  day = try read_ordinal(edit line)
+  month = try read_ordinal(edit line)
+  Written { year: try line.sized_number(4, 4), month, day, is_ambiguous: true }
+}
+
+fn read_ordinal(edit line: Scanner) -> Int? {
+  number = try line.sized_number(1, 2)
+  if not line.symbol([". "]) { return none }
+  line.skip(" ")
+  number
 }
 
 // Reads 4 March 2021, 4th of March, 2021 or 4-Mar-21.

@@ -18,6 +18,8 @@ test "the usual ways to write a day are understood" {
     "Café ☕ on 2021-03-04.",
     "17,\"Dune\",2021/03/04,412",
     "Aunt May, 2021-03-04",
+    "2021-Mar-04-0001.jpg",
+    "1. 4. 3. 2021",
   )
   expect dates_in(text) == ["4 Mar 2021"]
 }

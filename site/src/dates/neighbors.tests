@@ -30,7 +30,7 @@ test "a date with a day keeps its year, unless another surely starts there" {
   expect whens(each("04-03-2026-18-30", "04-03-2026_10-30")) == ["4 Mar 2026"]
   expect whens("4 March 2026-6-7pm") == ["4 Mar 2026, 18:00"]
   expect whens("01-12-2025-01-02-2026") == ["1 Dec 2025", "1 Feb 2026"]
-  expect whens("1. May, 2026-03-04-0001.jpg") == ["4 Mar 2026"]
+  expect whens(each("1. May, 2026-03-04-0001.jpg", "IMG_1234-Mar-04-2026.jpg")) == ["4 Mar 2026"]
 }
 
 test "a month keeps no year that starts a whole date, even a short or a wrong one" {
