@@ -174,3 +174,8 @@ test "one line can hold the most events, each with a range" {
   line = each("2026-03-04 6 - 7pm ", "Mar 4 6 - 7pm 2026 ").repeat(10_000)
   expect whens(line) == List.filled(10_000, "4 Mar 2026, 18:00")
 }
+
+test "a time after from, or after a calendar's dot, is its date's" {
+  expect whens("4 March 2026 from 6 to 7pm") == ["4 Mar 2026, 18:00"]
+  expect whens("Wednesday, March 4, 2026⋅6:30 – 7:30pm") == ["4 Mar 2026, 18:30"]
+}
