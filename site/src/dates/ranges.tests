@@ -179,3 +179,19 @@ test "a time after from, or after a calendar's dot, is its date's" {
   expect whens("4 March 2026 from 6 to 7pm") == ["4 Mar 2026, 18:00"]
   expect whens("Wednesday, March 4, 2026⋅6:30 – 7:30pm") == ["4 Mar 2026, 18:30"]
 }
+
+test "whatever follows from or a calendar's dot is heard as it is after a space" (
+  day: Day,
+  form: DayForm,
+  class: Class,
+) {
+  between = each(" from ", " FROM ", "⋅", " ⋅ ", "⋅from ", ", from ", " - from ", " From: ", "⋅at ")
+  plain = between.lower_ascii().replace("from", " ").replace("⋅", " ")
+  date = day_text(day, form)
+  for clock in class.texts() + spellings(class.start.hour, class.start.minute, class.dial) {
+    for (before, after) in [("", ""), ("", " +0200"), ("5:15 ", ""), ("", " 2026-03-05")] {
+      expect instants("{before}{date}{between}{clock}{after}")
+        == instants("{before}{date}{plain}{clock}{after}")
+    }
+  }
+}
