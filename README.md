@@ -139,11 +139,12 @@ have a day.
 | A zone after seconds, in a `T` timestamp, or after a year that follows the time | `Z`, `UTC`, `-0800`, `+05:30`, `+02`, `GMT+0100` |
 | A zone after any time but a file's, past one space | `-0800`, `UTC+05:30`, `GMT+2` |
 
-Spaces, tabs, a weekday, "on" and any of `,;:|_-–—·@"()[]` may come between a date and the time
-before or after it. Apart from a file's, a time needs a colon, or am or pm as in `6.30 pm`. One
-before a date has to start the line, or follow a space, a tab or one of `,;|(["`. A date with a time
-on both sides takes the one after it, if only spaces, commas, tabs, "at" or a `T` come between, and
-otherwise the one before. Apart from that, a time between two dates goes with the first.
+Spaces, tabs, a weekday, "on" and any of `,;:|_-–—·⋅@"()[]` may come between a date and the time
+before or after it, and "from" between a date and the time after it. Apart from a file's, a time needs
+a colon, or am or pm as in `6.30 pm`. One before a date has to start the line, or follow a space, a tab
+or one of `,;|(["`. A date with a time on both sides takes the one after it, if only spaces, commas,
+tabs, "at", "from", `⋅` or a `T` come between, and otherwise the one before. Apart from that, a time
+between two dates goes with the first.
 
 Other forms aren't understood, and most give no warning. Point at a step to see how it was read.
 
@@ -191,7 +192,7 @@ say in whether the list puts days or months first. Other numbers are read as a d
 like one.
 
 The rule's limit is that `2026-03-04 09.03.26` is one event, at 09:03:26, even if 9 March was meant.
-A comma or a tab between them makes it two.
+A comma, a tab or "from" between them makes it two.
 
 ## What stands beside a date
 

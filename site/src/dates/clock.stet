@@ -73,6 +73,7 @@ fn start_time(start: Face, end: Face) -> TimeOfDay? {
 fn read_lead(edit line: Scanner) -> Bool {
   is_timestamp = line.mark("T") is not none
   line.skip(", \t")
+  while line.symbol(["⋅"]) or line.word(["from"]) { line.skip(", \t") }
   if line.word(["at"]) { line.skip(" ") }
   is_timestamp
 }

@@ -60,7 +60,7 @@ fn scan(text: Str) -> List<Found> {
 // In "2021-03-04 6 - 7pm 2021-03-05" the 7pm goes with the second date, and the 6 with neither.
 fn pass_bare_start(edit line: Scanner) {
   var ahead = copy line
-  skip_between(edit ahead)
+  skip_to_time(edit ahead)
   if read_times(edit ahead)?.end_at is some(end_at) { line.at = end_at }
 }
 
@@ -124,7 +124,7 @@ fn date_then_time(line: Scanner) -> Found? {
   found = try date_at(line)
   if not found.date.lacks_time() { return found }
   var ahead = Scanner { ..line, at: found.end }
-  skip_between(edit ahead)
+  skip_to_time(edit ahead)
   clock = time_after(edit ahead) else return found
   ahead.mark(")")
   Found { date: Written { ..found.date, clock }, start: found.start, end: ahead.at }
@@ -139,8 +139,14 @@ const weekdays: [Str; 14] = [
 fn skip_between(edit line: Scanner) {
   loop {
     line.skip(" \t,;:|_-@\"()[]")
-    if not (line.symbol(["–", "—", "·"]) or line.word(weekdays) or line.word(["on"])) { return }
+    if not (line.symbol(["–", "—", "·", "⋅"]) or line.word(weekdays) or line.word(["on"])) { return }
   }
+}
+
+// "From" leads up to a time, so in "18:30 from 4 March 2021" it joins nothing.
+fn skip_to_time(edit line: Scanner) {
+  skip_between(edit line)
+  if line.word(["from"]) { skip_between(edit line) }
 }
 
 // A time that follows any other byte is likely the end of something else, such as a range or a

@@ -195,3 +195,8 @@ test "whatever follows from or a calendar's dot is heard as it is after a space"
     }
   }
 }
+
+test "from makes no time of a short date or an address, nor joins a time to the date after it" {
+  expect whens("2026-03-04 from 09.03.26") == ["4 Mar 2026", "9 Mar 2026"]
+  expect whens(each("2026-03-04 from 10.10.20.15", "18:30 from 2026-03-04")) == ["4 Mar 2026"]
+}

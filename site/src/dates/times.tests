@@ -278,7 +278,7 @@ test "a time isn't lost to the punctuation or the weekday beside it" {
 }
 
 const marks = [
-  " ", "\t", ",", ";", ":", "|", "_", "-", "–", "—", "·", "@", "\"", "(", ")", "[", "]",
+  " ", "\t", ",", ";", ":", "|", "_", "-", "–", "—", "·", "⋅", "@", "\"", "(", ")", "[", "]",
 ]
 
 test "a date and its time are one event, whatever marks or weekday are between them" (
