@@ -172,3 +172,5 @@ test "a hash or a UUID beside a date changes nothing that's read" (seed: Int, jo
     }
   }
 }
+
+test "a time's minutes are no day" { expect whens("18:30 March 2026") == ["Mar 2026"] }
