@@ -174,3 +174,26 @@ test "a hash or a UUID beside a date changes nothing that's read" (seed: Int, jo
 }
 
 test "a time's minutes are no day" { expect whens("18:30 March 2026") == ["Mar 2026"] }
+
+test "a time before a month leaves it a month, with the time in its note" (
+  day: Day,
+  at: TimeOfDay,
+) {
+  minute = at.minute.zero_pad(2)
+  clock = each(
+    "{at.hour}:{minute}",
+    "{at.hour.zero_pad(2)}:{minute}:{at.second.zero_pad(2)}",
+    "9:15-{at.hour}:{minute}",
+    "T{at.hour}:{minute}",
+  )
+  name = time.month_names[day.month - 1]
+  for between in [" ", "", "-", "/", ". ", " of "] {
+    for month in ["{name} {day.year}", "{name.first_bytes(3)}-{day.year}"] {
+      [event] =
+        read_text("{clock}{between}{month}", Choices {}).events else panic("it has one date")
+      expect event.when == "{name.first_bytes(3)} {day.year}" and event.note.starts_with(clock)
+    }
+  }
+
+  expect read_text("{clock}. {day.month}. {day.year}", Choices {}).has_only_years
+}
