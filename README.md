@@ -158,6 +158,9 @@ zone, and a run of `23:45` beside a date is a time of day. A comma settles all b
 word between settles that. A code such as `20-10-12` or `2011-12` is a date of its own, but no part
 of an IP address is.
 
+A time's minutes or seconds are no day, so `18:30 March 2026` is just March 2026. But a date that's all
+numbers with no spaces is read whole after a line's number, as in `12:14/03/2026`.
+
 ### A range of times
 
 - Two times joined by a hyphen, an en dash or "to", with or without spaces, are a range. It may stand

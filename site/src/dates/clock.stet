@@ -32,6 +32,19 @@ pub fn read_clock(edit line: Scanner) -> WallClock? {
   clock
 }
 
+// Whether the minutes or the seconds of a time start here.
+pub fn is_within_clock(line: Scanner) -> Bool {
+  before = line.text.bytes[..line.at]
+  if not before.ends_with(":") { return false }
+  for at in max(line.at - "18:30:".size, 0)..line.at {
+    if before[..at] is [.., '0'..='9'] { continue }
+    var ahead = Scanner { ..line, at }
+    if read_clock(edit ahead) is not none and ahead.at > line.at { return true }
+  }
+
+  false
+}
+
 // A time, or a range of two. `end_at` is where a range's second time starts in the line, in bytes.
 pub data Times { start: WallClock, end_at: Int? = none }
 

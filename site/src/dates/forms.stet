@@ -1,6 +1,6 @@
 // Finds the dates in one line, in the forms that people and programs write them.
 import time
-import ./clock { WallClock, read_clock, read_file_clock, read_times, read_zone, skip_zone_name }
+import ./clock { WallClock, is_within_clock, read_clock, read_file_clock, read_times, read_zone, skip_zone_name }
 import ./hashes { Hash, find_hashes }
 import ./scanner { Scanner }
 import ./written { Written }
@@ -184,7 +184,7 @@ fn time_after(edit line: Scanner) -> WallClock? {
   times.start
 }
 
-// Whether more than a year starts before `limit`, as one does in "7:30 March 2021".
+// Whether more than a year starts before `limit`, as one does in "7:14/03/2021".
 fn has_date_before(line: Scanner, limit: Int) -> Bool {
   var ahead = copy line
   while ahead.at < limit {
@@ -278,6 +278,7 @@ fn numbers(edit line: Scanner) -> Written? {
 
 // Reads 4. 3. 2021.
 fn spaced_numbers(edit line: Scanner) -> Written? {
+  if is_within_clock(line) { return none }
   day = try read_ordinal(edit line)
   month = try read_ordinal(edit line)
   Written { year: try line.sized_number(4, 4), month, day, is_ambiguous: true }
@@ -292,6 +293,7 @@ fn read_ordinal(edit line: Scanner) -> Int? {
 
 // Reads 4 March 2021, 4th of March, 2021 or 4-Mar-21.
 fn day_then_month(edit line: Scanner) -> Written? {
+  if is_within_clock(line) { return none }
   day = try read_day(edit line)
   is_dashed = line.mark("-/") is not none
   line.skip(". ")

@@ -197,3 +197,8 @@ test "a time before a month leaves it a month, with the time in its note" (
 
   expect read_text("{clock}. {day.month}. {day.year}", Choices {}).has_only_years
 }
+
+test "a day may follow a colon that's in no time, and a date in numbers may follow any" {
+  line = each("read:14 March 2026", "45:14 March 2026", "123:14 March 2026", "notes:12:14/03/2026")
+  expect whens(line) == ["14 Mar 2026"]
+}

@@ -149,7 +149,8 @@ test "only a start from 1 to 12, with no am or pm of its own, takes its end's" {
 
 test "what could be a range's end is still a date, a zone or a file's time" {
   expect whens("2026-03-04 6:30 - 7 March 2026") == ["4 Mar 2026, 06:30", "7 Mar 2026"]
-  expect whens("2026-03-04 6:30-7:30 March 2026") == ["4 Mar 2026, 06:30", "30 Mar 2026"]
+  expect whens("2026-03-04 6:30-7:30 March 2026") == ["Mar 2026", "4 Mar 2026, 06:30"]
+  expect whens("2026-03-04 6:30-7:14/03/2026") == ["4 Mar 2026, 06:30", "14 Mar 2026"]
   expect whens("2026-03-04 6-07-09 pm") == ["4 Mar 2026, 18:07:09"]
   expect whens("May 4 6-7pm 2026-03-05") == ["5 Mar 2026, 18:00"]
   expect instants("2026-03-04 06:30:00-07:30 pm") == instants("2026-03-04 14:00")
