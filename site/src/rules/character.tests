@@ -62,3 +62,48 @@ test "an evened stairway is steady, however short its gaps" (count: ManyGaps, se
   lopsided = stairway_with(List.filled(count - 1, 0) + [1000 * (Int(seconds) + 1)])
   expect character_of(lopsided.evened()) is :tone(_)
 }
+
+// The gaps that are left when the event after gap number `at` is missed.
+fn with_a_miss(gaps: [Int], at: Int) -> List<Int> {
+  gaps[..at].list() + [gaps[at] + gaps[at + 1]] + gaps[at + 2..].list()
+}
+
+const calendar = [31, 28, 31, 30, 31, 30, 31, 31, 30, 31, 30, 31]
+
+test "steady events are a tone wherever one is missed, even if they wobble or drift" (seed: Int) {
+  var dice = random.new(seed)
+  (count, start) = (fewest_gaps + 1 + dice.below(30), dice.below(12))
+  for gaps in [
+    List.filled(count, 7),
+    List.filled_by(count, i => calendar[(start + i) % 12]),
+    List.filled_by(count, _ => 1000 + dice.below(100)),
+    List.filled_by(count, i => 1000 + i),
+  ] {
+    for at in 0..count - 1 { expect heard(with_a_miss(gaps, at)) is :tone(_) }
+  }
+}
+
+type OddGap = Int where 1 <= it <= 40
+
+test "something that happens once doesn't come round" (first: OddGap, second: OddGap, count: u8) {
+  if first == second { return }
+  steady = List.filled(count % 60, 7)
+  for at in 0..=steady.size {
+    expect heard(steady[..at].list() + [first, second] + steady[at..].list()) is not :cycle(_)
+  }
+}
+
+test "gaps that do come round are a buzz, even if they're slight or one event is missed" {
+  pattern = each(
+    [30, 40].list(),
+    [7, 14].list(),
+    [7, 7, 14].list(),
+    [87, 100, 115].list(),
+    [7, 7, 7, 7, 7, 14].list(),
+  )
+  for times in 4..30 {
+    expect heard(repeated(pattern, times)) == :cycle(pattern.size)
+  }
+
+  expect heard(with_a_miss(repeated(pattern, 40), 9)) == :cycle(pattern.size)
+}
