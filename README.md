@@ -116,6 +116,13 @@ couldn't be saved.**
   then the browser holds the last one that it saved, which is kept too if a replacement overwrites
   it.
 
+## Verdicts
+
+The names of the sounds are rules of thumb, but these hold:
+
+- **Six or more dates that are evenly spaced but for one miss are a steady tone,** wherever it falls.
+- A buzz needs uneven gaps that really come round. An odd gap or two that happen once make none.
+
 ## Where the brief was open
 
 - "The exact list of gaps" in a shuffle is taken to mean the same gaps, each as many times, in

@@ -21,10 +21,11 @@ pub fn character_of(stairway: Stairway) -> Character {
   gaps = stairway.gaps.filter(gap => gap > 0)
   if gaps.is_empty() { return :knock }
   if gaps.size < fewest_gaps { return :taps }
+  typical = typical_gap(stairway)
+  if has_just_one_miss(gaps, typical) { return :tone(typical) }
   if chirp(gaps) is some(found) { return found }
   if rattle(gaps) is some(found) { return found }
   if cycle(gaps) is some(found) { return found }
-  typical = typical_gap(stairway)
   if 4 * gaps.count(gap => are_close(gap, typical)) >= 3 * gaps.size {
     :tone(typical)
   } else {
@@ -35,6 +36,12 @@ pub fn character_of(stairway: Stairway) -> Character {
 // This is wide enough that calendar months count as steady, and so do evened gaps, which are
 // rounded to a millisecond.
 fn are_close(a: Int, b: Int) -> Bool { (a - b).abs() <= max(15 * max(a, b) / 100, 1) }
+
+// A miss makes one gap twice as long, which near an end of a short list could pass for a trend.
+fn has_just_one_miss(gaps: [Gap], typical: Gap) -> Bool {
+  others = gaps.filter(gap => not are_close(gap, 2 * typical))
+  others.size == gaps.size - 1 and are_close(others.min() else 0, others.max() else 0)
+}
 
 fn chirp(gaps: [Gap]) -> Character? {
   third = gaps.size.ceil_div(3)
@@ -74,15 +81,21 @@ fn rattle(gaps: [Gap]) -> Character? {
 // Looks for a few unequal gaps that come round again and again, as a week's do.
 fn cycle(gaps: [Gap]) -> Character? {
   for length in 1..=min(7, gaps.size / 3) {
-    var repeats = 0
+    var repeats = 0, has_change_come_round = false
     for i in length..gaps.size {
-      if are_close(gaps[i], gaps[i - length]) { repeats += 1 }
+      if not are_close(gaps[i], gaps[i - length]) { continue }
+      repeats += 1
+
+      // Steady gaps repeat at any length, so a change from one gap to the next has to repeat too.
+      if is_change(gaps, i) and is_change(gaps, i - length) { has_change_come_round = true }
     }
 
-    if 10 * repeats >= 9 * (gaps.size - length) {
-      return if length > 1 { :cycle(length) } else { none }
-    }
+    if 10 * repeats < 9 * (gaps.size - length) { continue }
+    if length == 1 { return none }
+    if has_change_come_round { return :cycle(length) }
   }
 
   none
 }
+
+fn is_change(gaps: [Gap], at: Int) -> Bool { at > 0 and not are_close(gaps[at], gaps[at - 1]) }

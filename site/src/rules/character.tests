@@ -93,6 +93,8 @@ test "something that happens once doesn't come round" (first: OddGap, second: Od
   }
 }
 
+test "one event that's a little late makes no buzz" { expect heard([7, 7, 8, 6, 7, 7]) == :tone(7) }
+
 test "gaps that do come round are a buzz, even if they're slight or one event is missed" {
   pattern = each(
     [30, 40].list(),
