@@ -40,3 +40,27 @@ test "weekdays are a buzz, and so are Mondays and Thursdays" {
   expect verdict(pasted(chosen))
     == "A buzz. The gaps are uneven, but the same {length} come round again and again."
 }
+
+const bursts = "A rattle. The events come in bursts"
+
+test "a year's break in daily dates is one long silence" {
+  tab = pasted(days("2026-01-01", "2026-04-10") + days("2027-04-11", "2027-07-19"))
+  expect verdict(tab) == "{bursts}, and 1 long silence fills 64% of the time."
+}
+
+test "a silence is long from four typical gaps" {
+  (resumed, silences) = each(
+    ("2026-04-05", "2 long silences fill 87%"),
+    ("2026-04-07", "2 long silences fill 87%"),
+    ("2026-04-08", "3 long silences fill 89%"),
+  )
+  april = days("2026-04-01", "2026-04-04") + days(resumed, "2026-04-10")
+  tab = pasted(days("2026-01-01", "2026-01-10") + april + days("2026-08-01", "2026-08-10"))
+  expect verdict(tab) == "{bursts}, and {silences} of the time."
+}
+
+test "a rattle with no long silence gives no figures" {
+  // The gaps are 1, 1, 100, 100 and 399 seconds.
+  times = ["00:00", "00:01", "01:41", "08:20", "08:21", "10:01"]
+  expect verdict(pasted(times.map(it => "2026-03-04 12:{it}"))) == "{bursts}."
+}
