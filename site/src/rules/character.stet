@@ -18,6 +18,13 @@ pub type Character =
 const fewest_gaps = 5
 
 pub fn character_of(stairway: Stairway) -> Character {
+  // A rattle's figures are facts of the dates: how many gaps are at least four typical ones, and
+  // their share of the span, rounded down.
+  spec silences = stairway.gaps.filter(gap => gap >= 4 * typical_gap(stairway))
+  claim if result is :rattle(long_gaps, percent) {
+    long_gaps == silences.size and percent == 100 * silences.sum() / stairway.span
+  }
+
   gaps = stairway.gaps.filter(gap => gap > 0)
   if gaps.is_empty() { return :knock }
   if gaps.size < fewest_gaps { return :taps }
