@@ -122,6 +122,8 @@ The names of the sounds are rules of thumb, but these hold:
 
 - **Six or more dates that are evenly spaced but for one miss are a steady tone,** wherever it falls.
 - A buzz needs uneven gaps that really come round. An odd gap or two that happen once make none.
+- **A rattle's long silences are the gaps of at least four typical ones.** It gives their count, and their
+  share of the span, rounded down. If there are none, it gives neither.
 
 ## Where the brief was open
 
@@ -286,6 +288,8 @@ that the page never stops with an error.
 - **The blind test has one right door,** and can be played whenever the gaps differ. The other two have
   the same gaps in a different order, and may be alike. All three share one scale, clap, volume and
   length.
+- **A rattle counts just its long silences,** and gives their share of the span, rounded down. Which
+  lists are rattles, and the sentence that gives those figures, are only tested.
 - **The player sends each second of a sound once, in order,** and hushes the speaker first. It sends
   them all unless it's stopped or the browser has no sound, and nothing else on the page sends any.
   This one relies on Stet's model of a page, which is experimental.

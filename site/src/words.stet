@@ -80,9 +80,10 @@ pub fn verdict(character: Character, scale: Scale) -> Verdict {
       "A falling chirp",
       "The pace slackens, from one {how_often(early)} to one {how_often(late)}.",
     )
-    :rattle(long_gaps, percent) => (
+    :rattle(0, _) => ("A rattle", "The events come in bursts.")
+    :rattle(long_silences, percent) => (
       "A rattle",
-      "The events come in bursts, and {long_gaps.with_noun("long silence fills", "long silences fill")} {percent}% of the time.",
+      "The events come in bursts, and {long_silences.with_noun("long silence fills", "long silences fill")} {percent}% of the time.",
     )
     :tone(gap) if scale.hertz(gap) < lowest_tone =>
       ("A slow ticking", "One comes {how_often(gap)}, which at this scale is too slow for a tone.")

@@ -8,8 +8,8 @@ pub type Character =
   | taps
   // These are the mean gaps in the first third of the stairway and in the last.
   | chirp(early: Int, late: Int)
-  // The longest `long_gaps` of the gaps take up `percent` of the span.
-  | rattle(long_gaps: Int, percent: Int)
+  // The long silences, of which there may be none, take up `percent` of the span.
+  | rattle(long_silences: Int, percent: Int)
   | tone(gap: Gap)
   | cycle(length: Int)
   | rustle
@@ -21,8 +21,8 @@ pub fn character_of(stairway: Stairway) -> Character {
   // A rattle's figures are facts of the dates: how many gaps are at least four typical ones, and
   // their share of the span, rounded down.
   spec silences = stairway.gaps.filter(gap => gap >= 4 * typical_gap(stairway))
-  claim if result is :rattle(long_gaps, percent) {
-    long_gaps == silences.size and percent == 100 * silences.sum() / stairway.span
+  claim if result is :rattle(count, percent) {
+    count == silences.size and percent == 100 * silences.sum() / stairway.span
   }
 
   gaps = stairway.gaps.filter(gap => gap > 0)
@@ -31,7 +31,11 @@ pub fn character_of(stairway: Stairway) -> Character {
   typical = typical_gap(stairway)
   if has_just_one_miss(gaps, typical) { return :tone(typical) }
   if chirp(gaps) is some(found) { return found }
-  if rattle(gaps) is some(found) { return found }
+  if come_in_bursts(gaps) {
+    long = stairway.gaps.filter(gap => gap >= 4 * typical)
+    return :rattle(long.size, 100 * long.sum() / stairway.span)
+  }
+
   if cycle(gaps) is some(found) { return found }
   if 4 * gaps.count(gap => are_close(gap, typical)) >= 3 * gaps.size {
     :tone(typical)
@@ -79,10 +83,8 @@ fn trend(gaps: [Gap]) -> F64 {
 }
 
 // For events that fall at random, the longest fifth of the gaps takes up about 52% of the span.
-fn rattle(gaps: [Gap]) -> Character? {
-  long_gaps = gaps.size / 5
-  percent = 100 * gaps.sorted()[gaps.size - long_gaps..].sum() / gaps.sum()
-  if percent >= 65 { :rattle(long_gaps, percent) } else { none }
+fn come_in_bursts(gaps: [Gap]) -> Bool {
+  100 * gaps.sorted()[gaps.size - gaps.size / 5..].sum() / gaps.sum() >= 65
 }
 
 // Looks for a few unequal gaps that come round again and again, as a week's do.
