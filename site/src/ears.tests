@@ -1,4 +1,5 @@
 // A speaker for page tests, and ways to make out what it was given.
+import math
 import ./speaker { Speaker }
 
 pub data Ears { is_deaf: Bool = false }
@@ -41,4 +42,12 @@ pub fn echoes_in(sound: [F32]) -> List<(Int, Int)> {
 
   single = peaks.map(peak => peak.1).min() else return []
   peaks.map(((place, peak)) => (place - peaks[0].0, (peak / single).round().to_int() else 0))
+}
+
+// The mean sample over the middle half of a sound's echoes, and the RMS of the swing about it.
+pub fn mean_and_swing(sound: [F32]) -> (F64, F64) {
+  quarter = (sound.size - 19_200 - 768) / 4
+  middle = sound[19_200 + quarter..19_200 + 3 * quarter].map(sample => F64(sample))
+  mean = math.sum_of(middle, sample => sample) / F64(middle.size)
+  (mean, (math.sum_of(middle, sample => (sample - mean) * (sample - mean)) / F64(middle.size)).sqrt())
 }

@@ -4,7 +4,7 @@ import time { Date }
 import ./app
 import ./comparing { opened_with }
 import ./earlier_lists { paste_outside }
-import ./ears { Ears, echoes_in, sounds }
+import ./ears { Ears, echoes_in, mean_and_swing, sounds }
 import ./rules/notes
 import ./rules/wav
 import ./speaker { Speaker }
@@ -250,4 +250,21 @@ test "Choose for me drops a length that's half typed" {
   tab.click("Choose for me")
   tab.focus("Clap")
   expect tab.value(field) == "" and pitch(tab) == "G♯3 · 208 Hz" and first_to_last() == 23_077
+}
+
+test "a high tone is played and saved about zero" {
+  set_time_limit(3m)
+  tab = opened_with(days_from(2010, 6001))
+  for (typed, shown) in [
+    ("", "A6 · 1,760 Hz"), ("2", "3,000 Hz"), ("1", "6,000 Hz"), ("0.6", "10,000 Hz"),
+  ] {
+    if typed == "" { tab.click("Clap") } else { enter(tab, typed) }
+    wait(5s)
+    tab.click("Save the sound")
+    heard = sounds().last() else panic("there was a clap")
+    expect pitch(tab) == shown and tab.downloads().last()?.body == wav.encode(heard)
+    (mean, swing) = mean_and_swing(heard)
+    expect mean.abs() <= 0.01
+    if typed == "2" { expect swing >= 0.06 }
+  }
 }
