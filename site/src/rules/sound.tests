@@ -1,4 +1,5 @@
 import math { tau }
+import ../ears { mean_and_swing }
 import ./clap { synthesize }
 import ./comparison { Comparison }
 import ./stairway { Instant, Stairway }
@@ -46,6 +47,41 @@ test "evenly spaced events ring at the scale's pitch and its overtones, and not 
   for overtone in [440, 880, 1320] {
     expect strength(steady, overtone) > 100.0 * strength(steady, overtone - 220)
   }
+}
+
+// An evened stairway's echoes can be closer than any pitch, down to several at one tick.
+type Hertz = Int where 20 <= it <= 500_000
+
+// Steady echoes for a fifth of a second, or a second if they're few.
+fn steady_samples(hertz: Int) -> List<F32> {
+  count = if hertz < 200 { hertz } else { hertz / 5 }
+  delays = List.filled_by(count + 1, i => i * 384_000 / hertz)
+  made = synthesize()
+  sound = Sound(made, delays, outline(made, delays, 1)[0])
+  sound.samples(0, sound.length())
+}
+
+test "steady echoes swing about zero, however close they are" (hertz: Hertz) {
+  expect mean_and_swing(steady_samples(hertz)).0.abs() <= 0.01
+}
+
+test "so do echoes that all fall at the same point between two samples" {
+  hertz = each(1000, 6000, 12_000, 16_000, 24_000, 48_000, 96_000, 384_000)
+  expect mean_and_swing(steady_samples(hertz)).0.abs() <= 0.01
+}
+
+test "a tone keeps its loudness, from the lowest pitch to the highest" {
+  (hertz, usual) = each(
+    (20, 0.033),
+    (110, 0.074),
+    (440, 0.119),
+    (1760, 0.279),
+    (3000, 0.07),
+    (6000, 0.032),
+    (10_000, 0.0048),
+    (19_200, 0.0012),
+  )
+  expect 0.9 * usual <= mean_and_swing(steady_samples(hertz)).1 <= 1.2 * usual
 }
 
 test "events that speed up rise in pitch" {
