@@ -327,6 +327,7 @@ These are only tested:
 - That files are opened all together or not at all.
 - That the clap isn't silent, that even steps ring at the stated pitch and quickening ones rise, and
   that the WAV holds the sound that was heard.
+- That steady echoes swing about zero, to 1% of full scale, however close they are, and how loud a tone is.
 - That shuffles are random, that drawing one comes to an end, and the blind test's odds of luck.
 - The names of the sounds, which are rules of thumb, and every figure, drawing and control.
 
@@ -350,6 +351,8 @@ These are only tested:
   they move out to the picture's edges.
 - Far steps are as loud as near ones, and the first always answers 0.4 seconds after the clap. If
   echoes pile up, all three stairways are turned down together.
+- A clap pulls as much as it pushes, so however close the echoes, the sound swings about zero. A high
+  tone still starts and ends with a thump, which is as long as a clap.
 - If the browser holds the page up for over two seconds, as it may a hidden tab, the sound and its
   picture pause, and then go on from where they were.
 - The full moons were calculated, the states' dates are historical, and the other examples are invented.

@@ -42,14 +42,24 @@ fn envelope(tick: Int) -> F64 {
   min(F64(tick) / 40.0, 1.0) * min(F64(clap_ticks - 1 - tick) / 800.0, 1.0)
 }
 
+// The rings push more than they pull, and close echoes would add that up to a steady offset. This
+// takes it back in one swell over the whole clap, which is too slow to change a tone.
+fn centered(pressures: [F64]) -> List<F64> {
+  swell =
+    List.filled_by(pressures.size, tick => 1.0 - (tau * F64(tick) / F64(pressures.size - 1)).cos())
+  depth = math.sum_of(pressures, it => it) / math.sum_of(swell, it => it)
+  List.filled_by(pressures.size, tick => pressures[tick] - depth * swell[tick])
+}
+
 pub fn synthesize() -> Clap {
   var rings = crackle()
   rings.extend(palms)
-  pressures = List.filled_by(clap_ticks, tick => {
+  ringing = List.filled_by(clap_ticks, tick => {
     seconds = F64(tick) / F64(ticks_per_second)
     envelope(tick) * math.sum_of(rings, ring => ring.pressure(seconds))
   })
 
+  pressures = centered(ringing)
   peak = pressures.map(pressure => pressure.abs()).max() else panic("a clap has some length")
   pressures.map(pressure => {
     level = (pressure / peak * F64(full_level)).round().to_int() else panic("a clap isn't silent")
