@@ -305,7 +305,8 @@ These are only tested:
 - Finding the dates in the text, and reporting each line that gave none. Tests on generated lists
   check that the kind of space makes no difference, that the times, ranges and zones above are read
   as the right instants, and that a list which mixes forms and has numbers in its notes gives just
-  its own events.
+  its own events. Others put drawn folders, hashes and UUIDs beside a date, and site/test/hashes.mjs
+  opens a thousand rows with real ones.
 - That an event has the day and time that were written, and how many different units have events.
   Generated lists with mixed zones are compared with the same lines cut down by hand.
 - That the unit and stretch are the ones chosen, stay with their list, and leave its text alone.
@@ -329,7 +330,8 @@ These are only tested:
   that the WAV holds the sound that was heard.
 - That steady echoes swing about zero, to 1% of full scale, however close they are, and how loud a tone is.
 - That shuffles are random, that drawing one comes to an end, and the blind test's odds of luck.
-- The names of the sounds, which are rules of thumb, and every figure, drawing and control.
+- The names of the sounds, and every other figure, drawing and control. One miss is tried at every place
+  in steady lists of up to 35 dates.
 
 ## Other things that you might notice
 
@@ -338,8 +340,8 @@ These are only tested:
 - `a.m.` and `p.m.` mean what `am` and `pm` do, in either case and with or without the last dot.
 - A no-break, narrow no-break or thin space (U+00A0, U+202F or U+2009) is read as a plain space,
   anywhere in a line. The text in the field stays as it was given.
-- `2021-Mar-04` is read as `2021-03-04` is, and `4. 3. 2021` as `4.3.2021` is. But four digits outside 1900
-  to 2099 are no year if another follows, as in `IMG_1234-Mar-04-2026`.
+- `4. 3. 2021` is read as `4.3.2021` is, and `2021-Mar-04` or `2021/March/4` as `2021-03-04` is. But four
+  digits outside 1900 to 2099 are no year there if another follows, as in `IMG_1234-Mar-04-2026`.
 - A year alone counts only in a list that has no fuller dates. Two-digit years run from 1969 to 2068.
 - Whether `3/4/2026` is in March or April is settled by the list's other dates, or else by the
   browser's language. Every date on a line counts. The page has a choice for each of these.
@@ -362,7 +364,7 @@ These are only tested:
 In site/src, rules/ has the stairways and the sound, dates/ reads the text and counts a stretch of
 it, and picture/ works out the drawings. shelf.stet has the rules for earlier lists. None of them has
 a var or a view. state/ has the vars, views/ has the markup, and speaker.stet talks to Web Audio.
-site/test has the scripts that record the speaker, use the clipboard and the keys, and fill the
+site/test has the scripts that record the speaker, use the clipboard, undo and the keys, and fill the
 storage, which need only Node and Chromium.
 
 The page uses Stet's look, icons, dialog, toasts, shortcuts, uploads and code_view's field. It leaves

@@ -49,5 +49,8 @@ pub fn mean_and_swing(sound: [F32]) -> (F64, F64) {
   quarter = (sound.size - 19_200 - 768) / 4
   middle = sound[19_200 + quarter..19_200 + 3 * quarter].map(sample => F64(sample))
   mean = math.sum_of(middle, sample => sample) / F64(middle.size)
-  (mean, (math.sum_of(middle, sample => (sample - mean) * (sample - mean)) / F64(middle.size)).sqrt())
+  (
+    mean,
+    (math.sum_of(middle, sample => (sample - mean) * (sample - mean)) / F64(middle.size)).sqrt(),
+  )
 }

@@ -1,6 +1,8 @@
 // Finds the dates in one line, in the forms that people and programs write them.
 import time
-import ./clock { WallClock, is_within_clock, read_clock, read_file_clock, read_times, read_zone, skip_zone_name }
+import ./clock {
+  WallClock, is_within_clock, read_clock, read_file_clock, read_times, read_zone, skip_zone_name,
+}
 import ./hashes { Hash, find_hashes }
 import ./scanner { Scanner }
 import ./written { Written }
@@ -139,7 +141,9 @@ const weekdays: [Str; 14] = [
 fn skip_between(edit line: Scanner) {
   loop {
     line.skip(" \t,;:|_-@\"()[]")
-    if not (line.symbol(["–", "—", "·", "⋅"]) or line.word(weekdays) or line.word(["on"])) { return }
+    if not (line.symbol(["–", "—", "·", "⋅"]) or line.word(weekdays) or line.word(["on"])) {
+      return
+    }
   }
 }
 
