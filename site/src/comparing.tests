@@ -148,6 +148,16 @@ test "a mistyped year is pointed out" {
   ]
 }
 
+test "a silence is pointed out only if it takes over ten seconds" {
+  seconds = "2026-03-04 00:00:00\n2026-03-04 00:00:01\n2026-03-04 00:00:02"
+  tab = opened_with("{seconds}\n2026-03-04 04:53:22")
+  expect tab.texts(css(".pitch")) == ["A6 · 1,760 Hz"] and tab.count(css(".alert")) == 0
+  tab.type("Dates", "{seconds}\n2026-03-04 04:53:23")
+  expect tab.texts(css(".alert")) == [
+    "The silence from 4 Mar 2026, 00:00:02 to 4 Mar 2026, 04:53:23 takes 10 seconds to play. If that's a surprise, check those dates.",
+  ]
+}
+
 test "events that all happened at once knock, and have no scale to set" {
   tab = opened_with(each("2026-01-01", "2026-01-01\n2026-01-01"))
   expect tab.texts(css(".title span")) == ["One knock", "One knock", "One knock"]
@@ -186,6 +196,24 @@ test "the keys do what the sheet says, but not while dates are being typed" {
   expect sounds().size == 4 and tab.is_enabled("Stop")
   tab.press("escape")
   expect tab.is_disabled("Stop")
+}
+
+test "the key 3 plays the shuffled stairway, and then the key a plays all three" {
+  set_time_limit(2m)
+  tab = open_tab("/")
+  tab.focus("Clap")
+  tab.press("3")
+  expect tab.texts(css(".cards [aria-pressed=true] strong")) == ["Shuffled"]
+  wait(2s)
+  tab.press("a")
+  for label in ["As it happened", "Evened", "Shuffled"] {
+    expect tab.texts(css(".cards [aria-pressed=true] strong")) == [label]
+    wait(1700ms)
+  }
+
+  [shuffled, first, second, third] = sounds() else panic("there were four claps")
+  expect third == shuffled and first != shuffled and second != shuffled and first != second
+  expect tab.texts(css(".cards [aria-pressed=true] strong")) == ["Shuffled"]
 }
 
 test "the slider moves when the page chooses again" {

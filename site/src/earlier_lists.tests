@@ -77,6 +77,17 @@ test "Clear keeps nothing, and Forget leaves nothing in the browser" {
   expect not is_stored(tab, "Emma") and not is_stored(tab, "2020-01-01")
 }
 
+test "Clear can be undone for 20 seconds, and then the list is gone" {
+  tab = open_tab("/")
+  tab.paste("Dates", "2026-03-04")
+  tab.click("Clear")
+  wait(19s)
+  expect tab.is_visible("Your earlier dates are gone.") and tab.is_visible("Undo")
+  wait(2s)
+  expect not tab.is_visible("Your earlier dates are gone.") and not tab.is_visible("Undo")
+  expect tab.value("Dates") == "" and earlier_lists(tab) == []
+}
+
 test "an Undo brings a list back, and keeps what was done meanwhile" {
   tab = open_tab("/")
   tab.paste("Dates", my_books)

@@ -71,6 +71,15 @@ test "any files give all their lines in the order given, unless one isn't text" 
   }
 }
 
+test "one file that's too large is named, and changes nothing" {
+  set_time_limit(2m)
+  tab = open_tab("/")
+  tab.add_file("big.txt", "text/plain", "2026-03-04".pad_end(4_000_001).bytes)
+  tab.drop_files("Dates", ["big.txt"])
+  expect tab.is_visible("big.txt is too large. The most is 4 MB.")
+  expect tab.texts(css(".tally")) == ["64 events"]
+}
+
 test "the limit is on the size of all the files together" {
   set_time_limit(2m)
   over = each(0, 1)

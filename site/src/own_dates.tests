@@ -75,6 +75,19 @@ test "lines that weren't understood are listed" {
   expect listed[5..] == ["And 2 more."]
 }
 
+test "years count by themselves, and are lines to check among fuller dates" {
+  only_years = "Only years were found, so each counts as 1 January."
+  tab = open_tab("/")
+  tab.paste("Dates", "1910\n1986 seen")
+  expect tab.texts(css(".tally")) == ["2 events"] and tab.is_visible(only_years)
+  tab.paste("Dates", "\n2061-07-28")
+  expect tab.texts(css(".tally")) == ["1 event"] and not tab.is_visible(only_years)
+  expect tab.texts(css(".problems li")) == [
+    "Line 1 has only a year, among fuller dates: 1910",
+    "Line 2 has only a year, among fuller dates: 1986 seen",
+  ]
+}
+
 test "day and month follow the browser's language until the listener says otherwise" {
   tab = open_blank_tab()
   tab.set_language("en-GB")

@@ -46,3 +46,26 @@ test "the step that's pointed at can go away" {
   tab.press("left")
   expect tab.texts(css(".caption strong")) == ["30 Mar 2026 · Di"]
 }
+
+test "a step has its line's date and time, and the rest as its note" {
+  (line, title) = each(
+    ("cam2/2026-Mar-04 from 6pmto7pm 9dec3665", "4 Mar 2026, 18:00 · cam2/ 9dec3665"),
+    ("Aunt May, 2021-03", "Mar 2021 · Aunt May"),
+  )
+  tab = open_tab("/")
+  tab.paste("Dates", line)
+  expect tab.texts(css(".tally")) == ["1 event"] and tab.count(css(".problems")) == 0
+  tab.hover(css(".stage"))
+  expect tab.texts(css(".caption strong")) == [title]
+}
+
+test "steps that stand together give three notes at most, and skip an event with none" {
+  (more, title, steps) = each(
+    ("", "12 Jan 2026 · Ann; Bo; Cy", "Steps 2–5"),
+    ("\n2026-01-12 Di", "12 Jan 2026 · Ann; Bo; Cy; …", "Steps 2–6"),
+  )
+  tab = open_tab("/")
+  tab.paste("Dates", "2026-01-01\n2026-01-12 Ann\n2026-01-12 Bo\n2026-01-12\n2026-01-12 Cy{more}")
+  tab.point_at(css(".stage"), 800.0, 300.0)
+  expect tab.texts(css(".caption > *")) == [title, "{steps}, 11 days after the one before"]
+}

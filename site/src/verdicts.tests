@@ -64,3 +64,8 @@ test "a rattle with no long silence gives no figures" {
   times = ["00:00", "00:01", "01:41", "08:20", "08:21", "10:01"]
   expect verdict(pasted(times.map(it => "2026-03-04 12:{it}"))) == "{bursts}."
 }
+
+test "six Thursdays, which README.md gives to try, are a steady tone" {
+  tab = pasted(["2026-01-01", "2026-01-08", "2026-01-15", "2026-01-22", "2026-01-29", "2026-02-05"])
+  expect verdict(tab) == "A steady tone. One comes about every 7 days, which rings at 110 Hz."
+}
