@@ -1,5 +1,6 @@
 // Reads the time of day, or the range, that may go with a date. Fractions of a second are dropped.
 import time { TimeOfDay }
+import ./leads { read_close_lead, skip_file_lead }
 import ./scanner { Scanner }
 
 // `zone_minutes` is how far east of UTC the time says that it is, if it says.
@@ -26,7 +27,7 @@ fn Face.clock(self) -> WallClock? {
 // Reads a time such as "T14:05:09+02:00", ", 14:05" or " at 2pm", if one comes next.
 pub fn read_clock(edit line: Scanner) -> WallClock? {
   var ahead = copy line
-  is_timestamp = read_lead(edit ahead)
+  is_timestamp = read_close_lead(edit ahead)
   clock = try read_face(edit ahead, is_timestamp)?.clock()
   line.at = ahead.at
   clock
@@ -51,7 +52,7 @@ pub data Times { start: WallClock, end_at: Int? = none }
 // Reads a range such as " 10:00-11:00" or " at 6 to 7pm", or else a time, if one comes next.
 pub fn read_times(edit line: Scanner) -> Times? {
   var ahead = copy line
-  is_timestamp = read_lead(edit ahead)
+  is_timestamp = read_close_lead(edit ahead)
   start = try read_face(edit ahead, is_timestamp)
   times = read_range(start, edit ahead, is_timestamp) else Times { start: try start.clock() }
   line.at = ahead.at
@@ -82,15 +83,6 @@ fn start_time(start: Face, end: Face) -> TimeOfDay? {
   if is_later { start.time_in(12 - half) } else { same }
 }
 
-// Passes over what leads up to a time, and tells whether that was a timestamp's T.
-fn read_lead(edit line: Scanner) -> Bool {
-  is_timestamp = line.mark("T") is not none
-  line.skip(", \t")
-  while line.symbol(["⋅"]) or line.word(["from"]) { line.skip(", \t") }
-  if line.word(["at"]) { line.skip(" ") }
-  is_timestamp
-}
-
 fn read_face(edit line: Scanner, is_timestamp: Bool) -> Face? {
   hour = try line.sized_number(1, 2)
   after_colon = read_sixtieths(edit line)
@@ -112,14 +104,9 @@ fn read_face(edit line: Scanner, is_timestamp: Bool) -> Face? {
 }
 
 // Reads a time as a file's name has it, such as " at 14.05.09" or "T14-05-09", if one comes next.
-// Those could be short dates, so a comma or a tab before one leaves it to be read as a date.
 pub fn read_file_clock(edit line: Scanner) -> WallClock? {
   var ahead = copy line
-  if ahead.mark("_T") is none {
-    ahead.skip(" ")
-    if ahead.word(["at"]) { ahead.skip(" ") }
-  }
-
+  skip_file_lead(edit ahead)
   hour = try ahead.sized_number(1, 2)
   separator = "{Char(try ahead.mark(".-"))}"
   minute = try ahead.sized_number(2, 2)

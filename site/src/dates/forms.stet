@@ -4,6 +4,7 @@ import ./clock {
   WallClock, is_within_clock, read_clock, read_file_clock, read_times, read_zone, skip_zone_name,
 }
 import ./hashes { Hash, find_hashes }
+import ./leads { may_start_a_time, skip_between, skip_far_lead }
 import ./scanner { Scanner }
 import ./written { Written }
 
@@ -62,7 +63,7 @@ fn scan(text: Str) -> List<Found> {
 // In "2021-03-04 6 - 7pm 2021-03-05" the 7pm goes with the second date, and the 6 with neither.
 fn pass_bare_start(edit line: Scanner) {
   var ahead = copy line
-  skip_to_time(edit ahead)
+  skip_far_lead(edit ahead)
   if read_times(edit ahead)?.end_at is some(end_at) { line.at = end_at }
 }
 
@@ -126,40 +127,10 @@ fn date_then_time(line: Scanner) -> Found? {
   found = try date_at(line)
   if not found.date.lacks_time() { return found }
   var ahead = Scanner { ..line, at: found.end }
-  skip_to_time(edit ahead)
+  skip_far_lead(edit ahead)
   clock = time_after(edit ahead) else return found
   ahead.mark(")")
   Found { date: Written { ..found.date, clock }, start: found.start, end: ahead.at }
-}
-
-const weekdays: [Str; 14] = [
-  "monday", "tuesday", "wednesday", "thursday", "friday", "saturday", "sunday",
-  "mon", "tue", "wed", "thu", "fri", "sat", "sun",
-]
-
-// Passes over what may stand between a date and its time.
-fn skip_between(edit line: Scanner) {
-  loop {
-    line.skip(" \t,;:|_-@\"()[]")
-    if not (line.symbol(["–", "—", "·", "⋅"]) or line.word(weekdays) or line.word(["on"])) {
-      return
-    }
-  }
-}
-
-// "From" leads up to a time, so in "18:30 from 4 March 2021" it joins nothing.
-fn skip_to_time(edit line: Scanner) {
-  skip_between(edit line)
-  if line.word(["from"]) { skip_between(edit line) }
-}
-
-// A time that follows any other byte is likely the end of something else, such as a range or a
-// zone.
-const before_a_time = ascii_set(" \t,;|([\"")
-
-fn may_start_a_time(line: Scanner) -> Bool {
-  line.text.bytes[line.at].is_digit()
-    and (line.at == 0 or before_a_time.has(line.text.bytes[line.at - 1]))
 }
 
 // Reads 6:30 PM, 4 March 2021 or 18:30 on 2021-03-04, if that date has no time of its own.
