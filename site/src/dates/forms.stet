@@ -1,71 +1,14 @@
-// Finds the dates in one line, in the forms that people and programs write them.
+// Reads one date, in the forms that people and programs write them.
 import time
-import ./clock {
-  WallClock, is_within_clock, read_clock, read_file_clock, read_times, read_zone, skip_zone_name,
-}
-import ./hashes { Hash, find_hashes }
-import ./leads { may_start_a_time, skip_between, skip_far_lead }
+import ./clock { is_within_clock, read_times, read_zone, skip_zone_name }
 import ./scanner { Scanner }
 import ./written { Written }
 
 // `start` and `end` are where the date is in its line, in bytes.
 pub data Found { date: Written, start: Int, end: Int }
 
-pub fn find_dates(text: Str) -> List<Found> {
-  if unix_time(text.trim()) is some(date) { return [Found { date, start: 0, end: text.size }] }
-
-  hashes = find_hashes(text)
-  if hashes.is_empty() { scan(text) } else { scan(without_hashes(text, hashes)) }
-}
-
-// Writes over each hash with letters that mean nothing, so that every date keeps its place.
-fn without_hashes(text: Str, hashes: [Hash]) -> Text {
-  var bytes = concat([text])
-  for hash in hashes {
-    is_a_date = form_at(Scanner { text, at: hash.start }) is some(found)
-      and found.end == hash.end
-      and is_recent(found.date)
-    if not is_a_date { bytes[hash.start..hash.end].fill('x') }
-  }
-
-  // The words in "cafe2026-03-04" and "1850-03-04added" only look like hashes.
-  var line = Scanner { text }
-  while not line.is_done() {
-    var ahead = copy line
-    if year_first(edit ahead) is some(date) and (is_recent(date) or bytes[line.at] != 'x') {
-      for at in line.at..ahead.at { bytes[at] = text[at] }
-    }
-
-    line.pass()
-  }
-
-  bytes.utf8_lossy()
-}
-
 // 04dec2026 is more likely a date than a hash, and 9dec3665 isn't.
-fn is_recent(date: Written) -> Bool { 1900 <= date.year <= 2099 }
-
-fn scan(text: Str) -> List<Found> {
-  var found = List<Found>(), line = Scanner { text }
-  while not line.is_done() {
-    if (date_then_time(line) else time_then_date(line)) is some(next) {
-      line.at = next.end
-      if next.date.lacks_time() { pass_bare_start(edit line) }
-      found.push(next)
-    } else {
-      line.pass()
-    }
-  }
-
-  found
-}
-
-// In "2021-03-04 6 - 7pm 2021-03-05" the 7pm goes with the second date, and the 6 with neither.
-fn pass_bare_start(edit line: Scanner) {
-  var ahead = copy line
-  skip_far_lead(edit ahead)
-  if read_times(edit ahead)?.end_at is some(end_at) { line.at = end_at }
-}
+pub fn is_recent(date: Written) -> Bool { 1900 <= date.year <= 2099 }
 
 type Form =
   | year_first
@@ -76,8 +19,9 @@ type Form =
   | month_and_year
   | lone_year
 
-// The forms are tried from the most precise to the least.
-fn form_at(line: Scanner) -> Found? {
+// Reads the date that starts here, and no time beside it. The forms are tried from the most precise
+// to the least.
+pub fn date_alone(line: Scanner) -> Found? {
   for form in Form.all {
     var ahead = copy line
     date = read_form(edit ahead, form) else continue
@@ -112,79 +56,6 @@ fn is_beyond_doubt(text: Str, found: Found) -> Bool {
   found.end - found.start >= "2026-03-04".size and found.date.date() is not none and not ends_range
 }
 
-// Reads a date, with any time that comes right after it.
-fn date_at(line: Scanner) -> Found? {
-  found = try form_at(line)
-  if not found.date.lacks_time() { return found }
-  var ahead = Scanner { ..line, at: found.end }
-  clock = time_after(edit ahead) else file_time_after(found.date, edit ahead)
-  Found { date: Written { ..found.date, clock }, start: found.start, end: ahead.at }
-}
-
-// Reads a date, with a time that may be further off, as in 2021-03-04 - 18:30. This isn't part of
-// date_at, so that in "6pm, 4 March 2021 - 7pm, 5 March 2021" each date keeps the time before it.
-fn date_then_time(line: Scanner) -> Found? {
-  found = try date_at(line)
-  if not found.date.lacks_time() { return found }
-  var ahead = Scanner { ..line, at: found.end }
-  skip_far_lead(edit ahead)
-  clock = time_after(edit ahead) else return found
-  ahead.mark(")")
-  Found { date: Written { ..found.date, clock }, start: found.start, end: ahead.at }
-}
-
-// Reads 6:30 PM, 4 March 2021 or 18:30 on 2021-03-04, if that date has no time of its own.
-fn time_then_date(line: Scanner) -> Found? {
-  if not may_start_a_time(line) { return none }
-  var ahead = copy line
-  clock = try read_times(edit ahead)?.start
-  skip_between(edit ahead)
-  found = try date_at(ahead)
-  if not found.date.lacks_time() { return none }
-  Found { date: Written { ..found.date, clock }, start: line.at, end: found.end }
-}
-
-// Reads the range or the time after a date, and leaves to the next date whatever is its own.
-fn time_after(edit line: Scanner) -> WallClock? {
-  var ahead = copy line
-  times = try read_times(edit ahead)
-  if times.end_at is some(at) {
-    end = Scanner { ..line, at }
-    if has_date_before(end, ahead.at) or (may_start_a_time(end) and is_timeless_date_next(ahead)) {
-      return read_clock(edit line)
-    }
-  }
-
-  line.at = ahead.at
-  times.start
-}
-
-// Whether more than a year starts before `limit`, as one does in "7:14/03/2021".
-fn has_date_before(line: Scanner, limit: Int) -> Bool {
-  var ahead = copy line
-  while ahead.at < limit {
-    if form_at(ahead) is some(found) and found.date.precision is not :year { return true }
-    ahead.pass()
-  }
-
-  false
-}
-
-// This doesn't ask whether that date's range is its own, which could hang on the whole line.
-fn is_timeless_date_next(line: Scanner) -> Bool {
-  var ahead = copy line
-  skip_between(edit ahead)
-  found = form_at(ahead) else return false
-  ahead.at = found.end
-  found.date.lacks_time()
-    and (read_times(edit ahead)?.start else file_time_after(found.date, edit ahead)) is none
-}
-
-// After a short date such as 04.03.26, numbers of the same shape are more likely another date.
-fn file_time_after(date: Written, edit line: Scanner) -> WallClock? {
-  if date.has_short_year { none } else { read_file_clock(edit line) }
-}
-
 fn read_form(edit line: Scanner, form: Form) -> Written? {
   match form {
     :year_first => year_first(edit line)
@@ -198,7 +69,7 @@ fn read_form(edit line: Scanner, form: Form) -> Written? {
 }
 
 // Reads 2021-03-04, 2021/3/4, 2021.03.04 or 2021-Mar-04.
-fn year_first(edit line: Scanner) -> Written? {
+pub fn year_first(edit line: Scanner) -> Written? {
   year = try line.sized_number(4, 4)
   separator = try line.mark("-/.")
   named = read_month(edit line)
@@ -312,13 +183,6 @@ fn lone_year(edit line: Scanner) -> Written? {
   year = try line.sized_number(4, 4)
   if line.is_joined_ahead() { return none }
   Written { year, precision: :year }
-}
-
-// Reads the seconds or the milliseconds since 1970, which have to be alone on their line.
-fn unix_time(text: Str) -> Written? {
-  if text.size != 10 and text.size != 13 { return none }
-  count = try text.parse_digits(10)
-  written.in_utc(Moment.from_ms(if text.size == 10 { count * 1000 } else { count }))
 }
 
 fn read_day(edit line: Scanner) -> Int? {

@@ -1,3 +1,5 @@
+import ./finding { find_dates }
+
 fn dates_in(text: Str) -> List<Text> { find_dates(text).map(found => found.date.text()) }
 
 test "the usual ways to write a day are understood" {

@@ -1,7 +1,7 @@
 // What stands beside a date, such as a folder's name, gives no date and spoils none.
 import random
 import time { TimeOfDay }
-import ./forms { find_dates }
+import ./finding { find_dates }
 import ./reading { Choices, read_text }
 import ./times { Day, DayForm, day_text, file_time_text, instant }
 

@@ -1,7 +1,8 @@
 // Turns pasted text into events, and says which lines it couldn't use.
 import time { Date }
 import ../rules/stairway { Instant }
-import ./forms { Found, find_dates }
+import ./finding { find_dates }
+import ./forms { Found }
 import ./written { Order }
 
 // `day` and `ms_since_midnight` are as they were written, whatever the zone. `when` spells them
