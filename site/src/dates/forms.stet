@@ -7,9 +7,6 @@ import ./written { Written }
 // `start` and `end` are where the date is in its line, in bytes.
 pub data Found { date: Written, start: Int, end: Int }
 
-// 04dec2026 is more likely a date than a hash, and 9dec3665 isn't.
-pub fn is_recent(date: Written) -> Bool { 1900 <= date.year <= 2099 }
-
 type Form =
   | year_first
   | numbers
@@ -78,7 +75,7 @@ pub fn year_first(edit line: Scanner) -> Written? {
   date = Written { year, month, day: try line.sized_number(1, 2) }
 
   // In "IMG_1234-Mar-04-2026" the year comes last.
-  if named is not none and not is_recent(date) and year_after(line) is not none { return none }
+  if named is not none and not date.is_recent() and year_after(line) is not none { return none }
   date
 }
 

@@ -1,7 +1,9 @@
-// Finds the hashes and UUIDs in a line, whose digits and letters can spell a date by chance.
+// Hides the hashes and UUIDs in a line, whose digits and letters can spell a date by chance.
+import ./forms { date_alone, year_first }
+import ./scanner { Scanner }
 
 // `start` and `end` are where it is in its line, in bytes.
-pub data Hash { start: Int, end: Int }
+data Hash { start: Int, end: Int }
 
 const hex = ascii_set("0123456789abcdefABCDEF")
 const word = ascii_set_where(c => c is '0'..='9' | 'a'..='z' | 'A'..='Z')
@@ -12,7 +14,34 @@ const shortest = 7
 // No word has this many hex digits in a row by accident, as "typeface04Mar2026" has seven.
 const surely_a_hash = 16
 
-pub fn find_hashes(line: [u8]) -> List<Hash> {
+// A word of these means nothing to any reader.
+const filler = 'x'
+
+// Writes over each hash, so that every date keeps its place. This is none if the line has no hash.
+pub fn hide_hashes(text: Str) -> Text? {
+  hashes = find_hashes(text)
+  if hashes.is_empty() { return none }
+  var hidden = concat([text])
+  for hash in hashes { hidden[hash.start..hash.end].fill(filler) }
+  uncover_year_first_dates(text, edit hidden)
+  hidden.utf8_lossy()
+}
+
+// The words in "cafe2026-03-04" and "1850-03-04added" only look like hashes.
+fn uncover_year_first_dates(text: Str, edit hidden: [u8]) {
+  var line = Scanner { text }
+  while not line.is_done() {
+    var ahead = copy line
+    if year_first(edit ahead) is some(date) and (date.is_recent() or hidden[line.at] != filler) {
+      for at in line.at..ahead.at { hidden[at] = text[at] }
+    }
+
+    line.pass()
+  }
+}
+
+fn find_hashes(text: Str) -> List<Hash> {
+  line = text.bytes
   var found = List<Hash>(), at = 0
   while at < line.size {
     end = line.skip(at, hex)
@@ -20,7 +49,10 @@ pub fn find_hashes(line: [u8]) -> List<Hash> {
       found.push(Hash { start: end - 8, end: last })
       at = last
     } else {
-      if end - at >= shortest and hash_of(line, at, end) is some(hash) { found.push(hash) }
+      if end - at >= shortest and hash_of(line, at, end) is some(hash) {
+        if not is_just_a_date(text, hash) { found.push(hash) }
+      }
+
       at = end + 1
     }
   }
@@ -50,6 +82,13 @@ fn hash_of(line: [u8], start: Int, end: Int) -> Hash? {
   is_whole_word = not is_in_word(before.last()) and not is_in_word(line.get(end))
   if is_whole_word and has_small != has_capital { return Hash { start: before.size, end } }
   if run.size >= surely_a_hash and (has_small or has_capital) { Hash { start, end } } else { none }
+}
+
+// 04dec2026 is more likely a date than a hash, and 9dec3665 isn't.
+fn is_just_a_date(text: Str, hash: Hash) -> Bool {
+  date_alone(Scanner { text, at: hash.start }) is some(found)
+    and found.end == hash.end
+    and found.date.is_recent()
 }
 
 fn is_in_word(byte: u8?) -> Bool { byte is some(it) and word.has(it) }

@@ -22,6 +22,9 @@ pub data Written {
 // Only a date with a day can have a time.
 pub fn Written.lacks_time(self) -> Bool { @precision is :day and @clock is none }
 
+// Four digits outside these years are more likely part of a code than a year.
+pub fn Written.is_recent(self) -> Bool { 1900 <= @year <= 2099 }
+
 pub fn Written.in_order(self, order: Order) -> Written {
   if not @is_ambiguous or order is :day_first { return self }
   Written { ..self, day: @month, month: @day }
