@@ -1,9 +1,8 @@
 // Finds the dates in one line, each with its time.
-import ./forms { Found }
 import ./hashes { hide_hashes }
 import ./joining { date_with_time, pass_bare_start }
 import ./scanner { Scanner }
-import ./written { Written }
+import ./written { Found, Written }
 
 pub fn find_dates(text: Str) -> List<Found> {
   if unix_time(text.trim()) is some(date) { return [Found { date, start: 0, end: text.size }] }

@@ -4,10 +4,8 @@ import ./clock { is_within_clock, read_times, read_zone, skip_zone_name }
 import ./scanner { Scanner }
 import ./written { Written }
 
-// `start` and `end` are where the date is in its line, in bytes.
-pub data Found { date: Written, start: Int, end: Int }
-
-type Form =
+// These go from the most precise to the least.
+pub type Form =
   | year_first
   | numbers
   | spaced_numbers
@@ -16,49 +14,24 @@ type Form =
   | month_and_year
   | lone_year
 
-// Reads the date that starts here, and no time beside it. The forms are tried from the most precise
-// to the least.
-pub fn date_alone(line: Scanner) -> Found? {
-  for form in Form.all {
-    var ahead = copy line
-    date = read_form(edit ahead, form) else continue
-    found = Found { date, start: line.at, end: ahead.at }
-    if form is :year_first or not takes_anothers_year(line.text, found) { return found }
-  }
+// Where a date has its year, for years.stet to tell whether that's another date's.
+pub type YearPlace =
+  | before_number               // 2021-03-04
+  | before_name                 // 2021-Mar-04
+  | after_range(year_end: Int)  // Mar 4 6-7pm 2021, which a zone may follow
+  | after_month                 // March 2021
+  | alone                       // 2021
+  | elsewhere
 
-  none
-}
+// A date as one form would have it.
+pub data Candidate { date: Written, year_place: YearPlace = :elsewhere }
 
-// In "camera1/2026-01-08" the year is the whole date's, so 1/2026 is no month.
-fn takes_anothers_year(text: Str, found: Found) -> Bool {
-  var line = Scanner { text, at: found.start }
-  while line.at < found.end {
-    var ahead = copy line
-    if year_first(edit ahead) is some(date) {
-      other = Found { date, start: line.at, end: ahead.at }
-      return found.date.precision is not :day or is_beyond_doubt(text, other)
-    }
-
-    line.pass()
-  }
-
-  false
-}
-
-// A year-first date only seems to start in "4 March 2026-6-7pm", "04-03-2026-18-30" and
-// "03-01-2026-03-31-2026".
-fn is_beyond_doubt(text: Str, found: Found) -> Bool {
-  ends_range =
-    year_after(Scanner { text, at: found.end }) is some(year) and 0 <= year - found.date.year <= 1
-  found.end - found.start >= "2026-03-04".size and found.date.date() is not none and not ends_range
-}
-
-fn read_form(edit line: Scanner, form: Form) -> Written? {
+pub fn read_form(edit line: Scanner, form: Form) -> Candidate? {
   match form {
     :year_first => year_first(edit line)
-    :numbers => numbers(edit line)
-    :spaced_numbers => spaced_numbers(edit line)
-    :day_then_month => day_then_month(edit line)
+    :numbers => Candidate { date: try numbers(edit line) }
+    :spaced_numbers => Candidate { date: try spaced_numbers(edit line) }
+    :day_then_month => Candidate { date: try day_then_month(edit line) }
     :month_then_day => month_then_day(edit line)
     :month_and_year => month_and_year(edit line)
     :lone_year => lone_year(edit line)
@@ -66,23 +39,14 @@ fn read_form(edit line: Scanner, form: Form) -> Written? {
 }
 
 // Reads 2021-03-04, 2021/3/4, 2021.03.04 or 2021-Mar-04.
-pub fn year_first(edit line: Scanner) -> Written? {
+fn year_first(edit line: Scanner) -> Candidate? {
   year = try line.sized_number(4, 4)
   separator = try line.mark("-/.")
   named = read_month(edit line)
   month = named else try line.sized_number(1, 2)
   if line.mark("-/.") != separator { return none }
   date = Written { year, month, day: try line.sized_number(1, 2) }
-
-  // In "IMG_1234-Mar-04-2026" the year comes last.
-  if named is not none and not date.is_recent() and year_after(line) is not none { return none }
-  date
-}
-
-fn year_after(line: Scanner) -> Int? {
-  var ahead = copy line
-  _ = try ahead.mark("-/.")
-  ahead.sized_number(4, 4)
+  Candidate { date, year_place: if named is none { :before_number } else { :before_name } }
 }
 
 // Reads 3/4/2021, 03.04.21, 2021-03 or 3/2021.
@@ -150,7 +114,7 @@ fn day_then_month(edit line: Scanner) -> Written? {
 
 // Reads March 4th, 2021, or Mar 4 14:05:09 2021 as git writes it. The date command puts a zone's
 // name before that year.
-fn month_then_day(edit line: Scanner) -> Written? {
+fn month_then_day(edit line: Scanner) -> Candidate? {
   month = try read_month(edit line)
   line.skip("-/. ")
   day = try read_day(edit line)
@@ -159,27 +123,22 @@ fn month_then_day(edit line: Scanner) -> Written? {
   if clock is not none { skip_zone_name(edit line) }
   line.skip("-/, ")
   year = try line.sized_number(4, 4)
-
-  // The year of "Mar 4 6-7pm 2021-03-05" is another date's.
-  if times?.end_at is not none and line.is_joined_ahead() { return none }
+  year_place: YearPlace = if times?.end_at is none { :elsewhere } else { :after_range(line.at) }
   if edit clock is some(it) and read_zone(edit line) is some(minutes) { it.zone_minutes = minutes }
-  Written { year, month, day, clock }
+  Candidate { date: Written { year, month, day, clock }, year_place }
 }
 
-// Reads March 2021, but not the start of "Aunt May, 2021-03-04".
-fn month_and_year(edit line: Scanner) -> Written? {
+// Reads March 2021.
+fn month_and_year(edit line: Scanner) -> Candidate? {
   month = try read_month(edit line)
   line.skip("-., ")
   year = try line.sized_number(4, 4)
-  if line.is_joined_ahead() { return none }
-  Written { year, month, precision: :month }
+  Candidate { date: Written { year, month, precision: :month }, year_place: :after_month }
 }
 
-fn lone_year(edit line: Scanner) -> Written? {
-  if line.is_joined_behind() { return none }
+fn lone_year(edit line: Scanner) -> Candidate? {
   year = try line.sized_number(4, 4)
-  if line.is_joined_ahead() { return none }
-  Written { year, precision: :year }
+  Candidate { date: Written { year, precision: :year }, year_place: :alone }
 }
 
 fn read_day(edit line: Scanner) -> Int? {

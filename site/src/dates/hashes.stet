@@ -1,6 +1,6 @@
 // Hides the hashes and UUIDs in a line, whose digits and letters can spell a date by chance.
-import ./forms { date_alone, year_first }
 import ./scanner { Scanner }
+import ./years { date_alone, year_first_date }
 
 // `start` and `end` are where it is in its line, in bytes.
 data Hash { start: Int, end: Int }
@@ -31,9 +31,8 @@ pub fn hide_hashes(text: Str) -> Text? {
 fn uncover_year_first_dates(text: Str, edit hidden: [u8]) {
   var line = Scanner { text }
   while not line.is_done() {
-    var ahead = copy line
-    if year_first(edit ahead) is some(date) and (date.is_recent() or hidden[line.at] != filler) {
-      for at in line.at..ahead.at { hidden[at] = text[at] }
+    if year_first_date(line) is some(it) and (it.date.is_recent() or hidden[it.start] != filler) {
+      for at in it.start..it.end { hidden[at] = text[at] }
     }
 
     line.pass()

@@ -1,10 +1,10 @@
 // Joins a date to the time beside it. A time that's close after the date comes first, then one
 // that's before it, and then one that's further off after it.
 import ./clock { WallClock, read_clock, read_file_clock, read_times }
-import ./forms { Found, date_alone }
 import ./leads { may_start_a_time, skip_between, skip_far_lead }
 import ./scanner { Scanner }
-import ./written { Written }
+import ./written { Found, Written }
+import ./years { date_alone }
 
 // Reads the date that starts here, or the time that starts here and its date.
 pub fn date_with_time(line: Scanner) -> Found? {

@@ -2,8 +2,7 @@
 import time { Date }
 import ../rules/stairway { Instant }
 import ./finding { find_dates }
-import ./forms { Found }
-import ./written { Order }
+import ./written { Found, Order }
 
 // `day` and `ms_since_midnight` are as they were written, whatever the zone. `when` spells them
 // out, and `note` is the rest of the line.

@@ -19,6 +19,9 @@ pub data Written {
   clock: WallClock? = none,
 }
 
+// `start` and `end` are where the date is in its line, in bytes.
+pub data Found { date: Written, start: Int, end: Int }
+
 // Only a date with a day can have a time.
 pub fn Written.lacks_time(self) -> Bool { @precision is :day and @clock is none }
 
