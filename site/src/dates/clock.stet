@@ -129,24 +129,19 @@ fn read_sixtieths(edit line: Scanner, after: Str = ":") -> Int? {
   value
 }
 
-// Gives the hour at which that half of the day starts.
+// Reads "am" or "p.m.", whose last dot may be left out, and gives the hour at which that half of
+// the day starts.
 fn read_half_of_day(edit line: Scanner) -> Int? {
   var ahead = copy line
   ahead.skip(" ")
-  half = ahead.word_among(["am", "pm", "amto", "pmto"]) else try read_dotted_half(edit ahead)
+  half = if (try ahead.mark("aApP")) is 'a' | 'A' { 0 } else { 12 }
+  is_dotted = ahead.mark(".") is not none
+  _ = try ahead.mark("mM")
+  end = ahead.at
 
-  // In "6pmto7pm" the word runs into the range's "to", which is left to be read.
-  line.at = if ahead.text.bytes[ahead.at - 1] is 'o' | 'O' { ahead.at - 2 } else { ahead.at }
-  half % 2 * 12
-}
-
-// Gives 0 for "a.m." and 1 for "p.m.", whose last dot may be left out.
-fn read_dotted_half(edit line: Scanner) -> Int? {
-  var ahead = copy line
-  half = try ahead.word_among(["a", "p"])
-  if ahead.mark(".") is none or not ahead.word(["m", "mto"]) { return none }
-  ahead.mark(".")
-  line.at = ahead.at
+  // The word has to end here, or else run into a range's "to" as it does in "6pmto7pm".
+  if ahead.is_at_letter() and not ahead.word(["to"]) { return none }
+  line.at = if is_dotted and ahead.mark(".") is not none { ahead.at } else { end }
   half
 }
 

@@ -30,3 +30,11 @@ test "other numbers are left alone" {
   expect heard(" 45:30 for ten kilometers") == "none| 45:30 for ten kilometers"
   expect heard("") == "none|"
 }
+
+test "am or pm is a whole word, unless it runs into the to of a range" {
+  expect heard(" 6{each("pm", "PM", "p.m", "p.m.")}to7pm") == "18:0:0 0|to7pm"
+  expect heard(" 6a.mTO 7pm") == "6:0:0 0|TO 7pm"
+  for word in ["pmt", "pmo", "pmtoo", "p.mtoday", "pto", "p.to"] {
+    expect heard(" 6:30{word}") == "6:30:0 0|{word}"
+  }
+}

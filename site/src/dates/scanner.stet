@@ -12,6 +12,8 @@ const most_digits = 13
 
 pub fn Scanner.is_done(self) -> Bool { @at >= @text.size }
 
+pub fn Scanner.is_at_letter(self) -> Bool { @text.bytes.get(@at) is some(it) and letters.has(it) }
+
 pub fn Scanner.number(edit self) -> Number? {
   end = @text.bytes.skip(@at, digits)
   if end - @at > most_digits { return none }
