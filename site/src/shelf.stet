@@ -1,6 +1,6 @@
 // The listener's own list, and the shelf that keeps the ones that it has replaced.
 import json { Json }
-import ./dates/reading { Pick }
+import ./dates/reading { Pick, first_line }
 import ./dates/stretch { Stretch }
 import ./dates/unit { Unit }
 import ./dates/written { Order }
@@ -14,6 +14,13 @@ pub data OwnList {
 }
 
 OwnList is Json
+
+pub fn OwnList.is_blank(self) -> Bool { first_line(@text) is none }
+
+// A field starts a new line at a bare CR too, so its lines and the reader's have to agree.
+pub fn OwnList.with_plain_line_ends(self) -> OwnList {
+  OwnList { ..self, text: @text.replace("\r\n", "\n").replace("\r", "\n") }
+}
 
 // A list that was kept later has a higher number. Its count is kept with it, since reading a large
 // list would hold up every visit for seconds.

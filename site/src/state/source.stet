@@ -1,55 +1,45 @@
 // The text that's being listened to, and the events that are read from it.
 import browser
-import json
-import storage
 import time { Date }
 import widgets/toasts
 import ../dates/counting
-import ../dates/reading { Choices, Pick, Reading, first_line, read_text }
+import ../dates/reading { Choices, Pick, Reading, read_text }
 import ../dates/stretch { Stretch }
 import ../dates/unit { Unit }
 import ../dates/written { Order }
 import ../examples { Example }
 import ../shelf { OwnList }
 import ./earlier
-
-const own_key = "own-list"
-
-// The listener's own list is kept apart from the examples, so that trying one loses nothing.
-live own = storage.slot(own_key, OwnList {})
+import ./own
 
 // This is none while the listener's own list is showing.
-pub var example: Example? = if @own.value.text.is_blank() { :books } else { none }
+pub var example: Example? = if own.list.text.is_blank() { :books } else { none }
 
-// What has been chosen for the example since it was picked. This has no text, and isn't saved.
-var example_choices = OwnList {}
+// These last until an example is picked, and aren't saved.
+var example_unit = Unit.second
+var example_stretch = Stretch {}
 
 var usual_order: Order = if navigator.language == "en-US" { :month_first } else { :day_first }
 
-// A field starts a new line at a bare CR too, so its lines and the reader's have to agree.
-fn with_plain_line_ends(list: OwnList) -> OwnList {
-  OwnList { ..list, text: list.text.replace("\r\n", "\n").replace("\r", "\n") }
-}
+pub live text = if @example is some(it) { examples.text_of(it) } else { own.list.text }
+pub live unit = if @example is none { own.list.unit } else { @example_unit }
+pub live stretch = if @example is none { own.list.stretch } else { @example_stretch }
 
-live showing = if @example is some(it) {
-  OwnList { ..@example_choices, text: examples.text_of(it) }
-} else {
-  with_plain_line_ends(@own.value)
-}
-
-pub live text = @showing.text
-pub live pick = @showing.pick
-pub live unit = @showing.unit
-pub live stretch = @showing.stretch
-live order = @showing.order
+// An example's dates leave neither of these to choose.
+pub live pick = if @example is none { own.list.pick } else { Pick.all_dates }
+live order = if @example is none { own.list.order } else { none }
 
 // A large list takes seconds to read, so this follows only the choices that reading needs.
-pub live found = read(OwnList { text: @text, order: @order, pick: @pick })
+pub live found = read_text(@text, choices(@order, @pick))
 pub live count_in_stretch = @stretch.count(@found.events)
 pub live counted = counting.count(@found.events, @stretch, @unit)
 
-fn read(list: OwnList) -> Reading {
-  read_text(list.text, Choices { order: list.order, usual_order: @usual_order, pick: list.pick })
+fn choices(chosen_order: Order?, chosen_pick: Pick) -> Choices {
+  Choices { order: chosen_order, usual_order: @usual_order, pick: chosen_pick }
+}
+
+fn count_events(list: OwnList) -> Int {
+  read_text(list.text, choices(list.order, list.pick)).events.size
 }
 
 // The browser's undo replays a field's edits on whatever text the field has by then. So one that
@@ -74,18 +64,14 @@ task follow_text {
 pub fn show(chosen: Example?) {
   if chosen != @example { retire_field() }
   @example = chosen
-  @example_choices = OwnList {}
+  (@example_unit, @example_stretch) = (:second, Stretch {})
 }
 
 // An example that's edited becomes the listener's own list, and stays in its field.
 pub fn edit_text(typed: Str) {
   @edited = none
   if typed != @text {
-    if @example is none {
-      @own.set(OwnList { ..@own.value, text: typed })
-    } else {
-      replace_text(typed)
-    }
+    if @example is none { own.set_text(typed) } else { replace_text(typed) }
   }
 
   @edited = typed
@@ -95,19 +81,19 @@ pub fn replace_text(fresh: Str) { replace_list(OwnList { text: fresh }) }
 
 // Shows a list as the listener's own, and keeps the one that it replaces.
 fn replace_list(fresh: OwnList) {
-  hidden = hidden_list()
-  (shown, shown_count) = (copy @showing, @found.events.size)
+  hidden = own.hidden_list()
+  (shown, shown_count) = (if @example is none { some(own.list) } else { none }, @found.events.size)
   replaced = swap_in(fresh)
 
   // A save that works has replaced the hidden list too, which may be the only copy of it.
-  if hidden is some(list) and not @own.has_failed {
+  if hidden is some(list) and not own.is_unsaved {
     if list.text != fresh.text and earlier.find(list.text) is none {
-      _ = earlier.keep(list, read(list).events.size)
+      _ = earlier.keep(list, count_events(list))
     }
   }
 
-  if is_blank(replaced) or replaced == with_plain_line_ends(fresh) { return }
-  event_count = if replaced == shown { shown_count } else { read(replaced).events.size }
+  if replaced.is_blank() or replaced == fresh.with_plain_line_ends() { return }
+  event_count = if replaced == shown { shown_count } else { count_events(replaced) }
   is_saved = earlier.keep(replaced, event_count)
 
   // Only the latest notice shows, since several would cover the earlier lists.
@@ -140,30 +126,14 @@ pub fn bring_back(kept: Str) {
 pub fn forget(kept: Str) {
   earlier.forget(kept)
   offer_back.stop_for(kept)
-
-  // If the listener's own list couldn't be saved, the forgotten one may still be in its place, and
-  // there may now be room. Unlike `set`, `change` spares whatever another tab has saved.
-  if hidden_list()?.text == kept {
-    _ = Storage.set(:local, own_key, none)
-    @own.set(copy @own.value)
-  } else if @own.has_failed {
-    @own.change(_ => {})
-  }
-}
-
-// While the listener's own list can't be saved, the browser still holds an older one in its place,
-// or another tab's.
-fn hidden_list() -> OwnList? {
-  if not @own.has_failed { return none }
-  list = with_plain_line_ends(try json.try_decode<OwnList>(try Storage.get(:local, own_key)))
-  if is_blank(list) { none } else { list }
+  own.save_after_forgetting(kept)
 }
 
 pub action clear() {
   overlap if running
 
   cleared = swap_in(OwnList {})
-  if is_blank(cleared) { return }
+  if cleared.is_blank() { return }
 
   // Another list may have been given since, here or in another tab, so that one is kept.
   if await toasts.show_with_button("Your earlier dates are gone.", "Undo", duration: 20s) {
@@ -174,29 +144,31 @@ pub action clear() {
 // Shows a list as the listener's own, and returns the one that it displaces.
 fn swap_in(list: OwnList) -> OwnList {
   retire_field()
-  @own.read_again()
-  displaced = with_plain_line_ends(@own.value)
-  @own.set(list)
+  displaced = own.swap(list)
   @example = none
   displaced
 }
 
-fn is_blank(list: OwnList) -> Bool { first_line(list.text) is none }
+pub fn set_order(chosen: Order) { own.change(list => list.order = chosen) }
 
-pub fn set_order(chosen: Order) { @own.change(list => list.order = chosen) }
+pub fn set_pick(chosen: Pick) { own.change(list => list.pick = chosen) }
 
-pub fn set_pick(chosen: Pick) { @own.change(list => list.pick = chosen) }
+pub fn set_unit(chosen: Unit) {
+  if @example is none { own.change(list => list.unit = chosen) } else { @example_unit = chosen }
+}
 
-pub fn set_unit(chosen: Unit) { change_showing(list => list.unit = chosen) }
+pub fn set_from(day: Date?) { change_stretch(it => it.from = day) }
 
-pub fn set_from(day: Date?) { change_showing(list => list.stretch.from = day) }
+pub fn set_to(day: Date?) { change_stretch(it => it.to = day) }
 
-pub fn set_to(day: Date?) { change_showing(list => list.stretch.to = day) }
+pub fn show_whole() { change_stretch(it => it = Stretch {}) }
 
-pub fn show_whole() { change_showing(list => list.stretch = Stretch {}) }
-
-fn change_showing(change: pure fn(edit OwnList)) {
-  if @example is none { @own.change(change) } else { change(edit @example_choices) }
+fn change_stretch(change: pure fn(edit Stretch)) {
+  if @example is none {
+    own.change(list => change(edit list.stretch))
+  } else {
+    change(edit @example_stretch)
+  }
 }
 
 // This leaves room for a long row of a spreadsheet beside each of the most events.
