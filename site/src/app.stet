@@ -4,6 +4,7 @@ import ./speaker { BrowserSpeaker, Speaker }
 import ./state/echoes
 import ./state/player
 import ./state/source
+import ./state/switching
 import ./views/answer { Answer }
 import ./views/cards { Cards }
 import ./views/choosing { Choosing }
@@ -22,7 +23,7 @@ claim never uses Speaker.queue except [player.perform]
 
 // Dates can be pasted anywhere on the page.
 fn paste(event: TextEvent) {
-  if not event.in_text_field and not event.text.is_blank() { source.replace_text(event.text) }
+  if not event.in_text_field and not event.text.is_blank() { switching.replace_text(event.text) }
 }
 
 view Page() {

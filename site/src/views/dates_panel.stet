@@ -4,7 +4,10 @@ import uploads
 import extra/code_view { CodeField, Mark }
 import ../dates/reading { Pick, Problem, Reading }
 import ../dates/written { Order }
+import ../state/field
+import ../state/opening
 import ../state/source
+import ../state/switching
 import ./earlier_lists { EarlierLists }
 
 const placeholder =
@@ -20,7 +23,7 @@ fn paste(event: TextEvent) {
   // A list that's pasted over an example takes its place, and isn't mixed into it.
   if source.example is none and event.in_text_field { return }
   event.prevent_default()
-  source.replace_text(event.text)
+  switching.replace_text(event.text)
 }
 
 pub view DatesPanel() {
@@ -30,9 +33,9 @@ pub view DatesPanel() {
     <p class="about">
       {source.example?.about else "They're kept in this browser, and sent nowhere."}
     </p>
-    <uploads.DropZone on.files={source.open_files(value)}>
+    <uploads.DropZone on.files={opening.open_files(value)}>
       <div class="stack" on.paste={paste(event)}>
-        <DatesField key={source.field_number} has_focus={edit @is_in_field}/>
+        <DatesField key={field.number} has_focus={edit @is_in_field}/>
         <div class="row">
           <strong class="tally">
             if not source.stretch.is_whole() { "{source.count_in_stretch.with_commas()} of " }
@@ -41,12 +44,16 @@ pub view DatesPanel() {
           <uploads.FileButton
             class="ghost small end"
             accept=".txt,.csv,.tsv,.log,text/*"
-            on.files={source.open_files(value)}
+            on.files={opening.open_files(value)}
           >
             "Open a file"
           </uploads.FileButton>
           if source.example is none {
-            <button class="ghost small" disabled={source.text.is_empty()} on.click={source.clear()}>
+            <button
+              class="ghost small"
+              disabled={source.text.is_empty()}
+              on.click={switching.clear()}
+            >
               "Clear"
             </button>
           }
@@ -87,7 +94,7 @@ view DatesField(edit has_focus: Bool) {
       value={edit @draft}
       marks={@marks}
       autofocus={@has_focus}
-      on.input={source.edit_text(@draft)}
+      on.input={switching.edit_text(@draft)}
       on.focus={@has_focus = true}
       on.blur={@has_focus = document.active_element?.id == "dates"}
     />

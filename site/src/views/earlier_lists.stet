@@ -2,7 +2,7 @@
 import ../dates/reading { first_line }
 import ../shelf { Kept }
 import ../state/earlier
-import ../state/source
+import ../state/switching
 
 pub view EarlierLists() {
   if not earlier.lists.is_empty() {
@@ -31,14 +31,14 @@ view EarlierList(kept: Kept, row: Int) {
     <button
       class="small"
       aria-describedby="earlier-list-{row}"
-      on.click={source.bring_back(kept.list.text)}
+      on.click={switching.bring_back(kept.list.text)}
     >
       "Bring back"
     </button>
     <button
       class="ghost small"
       aria-describedby="earlier-list-{row}"
-      on.click={source.forget(kept.list.text)}
+      on.click={switching.forget(kept.list.text)}
     >
       "Forget"
     </button>

@@ -4,15 +4,16 @@ import ../examples { Example }
 import ../state/echoes
 import ../state/player
 import ../state/source
+import ../state/switching
 
 fn try_example(example: Example) {
-  source.show(example)
+  switching.show(example)
   echoes.start_over()
   player.clap()
 }
 
 fn show_own_list() {
-  source.show(none)
+  switching.show(none)
   Window.focus("dates")
 }
 
