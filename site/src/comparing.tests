@@ -1,20 +1,15 @@
 import test_tabs { BrowserTab, css, open_tab, wait }
 import time
 import ./app
-import ./ears { Ears, echoes_in, sounds }
 import ./rules/wav
 import ./speaker { Speaker }
+import ./support/ears { Ears, echoes_in, sounds }
+import ./support/tabs { opened_with, pitch }
 
 with test_tabs, Speaker = Ears {}
 
 // The gaps are 11, 0, 22 and 55 days, and 22 is typical. The page plays that at 110 Hz.
 const lopsided = "2026-01-01\n2026-01-12\n2026-01-12\n2026-02-03\n2026-03-30"
-
-pub fn opened_with(dates: Str) -> BrowserTab {
-  tab = open_tab("/")
-  tab.paste("Dates", dates)
-  tab
-}
 
 // Where the steps stand in the picture, from its left edge.
 fn drawn_steps(tab: BrowserTab) -> List<F64> {
@@ -105,15 +100,15 @@ test "each event echoes once, simultaneous ones add up, and all three share the 
 
 test "the figures follow the scale, and don't change with the stairway" {
   tab = opened_with(lopsided)
-  expect tab.texts(css(".pitch")) == ["A2 · 110 Hz"] and tab.is_disabled("Choose for me")
+  expect pitch(tab) == "A2 · 110 Hz" and tab.is_disabled("Choose for me")
   tab.type("Pitch of the typical gap", "36")
   tab.click(each("As it happened", "Evened", "Shuffled"))
-  expect tab.texts(css(".pitch")) == ["A3 · 220 Hz"]
+  expect pitch(tab) == "A3 · 220 Hz"
   expect tab.texts(css(".figures dd")) == [
     "22 days", "4.5 ms of sound", "78 cm of stone", "88 days", "18.2 ms of sound", "3.1 m of stone",
   ]
   tab.click("Choose for me")
-  expect tab.texts(css(".pitch")) == ["A2 · 110 Hz"]
+  expect pitch(tab) == "A2 · 110 Hz"
 }
 
 test "an example is heard whole at its own scale, whatever came before" {
@@ -125,7 +120,7 @@ test "an example is heard whole at its own scale, whatever came before" {
   wait(2s)
 
   // The swims span 69 typical gaps, and C♯3 is the lowest note that fits them in half a second.
-  expect tab.texts(css(".pitch")) == ["C♯3 · 139 Hz"]
+  expect pitch(tab) == "C♯3 · 139 Hz"
   expect sounds().last()?.size == 19_200 + (69 * 48_000).ceil_div(139) + 768
 }
 
@@ -151,7 +146,7 @@ test "a mistyped year is pointed out" {
 test "a silence is pointed out only if it takes over ten seconds" {
   seconds = "2026-03-04 00:00:00\n2026-03-04 00:00:01\n2026-03-04 00:00:02"
   tab = opened_with("{seconds}\n2026-03-04 04:53:22")
-  expect tab.texts(css(".pitch")) == ["A6 · 1,760 Hz"] and tab.count(css(".alert")) == 0
+  expect pitch(tab) == "A6 · 1,760 Hz" and tab.count(css(".alert")) == 0
   tab.type("Dates", "{seconds}\n2026-03-04 04:53:23")
   expect tab.texts(css(".alert")) == [
     "The silence from 4 Mar 2026, 00:00:02 to 4 Mar 2026, 04:53:23 takes 10 seconds to play. If that's a surprise, check those dates.",
@@ -222,7 +217,7 @@ test "the slider moves when the page chooses again" {
   tab.pointer_down()
   tab.point_at("Pitch of the typical gap", 0.0, 8.0)
   tab.pointer_up()
-  expect tab.texts(css(".pitch")) == ["A0 · 28 Hz"] and sounds().size == 1
+  expect pitch(tab) == "A0 · 28 Hz" and sounds().size == 1
   (button, note) = each(("Choose for me", "29"), ("Swims", "28"))
   tab.click(button)
   expect tab.value("Pitch of the typical gap") == note

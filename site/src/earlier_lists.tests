@@ -1,19 +1,15 @@
 // A list that's replaced is kept, and can be brought back.
-import test_tabs { BrowserTab, css, in_row, open_blank_tab, open_tab, wait }
+import test_tabs { in_row, open_blank_tab, open_tab, wait }
 import ./app
-import ./ears { Ears }
 import ./speaker { Speaker }
+import ./support/ears { Ears }
+import ./support/samples { my_books }
+import ./support/tabs { earlier_lists, ends, is_stored, opened_with, paste_outside, years_kept }
 
 with test_tabs, Speaker = Ears {}
 
-pub const my_books = "2026-01-05 Emma\n2026-01-20 Kim\n2026-02-09 Dune"
-
-// The first line and the count of each earlier list, from the top.
-pub fn earlier_lists(tab: BrowserTab) -> List<Text> { tab.texts(css(".earlier li > div")) }
-
 test "a key that's typed in an example doesn't lose one's own list" {
-  tab = open_tab("/")
-  tab.paste("Dates", my_books)
+  tab = opened_with(my_books)
   tab.click("Swims")
   tab.press_in("Dates", "space")
   edited_swims = tab.value("Dates")
@@ -25,21 +21,10 @@ test "a key that's typed in an example doesn't lose one's own list" {
   expect earlier_lists(tab) == ["{edited_swims.lines()[0].trim()} 90 events"]
 }
 
-pub fn paste_outside(tab: BrowserTab, text: Str) { tab.paste(css("h1"), text) }
-
-pub fn years_kept(tab: BrowserTab) -> Text {
-  earlier_lists(tab).map(it => it.first_bytes(4)).join(" ")
-}
-
-pub fn is_stored(tab: BrowserTab, text: Str) -> Bool {
-  tab.stored_keys(:local).any(key => tab.stored(:local, key)?.contains(text) == true)
-}
-
 const kept_notice = "Your list was kept in Earlier lists."
 
 test "a list is brought back with its order of day and month" {
-  tab = open_tab("/")
-  tab.paste("Dates", "3/4/2026\n5/4/2026")
+  tab = opened_with("3/4/2026\n5/4/2026")
   tab.type("3/4/2026 means", "3 April")
   paste_outside(tab, "hello")
   tab.add_file("one.txt", "text/plain", "2020-01-01".bytes)
@@ -47,7 +32,7 @@ test "a list is brought back with its order of day and month" {
   tab.reload()
   expect earlier_lists(tab) == ["hello 0 events", "3/4/2026 2 events"]
   tab.click(in_row("3/4/2026", "Bring back"))
-  expect tab.texts(css(".dates text")) == ["3 Apr 2026", "5 Apr 2026"]
+  expect ends(tab) == ["3 Apr 2026", "5 Apr 2026"]
 }
 
 test "five lists are kept, and the same text once" {
@@ -64,8 +49,7 @@ test "five lists are kept, and the same text once" {
 }
 
 test "Clear keeps nothing, and Forget leaves nothing in the browser" {
-  tab = open_tab("/")
-  tab.paste("Dates", my_books)
+  tab = opened_with(my_books)
   paste_outside(tab, "2020-01-01")
   tab.click("Clear")
   expect earlier_lists(tab) == ["2026-01-05 Emma 3 events"] and is_stored(tab, "Emma")
@@ -78,8 +62,7 @@ test "Clear keeps nothing, and Forget leaves nothing in the browser" {
 }
 
 test "Clear can be undone for 20 seconds, and then the list is gone" {
-  tab = open_tab("/")
-  tab.paste("Dates", "2026-03-04")
+  tab = opened_with("2026-03-04")
   tab.click("Clear")
   wait(19s)
   expect tab.is_visible("Your earlier dates are gone.") and tab.is_visible("Undo")
@@ -89,8 +72,7 @@ test "Clear can be undone for 20 seconds, and then the list is gone" {
 }
 
 test "an Undo brings a list back, and keeps what was done meanwhile" {
-  tab = open_tab("/")
-  tab.paste("Dates", my_books)
+  tab = opened_with(my_books)
   if each(true, false) { tab.click("Clear") } else { paste_outside(tab, "2020-01-01") }
 
   tab.type("Dates", "2021-01-01")
@@ -99,8 +81,7 @@ test "an Undo brings a list back, and keeps what was done meanwhile" {
 }
 
 test "earlier lists show beside an example, each by its first line that isn't blank" {
-  tab = open_tab("/")
-  tab.paste("Dates", "\r\n \u{a0}\r  Books\r2026-01-05")
+  tab = opened_with("\r\n \u{a0}\r  Books\r2026-01-05")
   paste_outside(tab, "2020-01-01")
   tab.click("Full moons")
   expect earlier_lists(tab) == ["Books 1 event"]

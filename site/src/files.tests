@@ -1,19 +1,19 @@
 // Files are opened all together, or not at all.
 import test_tabs { css, open_tab, wait }
 import ./app
-import ./earlier_lists { earlier_lists, my_books }
+import ./support/samples { my_books }
+import ./support/tabs { earlier_lists, ends, opened_with, tally }
 
 with test_tabs
 
 test "files that are dropped together are one list, or else change nothing" {
   set_time_limit(2m)
-  tab = open_tab("/")
-  tab.paste("Dates", my_books)
+  tab = opened_with(my_books)
   tab.add_file("2024.csv", "text/csv", "2024-01-05\n2024-06-01".bytes)
   tab.add_file("2025.csv", "text/csv", "2025-02-01\n2025-03-01\n2024-06-01\n".bytes)
   tab.drop_files("Dates", ["2024.csv", "2025.csv"])
-  expect tab.texts(css(".tally")) == ["5 events"]
-  expect tab.texts(css(".dates text")) == ["5 Jan 2024", "1 Mar 2025"]
+  expect tally(tab) == "5 events"
+  expect ends(tab) == ["5 Jan 2024", "1 Mar 2025"]
   expect earlier_lists(tab) == ["2026-01-05 Emma 3 events"]
 
   joined = tab.value("Dates")
@@ -77,7 +77,7 @@ test "one file that's too large is named, and changes nothing" {
   tab.add_file("big.txt", "text/plain", "2026-03-04".pad_end(4_000_001).bytes)
   tab.drop_files("Dates", ["big.txt"])
   expect tab.is_visible("big.txt is too large. The most is 4 MB.")
-  expect tab.texts(css(".tally")) == ["64 events"]
+  expect tally(tab) == "64 events"
 }
 
 test "the limit is on the size of all the files together" {
@@ -87,5 +87,5 @@ test "the limit is on the size of all the files together" {
   tab.add_file("a.txt", "text/plain", "2026-03-04".pad_end(3_999_990 + over).bytes)
   tab.add_file("b.txt", "text/plain", "2026-03-05".bytes)
   tab.drop_files("Dates", ["a.txt", "b.txt"])
-  expect tab.texts(css(".tally")) == [if over == 0 { "2 events" } else { "64 events" }]
+  expect tally(tab) == if over == 0 { "2 events" } else { "64 events" }
 }

@@ -1,13 +1,13 @@
-import test_tabs { BrowserTab, css, open_tab, wait }
+import test_tabs { BrowserTab, css, wait }
 import ./app
-import ./ears { Ears, echoes_in, sounds }
 import ./speaker { Speaker }
+import ./support/ears { Ears, echoes_in, sounds }
+import ./support/tabs { opened_with }
 
 with test_tabs, Speaker = Ears {}
 
 fn start_test() -> BrowserTab {
-  tab = open_tab("/")
-  tab.paste("Dates", "2026-01-01\n2026-01-02\n2026-01-04\n2026-01-07")
+  tab = opened_with("2026-01-01\n2026-01-02\n2026-01-04\n2026-01-07")
   tab.type("Pitch of the typical gap", "0")
   tab.click("Test your ears")
   tab
@@ -66,8 +66,7 @@ test "closing the test silences it, and the next one starts afresh" {
 }
 
 test "there's no test when every shuffle is the same" {
-  tab = open_tab("/")
-  tab.paste("Dates", "2026-01-01\n2026-01-02\n2026-01-03")
+  tab = opened_with("2026-01-01\n2026-01-02\n2026-01-03")
   tab.click("Test your ears")
   expect tab.has_text(css("dialog"), "There's nothing to tell apart.")
 }

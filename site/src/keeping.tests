@@ -5,10 +5,9 @@ import test_tabs { BrowserTab, css, open_tab }
 import ./app
 import ./dates/reading { Pick }
 import ./dates/unit { Unit }
-import ./earlier_lists { earlier_lists }
-import ./ears { Ears }
 import ./speaker { Speaker }
-import ./stretches { choose_day }
+import ./support/ears { Ears }
+import ./support/tabs { choose_day, earlier_lists, paste_outside, tally }
 
 with test_tabs, Speaker = Ears {}
 
@@ -71,7 +70,7 @@ fn button(row: Row, place: Int) -> Text {
 fn take_step(step: Step, tab: BrowserTab, edit model: Model) {
   match step {
     :paste(year) | :paste_and_undo(year) => {
-      tab.paste(css("h1"), line_of(year))
+      paste_outside(tab, line_of(year))
       if model.replace_own(Dates { text: line_of(year) }) and step is :paste_and_undo(_) {
         tab.press("f8")
         tab.press("enter")
@@ -155,7 +154,7 @@ test "whatever is done in either tab, each list that's replaced is kept as the r
     take_step(step, if is_first { first } else { second }, edit model)
     for tab in [first, second] {
       expect tab.value("Dates") == model.own.text
-      expect tab.texts(css(".tally")) == [model.own.stretch_tally()]
+      expect tally(tab) == model.own.stretch_tally()
       expect tab.value("Count by") == model.own.unit.name
       expect earlier_lists(tab) == model.earlier.map(it => "{it.text} {it.tally()}")
     }

@@ -2,14 +2,11 @@
 import test_tabs { BrowserTab, css, open_tab, wait }
 import time { Date }
 import ./app
-import ./comparing { opened_with }
-import ./earlier_lists { paste_outside }
-import ./ears { Ears, echoes_in, mean_and_swing, sounds }
 import ./rules/notes
 import ./rules/wav
 import ./speaker { Speaker }
-import ./stretches { choose_day }
-import ./units { offers, tally }
+import ./support/ears { Ears, echoes_in, mean_and_swing, sounds }
+import ./support/tabs { choose_day, offers, opened_with, paste_outside, pitch, tally }
 
 with test_tabs, Speaker = Ears {}
 
@@ -28,8 +25,6 @@ fn enter(tab: BrowserTab, typed: Str) {
   tab.type(field, typed)
   tab.press("enter")
 }
-
-fn pitch(tab: BrowserTab) -> Text { tab.texts(css(".pitch")).join("") }
 
 fn slider_note(tab: BrowserTab) -> Text {
   notes.name(tab.value(slider).to_int() else panic("the slider has a number"))

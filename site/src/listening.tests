@@ -1,7 +1,8 @@
 import test_tabs { css, open_tab, role, wait }
 import ./app
-import ./ears { Ears, sounds }
 import ./speaker { Speaker }
+import ./support/ears { Ears, sounds }
+import ./support/tabs { opened_with }
 
 test "a clap is played to its end" with test_tabs, Speaker = Ears {} {
   tab = open_tab("/")
@@ -29,10 +30,8 @@ test "the browser's own speaker takes claps on top of each other" with test_tabs
 }
 
 test "the stairs light up in step with the sound, and then rest" with test_tabs, Speaker = Ears {} {
-  tab = open_tab("/")
-
   // This is 220 typical gaps at 440 Hz, so the echoes take from 0.4 to 0.9 seconds.
-  tab.paste("Dates", List.filled_by(221, i => "{1800 + i}-01-01").join("\n"))
+  tab = opened_with(List.filled_by(221, i => "{1800 + i}-01-01").join("\n"))
   tab.type("Pitch of the typical gap", "48")
   tab.click(css(".stage"))
   wait(650ms)

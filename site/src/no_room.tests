@@ -1,7 +1,8 @@
 // What becomes of the lists when the browser has no room for one.
 import test_tabs { BrowserTab, css, in_row, open_tab }
 import ./app
-import ./earlier_lists { earlier_lists, is_stored, my_books, paste_outside, years_kept }
+import ./support/samples { my_books }
+import ./support/tabs { earlier_lists, is_stored, opened_with, paste_outside, years_kept }
 
 with test_tabs
 
@@ -13,8 +14,7 @@ fn press_beside(tab: BrowserTab, first_line: Str, button: Str) {
 }
 
 test "a list that can't be saved is said to be, and can still be brought back" {
-  tab = open_tab("/")
-  tab.paste("Dates", my_books)
+  tab = opened_with(my_books)
   tab.set_storage_full(true)
   paste_outside(tab, "2020-01-01")
   expect tab.is_visible(unsaved_notice)
@@ -45,8 +45,7 @@ test "a list that can't be saved pushes out no saved one, and stops no later one
 }
 
 test "a list that's brought back stays an earlier one if it can't be saved as one's own" {
-  tab = open_tab("/")
-  tab.paste("Dates", my_books)
+  tab = opened_with(my_books)
   paste_outside(tab, "2020-01-01")
   tab.set_storage_full(true)
   press_beside(tab, "2026-01-05 Emma", "Bring back")
@@ -60,8 +59,7 @@ test "a list that's brought back stays an earlier one if it can't be saved as on
 }
 
 test "Forget removes a list from the browser, even if the one that replaced it wasn't saved" {
-  tab = open_tab("/")
-  tab.paste("Dates", my_books)
+  tab = opened_with(my_books)
   tab.set_storage_full(true)
   paste_outside(tab, "2020-01-01")
   expect is_stored(tab, "Emma")

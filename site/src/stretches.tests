@@ -2,21 +2,16 @@
 import test_tabs { BrowserTab, css, open_blank_tab, open_tab }
 import time { Date }
 import ./app
-import ./comparing { opened_with }
-import ./dates/counting { my_notes }
-import ./earlier_lists { earlier_lists, paste_outside }
-import ./ears { Ears, sounds }
 import ./speaker { Speaker }
-import ./units { ends, gap_and_span, offers, tally }
+import ./support/ears { Ears, sounds }
+import ./support/samples { my_notes }
+import ./support/tabs {
+  choose_day, earlier_lists, ends, gap_and_span, offers, opened_with, paste_outside, tally,
+}
 
 with test_tabs, Speaker = Ears {}
 
-pub fn choose_day(tab: BrowserTab, field: Str, day: Str) {
-  tab.type(field, day)
-  tab.press("enter")
-}
-
-pub fn choices(tab: BrowserTab) -> List<Text> {
+fn choices(tab: BrowserTab) -> List<Text> {
   ["Count by", "From", "To"].map(field => tab.value(field))
 }
 

@@ -1,21 +1,13 @@
 // Counting by the minute, the hour and so on.
-import test_tabs { BrowserTab, css, open_blank_tab, open_tab, wait }
+import test_tabs { css, open_blank_tab, wait }
 import time { Date }
 import ./app
-import ./comparing { opened_with }
-import ./dates/counting { my_notes }
-import ./ears { Ears, echoes_in, sounds }
 import ./speaker { Speaker }
+import ./support/ears { Ears, echoes_in, sounds }
+import ./support/samples { my_notes }
+import ./support/tabs { ends, gap_and_span, offers, opened_with, pitch, tally }
 
 with test_tabs, Speaker = Ears {}
-
-pub fn tally(tab: BrowserTab) -> Text { tab.texts(css(".tally")).join("") }
-
-pub fn ends(tab: BrowserTab) -> List<Text> { tab.texts(css(".dates text")) }
-
-pub fn gap_and_span(tab: BrowserTab) -> List<Text> { tab.texts(css(".figures strong")) }
-
-pub fn offers(tab: BrowserTab) -> List<Text> { tab.texts(css(".offer")) }
 
 test "each unit but the second is named by the verdict, and none changes the events or the text" {
   tab = opened_with(my_notes)
@@ -70,7 +62,7 @@ test "a new unit is heard as new dates are" {
   tab.click("Evened")
   expect tab.is_enabled("Stop")
   tab.type("Count by", "day")
-  expect tab.is_disabled("Stop") and tab.texts(css(".pitch")) == ["A2 · 110 Hz"]
+  expect tab.is_disabled("Stop") and pitch(tab) == "A2 · 110 Hz"
   expect tab.attribute("As it happened", "aria-pressed") == "true"
 }
 
@@ -87,7 +79,7 @@ test "sittings that would play for minutes are offered the hour" {
   tab.click("Count by the hour")
   expect tab.texts(css(".verdict h2, .counted"))
     == ["A steady tone", "Counted by the hour: 60 events in 20 different hours."]
-  expect gap_and_span(tab)[0] == "7 days" and tab.texts(css(".pitch")) == ["A2 · 110 Hz"]
+  expect gap_and_span(tab)[0] == "7 days" and pitch(tab) == "A2 · 110 Hz"
   expect tab.is_visible("173 ms of sound") and offers(tab) == [] and tab.value("Count by") == "hour"
 }
 

@@ -1,7 +1,8 @@
 // What the page says of whole lists, as they're pasted.
-import test_tabs { BrowserTab, css, open_tab }
+import test_tabs { BrowserTab, css }
 import time { Date }
 import ./app
+import ./support/tabs { opened_with, tally }
 
 with test_tabs
 
@@ -13,9 +14,8 @@ fn days(first: Str, last: Str, step: Int = 1) -> List<Text> {
 }
 
 fn pasted(lines: [Text]) -> BrowserTab {
-  tab = open_tab("/")
-  tab.paste("Dates", lines.join("\n"))
-  expect tab.texts(css(".tally")) == ["{lines.size.with_commas()} events"]
+  tab = opened_with(lines.join("\n"))
+  expect tally(tab) == "{lines.size.with_commas()} events"
   expect tab.count(css(".problems")) == 0
   tab
 }

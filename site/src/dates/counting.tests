@@ -1,17 +1,6 @@
 import time { Date }
+import ../support/samples { my_notes }
 import ./reading { Choices, Reading, read_text }
-
-// The first is a Monday.
-pub const my_notes = """
-  2026-03-02 09:00:00
-  2026-03-02 09:00:20
-  2026-03-02 09:01:10
-  2026-03-04 23:59:50
-  2026-03-05 00:00:10
-  2026-03-08 18:30:00
-  2026-03-09 07:15:00
-  2026-04-01 12:00:00
-  """
 
 // The stairway of a list that has just been given.
 pub fn stairway_of(reading: Reading) -> Stairway? {

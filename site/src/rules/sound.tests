@@ -1,5 +1,5 @@
 import math { tau }
-import ../ears { mean_and_swing }
+import ../support/ears { mean_and_swing }
 import ./clap { synthesize }
 import ./comparison { Comparison }
 import ./stairway { Instant, Stairway }

@@ -1,6 +1,6 @@
 // A speaker for page tests, and ways to make out what it was given.
 import math
-import ./speaker { Speaker }
+import ../speaker { Speaker }
 
 pub data Ears { is_deaf: Bool = false }
 
