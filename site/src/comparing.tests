@@ -1,10 +1,10 @@
 import test_tabs { BrowserTab, css, open_tab, wait }
-import time
 import ./app
 import ./rules/wav
 import ./speaker { Speaker }
 import ./support/ears { Ears, echoes_in, sounds }
-import ./support/tabs { opened_with, pitch }
+import ./support/samples { days }
+import ./support/tabs { opened_with, pitch, tally }
 
 with test_tabs, Speaker = Ears {}
 
@@ -225,8 +225,8 @@ test "the slider moves when the page chooses again" {
 
 test "the most events that fit are all heard, over the right length of time" {
   set_time_limit(2m)
-  days = List.filled_by(10_000, day => "{time.Date.from_day_number(day)}")
-  tab = opened_with(days.join("\n"))
+  tab = opened_with(days("1970-01-01", "1997-05-18").join("\n"))
+  expect tally(tab) == "10,000 events"
   tab.set_frame_rate(2)
   expect tab.texts(css(".verdict p")) == ["One comes about every day, which rings at 1,760 Hz."]
   tab.click("Clap")

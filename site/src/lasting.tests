@@ -1,11 +1,11 @@
 // Making the echo last as long as the listener asks.
 import test_tabs { BrowserTab, css, open_tab, wait }
-import time { Date }
 import ./app
 import ./rules/notes
 import ./rules/wav
 import ./speaker { Speaker }
 import ./support/ears { Ears, echoes_in, mean_and_swing, sounds }
+import ./support/samples { days }
 import ./support/tabs { choose_day, offers, opened_with, paste_outside, pitch, tally }
 
 with test_tabs, Speaker = Ears {}
@@ -14,12 +14,11 @@ const field = "Make it last"
 const slider = "Pitch of the typical gap"
 const what_it_takes = "It takes 0.1 to 30 seconds, in whole tenths."
 
-fn days_from(year: Int, count: Int) -> Text {
-  first = Date { year, month: 1, day: 1 }.day_number()
-  List.filled_by(count, day => "{Date.from_day_number(first + day)}").join("\n")
-}
+// These are 101 days.
+fn with_my_days() -> BrowserTab { opened_with(days("2026-01-01", "2026-04-11").join("\n")) }
 
-fn with_my_days() -> BrowserTab { opened_with(days_from(2026, 101)) }
+// These are 6,001.
+fn with_many_days() -> BrowserTab { opened_with(days("2010-01-01", "2026-06-06").join("\n")) }
 
 fn enter(tab: BrowserTab, typed: Str) {
   tab.type(field, typed)
@@ -115,7 +114,7 @@ test "a length doesn't outlast a reload, new dates or a new unit" {
   enter(tab, "2")
   match each("reload", "dates", "unit") {
     "reload" => tab.reload()
-    "dates" => paste_outside(tab, days_from(2025, 101))
+    "dates" => paste_outside(tab, days("2025-01-01", "2025-04-11").join("\n"))
     else => tab.type("Count by", "day")
   }
 
@@ -173,7 +172,7 @@ test "the three stairways and the blind test's doors all last that long" {
 
 test "the offer of a coarser unit goes by the page's own note" {
   set_time_limit(2m)
-  tab = opened_with(days_from(2010, 6001))
+  tab = with_many_days()
   expect offers(tab) == ["Count by the week"]
   for (typed, fitted) in [("30", "200 Hz"), ("2", "3,000 Hz")] {
     enter(tab, typed)
@@ -249,7 +248,7 @@ test "Choose for me drops a length that's half typed" {
 
 test "a high tone is played and saved about zero" {
   set_time_limit(3m)
-  tab = opened_with(days_from(2010, 6001))
+  tab = with_many_days()
   for (typed, shown) in [
     ("", "A6 · 1,760 Hz"), ("2", "3,000 Hz"), ("1", "6,000 Hz"), ("0.6", "10,000 Hz"),
   ] {

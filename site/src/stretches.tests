@@ -1,10 +1,9 @@
 // Hearing the days from one to another.
 import test_tabs { BrowserTab, css, open_blank_tab, open_tab }
-import time { Date }
 import ./app
 import ./speaker { Speaker }
 import ./support/ears { Ears, sounds }
-import ./support/samples { my_notes }
+import ./support/samples { days, my_notes }
 import ./support/tabs {
   choose_day, earlier_lists, ends, gap_and_span, offers, opened_with, paste_outside, tally,
 }
@@ -86,8 +85,8 @@ test "a long silence is named by the stretch's own events" {
 
 test "the latest of too many events can be heard" {
   set_time_limit(3m)
-  days = Date { year: 2024, month: 1, day: 1 }.through(Date { year: 2026, month: 9, day: 26 })
-  lines = days.flat_map(day => List.filled_by(30, minute => "{day} 12:{minute.zero_pad(2)}"))
+  lines = days("2024-01-01", "2026-09-26")
+    .flat_map(day => List.filled_by(30, minute => "{day} 12:{minute.zero_pad(2)}"))
   tab = open_tab("/")
   tab.add_file("chat.txt", "text/plain", lines.join("\n").bytes)
   tab.drop_files("Dates", ["chat.txt"])

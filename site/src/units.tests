@@ -1,10 +1,9 @@
 // Counting by the minute, the hour and so on.
 import test_tabs { css, open_blank_tab, wait }
-import time { Date }
 import ./app
 import ./speaker { Speaker }
 import ./support/ears { Ears, echoes_in, sounds }
-import ./support/samples { my_notes }
+import ./support/samples { days, my_notes }
 import ./support/tabs { ends, gap_and_span, offers, opened_with, pitch, tally }
 
 with test_tabs, Speaker = Ears {}
@@ -67,10 +66,7 @@ test "a new unit is heard as new dates are" {
 }
 
 test "sittings that would play for minutes are offered the hour" {
-  mondays = List.filled_by(
-    20,
-    week => Date.from_day_number(Date { year: 2026, month: 1, day: 5 }.day_number() + 7 * week),
-  )
+  mondays = days("2026-01-05", "2026-05-18", step: 7)
   tab = opened_with(mondays.map(day => "{day} 20:00:00\n{day} 20:00:30\n{day} 20:01:00").join("\n"))
   expect tab.is_visible("3.6 minutes of sound") and offers(tab) == ["Count by the hour"]
   expect tab.value("Count by") == "second"

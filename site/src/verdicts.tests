@@ -1,17 +1,10 @@
 // What the page says of whole lists, as they're pasted.
 import test_tabs { BrowserTab, css }
-import time { Date }
 import ./app
+import ./support/samples { days }
 import ./support/tabs { opened_with, tally }
 
 with test_tabs
-
-// Every `step`th day from the first to the last.
-fn days(first: Str, last: Str, step: Int = 1) -> List<Text> {
-  [from, to] =
-    [first, last].filter_map(day => Date.parse(day)?.day_number()) else panic("both are days")
-  List.filled_by((to - from) / step + 1, i => "{Date.from_day_number(from + i * step)}")
-}
 
 fn pasted(lines: [Text]) -> BrowserTab {
   tab = opened_with(lines.join("\n"))
