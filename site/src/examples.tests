@@ -1,5 +1,5 @@
-import ./dates/counting { stairway_of }
 import ./dates/reading { Choices, read_text }
+import ./dates/support/hearing { stairway_of }
 import ./rules/character { character_of }
 import ./rules/scale { Scale, typical_gap }
 import ./words

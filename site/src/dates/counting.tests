@@ -1,11 +1,6 @@
 import time { Date }
 import ../support/samples { my_notes }
-import ./reading { Choices, Reading, read_text }
-
-// The stairway of a list that has just been given.
-pub fn stairway_of(reading: Reading) -> Stairway? {
-  count(reading.events, Stretch {}, :second)?.stairway
-}
+import ./reading { Choices, read_text }
 
 fn counted_by(text: Str, unit: Unit) -> Counted {
   count(read_text(text, Choices {}).events, Stretch {}, unit) else panic("it has a stairway")
@@ -67,7 +62,7 @@ type Days = Int where 0 <= it < 10
 type QuarterHours = Int where -48 <= it <= 56
 
 // These are only days apart, so that they often share a unit, or swap places between zones.
-data Stamp {
+data ZonedTime {
   days: Days,
   hour: time.Hour,
   minute: time.MinuteOrSecond,
@@ -75,10 +70,10 @@ data Stamp {
   zone: QuarterHours,
 }
 
-fn Stamp.day(self, first: Date) -> Date { Date.from_day_number(first.day_number() + @days) }
+fn ZonedTime.day(self, first: Date) -> Date { Date.from_day_number(first.day_number() + @days) }
 
 // Writes the start of its unit, as someone would who was counting by hand.
-fn Stamp.cut_down(self, first: Date, unit: Unit) -> Text {
+fn ZonedTime.cut_down(self, first: Date, unit: Unit) -> Text {
   (day, east) = (@day(first), (@zone * 15).abs())
   zone = "{if @zone < 0 { "-" } else { "+" }}{(east / 60).zero_pad(2)}:{(east % 60).zero_pad(2)}"
   match unit {
@@ -92,13 +87,13 @@ fn Stamp.cut_down(self, first: Date, unit: Unit) -> Text {
 }
 
 test "a list is counted as if its lines had been cut down by hand" (
-  stamps: List<Stamp>,
+  zoned_times: List<ZonedTime>,
   unit: Unit,
 ) {
   first = each(Date { year: 1969, month: 12, day: 27 }, Date { year: 2024, month: 2, day: 24 })
-  given = read_text(stamps.map(it => it.cut_down(first, :second)).join("\n"), Choices {})
-  by_hand = read_text(stamps.map(it => it.cut_down(first, unit)).join("\n"), Choices {})
-  expect by_hand.events.size == stamps.size
+  given = read_text(zoned_times.map(it => it.cut_down(first, :second)).join("\n"), Choices {})
+  by_hand = read_text(zoned_times.map(it => it.cut_down(first, unit)).join("\n"), Choices {})
+  expect by_hand.events.size == zoned_times.size
   counted = count(given.events, Stretch {}, unit)
   expect (counted?.filled_units() else 0) == Set.of(by_hand.events.map(event => event.at)).size
   expect (counted?.stairway.offsets().map(it => Int(it)) else [])

@@ -2,7 +2,7 @@
 // each line in a way of its own, and expects to read back just those events.
 import time { TimeOfDay }
 import ./reading { Choices, read_text }
-import ./times { Day, DayForm, Dial, Zone, day_text, file_time_text, instant, time_text }
+import ./support/writing { Day, DayForm, Dial, Zone, day_text, file_time_text, instant, time_text }
 import ./written { Order }
 
 // A zone can't take one of these days off the end of the calendar. times.tests tries that.

@@ -3,14 +3,8 @@ import random
 import time { TimeOfDay }
 import ./finding { find_dates }
 import ./reading { Choices, read_text }
-import ./times { Day, DayForm, day_text, file_time_text, instant }
-
-// The labels of a line's events, which leaves nothing to check.
-fn whens(line: Str) -> List<Text> {
-  reading = read_text(line, Choices {})
-  expect reading.problems.is_empty()
-  reading.events.map(event => event.when)
-}
+import ./support/hearing { sure_whens }
+import ./support/writing { Day, DayForm, day_text, file_time_text, instant }
 
 test "a folder or a word before a full date takes no part of it" {
   line = each(
@@ -20,21 +14,22 @@ test "a folder or a word before a full date takes no part of it" {
     "e47feb3 2026-03-04 Fix",
     "Photos/2026/03/2026-03-04.jpg",
   )
-  expect whens(line) == ["4 Mar 2026"]
-  expect whens("cam1/2026-03-04_14-05-09.mkv") == ["4 Mar 2026, 14:05:09"]
-  expect whens("chapter 12 March 2026") == ["12 Mar 2026"]
+  expect sure_whens(line) == ["4 Mar 2026"]
+  expect sure_whens("cam1/2026-03-04_14-05-09.mkv") == ["4 Mar 2026, 14:05:09"]
+  expect sure_whens("chapter 12 March 2026") == ["12 Mar 2026"]
 }
 
 test "a date with a day keeps its year, unless another surely starts there" {
-  expect whens("04-03-2026-10-30") == ["30 Oct 2026"]
-  expect whens(each("04-03-2026-18-30", "04-03-2026_10-30")) == ["4 Mar 2026"]
-  expect whens("4 March 2026-6-7pm") == ["4 Mar 2026, 18:00"]
-  expect whens("01-12-2025-01-02-2026") == ["1 Dec 2025", "1 Feb 2026"]
-  expect whens(each("1. May, 2026-03-04-0001.jpg", "IMG_1234-Mar-04-2026.jpg")) == ["4 Mar 2026"]
+  expect sure_whens("04-03-2026-10-30") == ["30 Oct 2026"]
+  expect sure_whens(each("04-03-2026-18-30", "04-03-2026_10-30")) == ["4 Mar 2026"]
+  expect sure_whens("4 March 2026-6-7pm") == ["4 Mar 2026, 18:00"]
+  expect sure_whens("01-12-2025-01-02-2026") == ["1 Dec 2025", "1 Feb 2026"]
+  expect sure_whens(each("1. May, 2026-03-04-0001.jpg", "IMG_1234-Mar-04-2026.jpg"))
+    == ["4 Mar 2026"]
 }
 
 test "a month keeps no year that starts a whole date, even a short or a wrong one" {
-  expect whens("camera1/2026-3-4.jpg") == ["4 Mar 2026"]
+  expect sure_whens("camera1/2026-3-4.jpg") == ["4 Mar 2026"]
   expect read_text("camera1/2026-02-30.jpg", Choices {}).problems.map(problem => problem.fault)
     == [:no_such_date]
 }
@@ -78,14 +73,14 @@ test "a date with its year first is read whole, with its time, whatever comes be
 }
 
 test "no part of a hash or a UUID is an event" {
-  expect whens("578a34f7db816c313c3bd23afcff9dec3665e2c3 2022-04-07") == ["7 Apr 2022"]
-  expect whens("3a2dc677d8e85ac856541744e288d504882feb36 2020-07-09") == ["9 Jul 2020"]
-  expect whens("af3e1334-08b9-425c-a5bc-59fe534248e6,2020-02-10") == ["10 Feb 2020"]
+  expect sure_whens("578a34f7db816c313c3bd23afcff9dec3665e2c3 2022-04-07") == ["7 Apr 2022"]
+  expect sure_whens("3a2dc677d8e85ac856541744e288d504882feb36 2020-07-09") == ["9 Jul 2020"]
+  expect sure_whens("af3e1334-08b9-425c-a5bc-59fe534248e6,2020-02-10") == ["10 Feb 2020"]
 }
 
 test "a date may touch a word" {
   line = each("report2026-03-04.pdf", "2026-03-04notes", "04Mar2026", "会议2026-03-04开始")
-  expect whens(line) == ["4 Mar 2026"]
+  expect sure_whens(line) == ["4 Mar 2026"]
 }
 
 test "a date isn't lost for looking like a hash, or for touching a word that does" {
@@ -99,8 +94,8 @@ test "a date isn't lost for looking like a hash, or for touching a word that doe
     "typeface04dec2026",
     "a04Dec2026",
   )
-  expect whens(line) == ["4 Dec 2026"]
-  expect whens(each("04Dec1850", "1850-12-04added")) == ["4 Dec 1850"]
+  expect sure_whens(line) == ["4 Dec 2026"]
+  expect sure_whens(each("04Dec1850", "1850-12-04added")) == ["4 Dec 1850"]
   expect find_dates("1970-01-01T02:00:00.1234567+02:00").map(found => found.date.instant()) == [0]
 }
 
@@ -111,8 +106,8 @@ test "a line's note keeps its hash" {
 
 test "the rule for hashes has the limits that README.md gives" {
   expect find_dates(each("04dec1850", "cafe1850-03-04", "4.3.2026added")).is_empty()
-  expect whens("9dec2019") == ["9 Dec 2019"]
-  expect whens("2026-03-12ab34f") == ["12 Mar 2026"]
+  expect sure_whens("9dec2019") == ["9 Dec 2019"]
+  expect sure_whens("2026-03-12ab34f") == ["12 Mar 2026"]
 }
 
 // Hex digits, which have a month, a day or a year among them much more often than by chance.
@@ -173,7 +168,7 @@ test "a hash or a UUID beside a date changes nothing that's read" (seed: Int, jo
   }
 }
 
-test "a time's minutes are no day" { expect whens("18:30 March 2026") == ["Mar 2026"] }
+test "a time's minutes are no day" { expect sure_whens("18:30 March 2026") == ["Mar 2026"] }
 
 test "a time before a month leaves it a month, with the time in its note" (
   day: Day,
@@ -200,5 +195,5 @@ test "a time before a month leaves it a month, with the time in its note" (
 
 test "a day may follow a colon that's in no time, and a date in numbers may follow any" {
   line = each("read:14 March 2026", "45:14 March 2026", "123:14 March 2026", "notes:12:14/03/2026")
-  expect whens(line) == ["14 Mar 2026"]
+  expect sure_whens(line) == ["14 Mar 2026"]
 }

@@ -1,10 +1,8 @@
 // Two times that are joined are one event, at the first.
-import time { TimeOfDay }
-import ./counting { stairway_of }
+import time
 import ./reading { Choices, read_text }
-import ./times { Day, DayForm, Dial, Zone, day_text, expect_heard_at, heard, instant, instants }
-
-fn whens(line: Str) -> List<Text> { read_text(line, Choices {}).events.map(event => event.when) }
+import ./support/hearing { expect_heard_at, heard, instants, stairway_of, whens }
+import ./support/writing { Class, Day, DayForm, Zone, day_text, instant, spellings }
 
 test "a range is one event, at its start" {
   (line, start) = each(
@@ -30,47 +28,6 @@ test "a date, a zone and another date's time are no part of a range" {
     == [0]
   expect whens("2026-03-04 6:30 - 7:30 pm 2026-03-05") == ["4 Mar 2026, 06:30", "5 Mar 2026, 19:30"]
 }
-
-table Joiner  | written: Str {
-  hyphen      | "-"
-  spaced      | " - "
-  space_first | " -"
-  en_dash     | "–"
-  wide_dash   | "  –\u{2009}"
-  to          | " to "
-  tight_to    | "to"
-  capital_to  | " TO "
-}
-
-type Minutes = Int where 0 <= it < 12 * 60
-
-// What was meant: something that starts on the minute, and lasts for under twelve hours.
-data Class { start: TimeOfDay, length: Minutes, joiner: Joiner, dial: Dial }
-
-// Every way to write it. On a twelve-hour dial, the start may leave out its am or pm.
-fn Class.texts(self) -> List<Text> {
-  end = (@start.hour * 60 + @start.minute + @length) % (24 * 60)
-  var starts = spellings(@start.hour, @start.minute, @dial)
-  if @dial is :twelve_hours(_, _) {
-    starts.append(minute_texts(@start.minute).map(rest => "{(@start.hour + 11) % 12 + 1}{rest}"))
-  }
-
-  ends = spellings(end / 60, end % 60, @dial)
-  starts.flat_map(from => ends.map(to => "{from}{@joiner.written}{to}"))
-}
-
-fn minute_texts(minute: Int) -> List<Text> {
-  digits = minute.zero_pad(2)
-  if minute == 0 { [":00", ".00", ""] } else { [":{digits}", ".{digits}"] }
-}
-
-fn spellings(hour: Int, minute: Int, dial: Dial) -> List<Text> {
-  minute_texts(minute)
-    .filter(rest => dial is :twelve_hours(_, _) or rest.starts_with(":"))
-    .map(rest => times.time_text(hour, rest, dial))
-}
-
-fn Class.instant(self, day: Day) -> Int { instant(day, @start.hour, @start.minute, 0) }
 
 // Each place where a time may stand.
 fn lines_with(range: Str, day: Day, form: DayForm) -> List<Text> {

@@ -1,11 +1,7 @@
 import time
-import ./counting { stairway_of }
+import ./support/hearing { stairway_of, whens }
 
 const day = 86_400_000
-
-fn whens(text: Str, choices: Choices = Choices {}) -> List<Text> {
-  read_text(text, choices).events.map(event => event.when)
-}
 
 fn faults(text: Str) -> List<(Int, Fault)> {
   read_text(text, Choices {}).problems.map(problem => (problem.line_number, problem.fault))

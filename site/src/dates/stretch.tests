@@ -1,12 +1,12 @@
 import ./reading { Choices, read_text }
 
-type Day = Int where 1 <= it <= 9
+type DayOfMarch = Int where 1 <= it <= 9
 type Most = Int where 0 <= it <= 6
 
-fn in_march(day: Day) -> Date { Date { year: 2026, month: 3, day } }
+fn in_march(day: DayOfMarch) -> Date { Date { year: 2026, month: 3, day } }
 
 // Their zones put some of these after events of the next day.
-fn events_on(days: [Day]) -> List<Event> {
+fn events_on(days: [DayOfMarch]) -> List<Event> {
   lines = days.map(
     day => "{in_march(day)} {if day % 2 == 0 { "23:00:00 -0800" } else { "01:00:00 +0900" }}"
   )
@@ -14,9 +14,9 @@ fn events_on(days: [Day]) -> List<Event> {
 }
 
 test "the latest starts on the earliest day that leaves few enough" (
-  days: List<Day>,
-  from: Day?,
-  to: Day?,
+  days: List<DayOfMarch>,
+  from: DayOfMarch?,
+  to: DayOfMarch?,
   most: Most,
 ) {
   stretch = Stretch { from: from.map(in_march), to: to.map(in_march) }

@@ -1,61 +1,10 @@
 // One date with its time is one event, at the time that's written. These tests start from the
 // instant, write it out as a person or a program would, and expect to get it back.
 import time { Date, TimeOfDay }
-import ./counting { stairway_of }
 import ./reading { Choices, read_text }
+import ./support/hearing { expect_heard_at, heard, instants, stairway_of }
+import ./support/writing { Day, DayForm, Dial, Zone, day_text, file_time_text, instant, time_text }
 import ./written { Order }
-
-pub type Day = Date where it.year >= 1000
-
-// A day with a four-digit year, in the forms that can't be read two ways.
-pub type DayForm = iso | dotted | year_then_month | day_then_month | dashed | month_then_day
-
-pub fn day_text(day: Day, form: DayForm) -> Text {
-  month = time.month_names[day.month - 1]
-  match form {
-    :iso => "{day}"
-    :dotted => "{day}".replace("-", ".")
-    :year_then_month => "{day.year}-{month.first_bytes(3)}-{day.day.zero_pad(2)}"
-    :day_then_month => "{day.day} {month} {day.year}"
-    :dashed => "{day.day}-{month.first_bytes(3)}-{day.year}"
-    :month_then_day => "{month.first_bytes(3)} {day.day}, {day.year}"
-  }
-}
-
-table Halves      | morning: Str | evening: Str {
-  bare            | "am"         | "pm"
-  capitals        | "AM"         | "PM"
-  dotted          | "a.m."       | "p.m."
-  dotted_capitals | "A.M."       | "P.M."
-  no_last_dot     | "a.m"        | "p.m"
-  mixed           | "A.m"        | "p.M"
-}
-
-table Gap | written: Str {
-  nothing | ""
-  space   | " "
-  narrow  | "\u{202f}"
-}
-
-pub type Dial = twenty_four_hours | twelve_hours(gap: Gap, halves: Halves)
-
-// Writes the hour, then `rest`, and then the half of the day if the dial needs it.
-pub fn time_text(hour: Int, rest: Str, dial: Dial) -> Text {
-  :twelve_hours(gap, halves) = dial else return "{hour.zero_pad(2)}{rest}"
-  half = if hour < 12 { halves.morning } else { halves.evening }
-  "{(hour + 11) % 12 + 1}{rest}{gap.written}{half}"
-}
-
-// The instant and the note of each event, on a line that leaves nothing in doubt.
-pub fn heard(line: Str) -> List<(Int, Text)> {
-  reading = read_text(line, Choices {})
-  expect reading.problems.is_empty() and reading.order is none and not reading.has_crowded_lines
-  reading.events.map(event => (Int(event.at), event.note))
-}
-
-pub fn instant(day: Day, hour: Int, minute: Int, second: Int) -> Int {
-  day.start_of_day().ms() + 1000 * (3600 * hour + 60 * minute + second)
-}
 
 test "a time after its date is heard as it's written" (
   day: Day,
@@ -112,35 +61,6 @@ test "a time before a year or a zone is heard as it's written" (
   expect heard(line) == [(instant(day, at.hour, at.minute, at.second), "")]
 }
 
-type ZoneHours = Int where 0 <= it <= 14
-type ZoneMinutes = Int where 0 <= it < 60
-pub type ZoneForm = packed | with_colon | shortest
-pub data Zone { is_west: Bool, hours: ZoneHours, minutes: ZoneMinutes, form: ZoneForm }
-
-pub fn Zone.text(self) -> Text {
-  hours = "{if @is_west { "-" } else { "+" }}{@hours.zero_pad(2)}"
-  match @form {
-    :packed => "{hours}{@minutes.zero_pad(2)}"
-    :shortest if @minutes == 0 => hours
-    :shortest | :with_colon => "{hours}:{@minutes.zero_pad(2)}"
-  }
-}
-
-// The instant at which a clock in this zone shows what a clock in UTC would at `shown`.
-pub fn Zone.instant(self, shown: Int) -> Int {
-  behind = 3_600_000 * @hours + 60_000 * @minutes
-  if @is_west { shown + behind } else { shown - behind }
-}
-
-// The calendar ends with 9999 in UTC, and a line that's later than that is reported.
-pub fn expect_heard_at(line: Str, expected: Int) {
-  if expected <= time.max_millis {
-    expect heard("{line} tea") == [(expected, "tea")]
-  } else {
-    expect read_text(line, Choices {}).problems.map(problem => problem.fault) == [:no_such_date]
-  }
-}
-
 test "a time in any zone is heard at its instant" (
   day: Day,
   form: DayForm,
@@ -182,11 +102,6 @@ test "zones can put events in another order than their dates, or at one instant"
   expect reading.events.map(event => event.note) == ["first", "second", "third"]
   expect stairway_of(reading)?.gaps == [15 * 60_000, 0]
   expect_heard_at("9999-12-31T23:59:59-00:01", time.max_millis + 59_001)
-}
-
-// A time as a file's name has it, where there can be no colons.
-pub fn file_time_text(at: TimeOfDay, join: Str, dial: Dial) -> Text {
-  time_text(at.hour, "{join}{at.minute.zero_pad(2)}{join}{at.second.zero_pad(2)}", dial)
 }
 
 test "a time in a file's name is heard as it's written, and takes no zone" (
@@ -259,10 +174,6 @@ test "numbers aren't a time if they have another shape, or there's no such time"
     "24.03.26 pm",
   )
   expect are_read_apart("2026-03-04", each(" ", "_", " at "), numbers)
-}
-
-pub fn instants(line: Str) -> List<Int> {
-  read_text(line, Choices {}).events.map(event => Int(event.at))
 }
 
 test "a time isn't lost to the punctuation or the weekday beside it" {
