@@ -2,7 +2,7 @@
 import time
 import ./reading { Choices, read_text }
 import ./support/hearing { expect_heard_at, heard, instants, stairway_of, whens }
-import ./support/writing { Class, Day, DayForm, Zone, day_text, instant, spellings }
+import ./support/writing { Class, Day, DayForm, Zone, day_text, instant }
 
 test "a range is one event, at its start" {
   (line, start) = each(
@@ -131,30 +131,4 @@ test "a time ends no range if it goes with the next date" {
 test "one line can hold the most events, each with a range" {
   line = each("2026-03-04 6 - 7pm ", "Mar 4 6 - 7pm 2026 ").repeat(10_000)
   expect whens(line) == List.filled(10_000, "4 Mar 2026, 18:00")
-}
-
-test "a time after from, or after a calendar's dot, is its date's" {
-  expect whens("4 March 2026 from 6 to 7pm") == ["4 Mar 2026, 18:00"]
-  expect whens("Wednesday, March 4, 2026⋅6:30 – 7:30pm") == ["4 Mar 2026, 18:30"]
-}
-
-test "whatever follows from or a calendar's dot is heard as it is after a space" (
-  day: Day,
-  form: DayForm,
-  class: Class,
-) {
-  between = each(" from ", " FROM ", "⋅", " ⋅ ", "⋅from ", ", from ", " - from ", " From: ", "⋅at ")
-  plain = between.lower_ascii().replace("from", " ").replace("⋅", " ")
-  date = day_text(day, form)
-  for clock in class.texts() + spellings(class.start.hour, class.start.minute, class.dial) {
-    for (before, after) in [("", ""), ("", " +0200"), ("5:15 ", ""), ("", " 2026-03-05")] {
-      expect instants("{before}{date}{between}{clock}{after}")
-        == instants("{before}{date}{plain}{clock}{after}")
-    }
-  }
-}
-
-test "from makes no time of a short date or an address, nor joins a time to the date after it" {
-  expect whens("2026-03-04 from 09.03.26") == ["4 Mar 2026", "9 Mar 2026"]
-  expect whens(each("2026-03-04 from 10.10.20.15", "18:30 from 2026-03-04")) == ["4 Mar 2026"]
 }

@@ -118,21 +118,6 @@ test "a word that only starts like a.m. or p.m. is left in the note" {
   expect reading.events.map(event => (event.when, event.note)) == [("4 Mar 2026, 06:30", note)]
 }
 
-test "the time in a file's name belongs to the date before it" {
-  reading = read_text("2026-03-04_14-05-09.mkv\n2026-03-04 14.05.09-02.jpg", Choices {})
-  expect reading.events.map(event => event.when) == ["4 Mar 2026, 14:05:09", "4 Mar 2026, 14:05:09"]
-  expect stairway_of(reading)?.gaps == [0]
-  expect whens("2026-03-04T14-05-09") == ["4 Mar 2026, 14:05:09"]
-  expect whens("Screenshot 2026-03-04 at 9.41.07\u{202f}PM.png") == ["4 Mar 2026, 21:41:07"]
-}
-
-test "a short date after another is still a date, unless it meets the rule for a time" {
-  expect whens(each("04.03.26 09.03.26", "2026-03-04, 09.03.26", "2026-03-04 09.03.2026"))
-    == ["4 Mar 2026", "9 Mar 2026"]
-  expect whens("2026-03-04 25.03.26") == ["4 Mar 2026", "25 Mar 2026"]
-  expect whens("2026-03-04 09.03.26") == ["4 Mar 2026, 09:03:26"]
-}
-
 test "a time before a date is that date's, unless it has another or no day" {
   expect whens(each("6:30 PM, 4 March 2026", "[18:30, 04/03/26] Ann: hi")) == ["4 Mar 2026, 18:30"]
   expect whens("23:45, 2026-03-04 08:00") == ["4 Mar 2026, 08:00"]

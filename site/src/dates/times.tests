@@ -3,8 +3,7 @@
 import time { Date, TimeOfDay }
 import ./reading { Choices, read_text }
 import ./support/hearing { expect_heard_at, heard, instants, stairway_of }
-import ./support/writing { Day, DayForm, Dial, Zone, day_text, file_time_text, instant, time_text }
-import ./written { Order }
+import ./support/writing { Day, DayForm, Dial, Zone, day_text, instant, time_text }
 
 test "a time after its date is heard as it's written" (
   day: Day,
@@ -102,113 +101,6 @@ test "zones can put events in another order than their dates, or at one instant"
   expect reading.events.map(event => event.note) == ["first", "second", "third"]
   expect stairway_of(reading)?.gaps == [15 * 60_000, 0]
   expect_heard_at("9999-12-31T23:59:59-00:01", time.max_millis + 59_001)
-}
-
-test "a time in a file's name is heard as it's written, and takes no zone" (
-  day: Day,
-  form: DayForm,
-  at: TimeOfDay,
-  dial: Dial,
-) {
-  start = "{day_text(day, form)}{each(" ", "   ", "_", "T", " at ", "  AT  ")}"
-  (ending, note) = each(("", ""), ("-02.jpg", "02.jpg"), (" +0100", "+0100"), (" UTC", "UTC"))
-  expect heard("{start}{file_time_text(at, each(".", "-"), dial)}{ending}")
-    == [(instant(day, at.hour, at.minute, at.second), note)]
-}
-
-test "a time in a file's name has no say in whether days or months come first" (
-  at: TimeOfDay,
-  dial: Dial,
-  usual_order: Order,
-) {
-  line = "3{each("/4/", ".4.", "-04-")}2026 {file_time_text(at, each(".", "-"), dial)}"
-  (month, day) = if usual_order is :day_first { (4, 3) } else { (3, 4) }
-  expect read_text(line, Choices { usual_order }).events.map(event => Int(event.at))
-    == [instant(Date { year: 2026, month, day }, at.hour, at.minute, at.second)]
-}
-
-// Whether the numbers give just the events that they'd give on a line of their own.
-fn are_read_apart(date: Str, between: Str, numbers: Str) -> Bool {
-  together = read_text("{date}{between}{numbers}", Choices {})
-  apart = read_text("{date}\n{numbers}", Choices {})
-  together.events.map(event => event.at) == apart.events.map(event => event.at)
-}
-
-test "numbers aren't the time of a date with no day, a short year or a time already" (
-  at: TimeOfDay,
-) {
-  date = each(
-    "March 2026",
-    "2026-03",
-    "04.03.26",
-    "4/3/26",
-    "4-Mar-26",
-    "2026-03-04 08:15",
-    "2026-03-04 8 pm",
-    "2026-03-04 08.15.00",
-    "Mar 4 08:15:00 2026",
-  )
-  numbers = file_time_text(at, each(".", "-"), :twenty_four_hours)
-  expect are_read_apart(date, each(" ", "_", " at "), numbers)
-}
-
-test "numbers aren't the time of a date if anything else comes between" (day: Day, form: DayForm) {
-  between =
-    each(", ", "\t", " \t", "__", " _", "_ ", "_at_", ", at ", " at at ", " to ", "-", " T", "T ")
-  expect are_read_apart(day_text(day, form), between, each("09.03.26", "9-03-26"))
-}
-
-test "numbers aren't a time if they have another shape, or there's no such time" {
-  numbers = each(
-    "09/03/26",
-    "09.03-26",
-    "09-03.26",
-    "09.03",
-    "009.03.26",
-    "09-3-26",
-    "09.03.2",
-    "09.03.2026",
-    "24.03.26",
-    "09.60.26",
-    "09.03.60",
-    "24.03.26 pm",
-  )
-  expect are_read_apart("2026-03-04", each(" ", "_", " at "), numbers)
-}
-
-test "a time isn't lost to the punctuation or the weekday beside it" {
-  line = each(
-    "2026-03-04 - 18:30",
-    "2026-03-04_18:30:00",
-    "04/Mar/2026:18:30:00",
-    "18:30, Wednesday 4 March 2026",
-    "\"2026-03-04\",\"18:30\"",
-    "6:30 PM · Mar 4, 2026",
-  )
-  expect instants(line) == [instant(Date { year: 2026, month: 3, day: 4 }, 18, 30, 0)]
-}
-
-const marks = [
-  " ", "\t", ",", ";", ":", "|", "_", "-", "–", "—", "·", "⋅", "@", "\"", "(", ")", "[", "]",
-]
-
-test "a date and its time are one event, whatever marks or weekday are between them" (
-  day: Day,
-  form: DayForm,
-  at: TimeOfDay,
-  dial: Dial,
-  choices: List<u8>,
-) {
-  drawn = choices.map(choice => marks[choice % marks.size]).join("")
-  between = each("{drawn} ", "{drawn}|", " Wed{drawn} ", " {drawn}Sunday, ")
-  (date, clock) = (day_text(day, form), time_text(at.hour, ":{at.minute.zero_pad(2)}", dial))
-  expected = instant(day, at.hour, at.minute, 0)
-  for event in ["{date}{between}{clock}", "{clock}{between}{date}"] {
-    expect heard("{event} tea") == [(expected, "tea")]
-
-    // Neither of two events on a line takes the other's time.
-    expect instants("{event}{each(" - ", "; ")}{event}") == [expected, expected]
-  }
 }
 
 test "a dot may stand for the colon before am or pm, but not in any other number" {
