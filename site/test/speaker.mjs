@@ -2,7 +2,7 @@
 // Records what comes out of Web Audio in Chromium, and compares it with the saved WAV, sample by
 // sample. Page tests stop short of this, since they put a fake in BrowserSpeaker's place.
 import assert from "node:assert/strict"
-import { withSite } from "./support/chromium.mjs"
+import { runTests } from "./support/chromium.mjs"
 import { setUpStudio } from "./support/studio.mjs"
 
 const rate = 48_000
@@ -121,18 +121,10 @@ for (const before of [0, 1480]) {
   }
 }
 
-await withSite(process.env.SITE, async (open) => {
-  for (const [title, test] of Object.entries(tests)) {
-    // Each call of this studio is passed on to the one in the page.
-    const inPage = await open(setUpStudio)
-    const call = (name, args) => window.studio[name](...args)
-    const studio = new Proxy({}, { get: (_, name) => (...args) => inPage(call, name, args) })
-
-    console.log(title)
-    await studio.paste(dates.join("\n"))
-    await studio.tune(a2)
-    const sound = await studio.saved()
-    assert.equal(Math.ceil(sound.length / rate), 7)
-    await test(studio, sound)
-  }
+await runTests(tests, setUpStudio, async (test, studio) => {
+  await studio.paste(dates.join("\n"))
+  await studio.tune(a2)
+  const sound = await studio.saved()
+  assert.equal(Math.ceil(sound.length / rate), 7)
+  await test(studio, sound)
 })

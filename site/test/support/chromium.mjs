@@ -42,8 +42,8 @@ function connect(chromium) {
 }
 
 // Calls `work` with a function that opens the site afresh, and closes everything afterward.
-export async function withSite(site, work) {
-  const server = await serve(site)
+async function withSite(work) {
+  const server = await serve(process.env.SITE)
   const profile = await mkdtemp(join(tmpdir(), "clap-"))
   const flags = ["--headless", "--remote-debugging-pipe", "--disable-background-networking"]
 
@@ -58,39 +58,43 @@ export async function withSite(site, work) {
   const ended = once(chromium, "exit")
   const send = connect(chromium)
 
-  // Runs `setup` before the page's own script. Gives a function that runs another in the page,
-  // whose `edit` gives one of the browser's own commands, such as "paste", as its key would, whose
-  // `press` presses a character, Backspace, Tab or Enter, and whose `reload` loads the page again.
-  async function open(setup) {
+  async function open(setUp) {
     const { browserContextId } = await send("Target.createBrowserContext")
     const { targetId } = await send("Target.createTarget", { url: "about:blank", browserContextId })
     const { sessionId } = await send("Target.attachToTarget", { targetId, flatten: true })
     const permissions = ["clipboardReadWrite", "clipboardSanitizedWrite"]
     await send("Browser.grantPermissions", { permissions, browserContextId })
     await send("Page.enable", {}, sessionId)
-    await send("Page.addScriptToEvaluateOnNewDocument", { source: `(${setup})()` }, sessionId)
+    const source = `window.helpers = (${setUp})()`
+    await send("Page.addScriptToEvaluateOnNewDocument", { source }, sessionId)
     const url = `http://127.0.0.1:${server.address().port}/`
     const visit = () => send("Page.navigate", { url }, sessionId)
     await visit()
-    const inPage = async (code, ...args) => {
-      const expression = `(${code})(...${JSON.stringify(args)})`
+    const call = async (name, args) => {
+      const expression = `window.helpers.${name}(...${JSON.stringify(args)})`
       const options = { expression, awaitPromise: true, returnByValue: true }
       const { result, exceptionDetails } = await send("Runtime.evaluate", options, sessionId)
       if (exceptionDetails) throw new Error(exceptionDetails.exception.description)
       return result.value
     }
 
-    inPage.edit = (command) =>
-      send("Input.dispatchKeyEvent", { type: "keyDown", commands: [command] }, sessionId)
-    inPage.press = async (key) => {
-      const code = { Backspace: 8, Tab: 9, Enter: 13 }[key]
-      const press = code ? { key, windowsVirtualKeyCode: code } : { key, text: key }
-      await send("Input.dispatchKeyEvent", { type: "keyDown", ...press }, sessionId)
-      await send("Input.dispatchKeyEvent", { type: "keyUp", key }, sessionId)
+    const page = {
+      // Gives one of the browser's own commands, such as "paste", as its key would.
+      edit: (command) =>
+        send("Input.dispatchKeyEvent", { type: "keyDown", commands: [command] }, sessionId),
+
+      // Presses a character, Backspace, Tab or Enter.
+      async press(key) {
+        const code = { Backspace: 8, Tab: 9, Enter: 13 }[key]
+        const press = code ? { key, windowsVirtualKeyCode: code } : { key, text: key }
+        await send("Input.dispatchKeyEvent", { type: "keyDown", ...press }, sessionId)
+        await send("Input.dispatchKeyEvent", { type: "keyUp", key }, sessionId)
+      },
+
+      reload: visit,
     }
 
-    inPage.reload = visit
-    return inPage
+    return { page, helpers: new Proxy({}, { get: (_, name) => (...args) => call(name, args) }) }
   }
 
   try {
@@ -101,4 +105,17 @@ export async function withSite(site, work) {
     server.close()
     await rm(profile, { recursive: true, force: true, maxRetries: 10 })
   }
+}
+
+// Runs each test in a page of its own, which has nothing saved. `setUp` runs there before the
+// page's own script, and returns helpers. `run` is given the test, a stand-in that passes each call
+// on to those helpers, and the page.
+export async function runTests(tests, setUp, run) {
+  await withSite(async (open) => {
+    for (const [title, test] of Object.entries(tests)) {
+      const { page, helpers } = await open(setUp)
+      console.log(title)
+      await run(test, helpers, page)
+    }
+  })
 }

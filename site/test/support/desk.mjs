@@ -1,12 +1,11 @@
-// What the scripts that edit the dates can do in the page, and see of it.
-import { withSite } from "./chromium.mjs"
+// What the scripts that give dates and choices can do in the page, and see of it.
+import { runTests } from "./chromium.mjs"
 
 // This runs in the page, before the page's own script.
 function setUpDesk() {
-  const settle = () => new Promise((resolve) => requestAnimationFrame(() => setTimeout(resolve)))
-  const field = () => document.querySelector("#dates")
-  const button = (label) =>
-    [...document.querySelectorAll("button")].find((it) => it.textContent.trim() === label)
+  const find = (selector) => document.querySelector(selector)
+  const findAll = (selector) => [...document.querySelectorAll(selector)]
+  const nextFrame = () => new Promise((resolve) => requestAnimationFrame(() => setTimeout(resolve)))
 
   // A file is read in the background, so this lets a test wait for that.
   const reads = []
@@ -18,62 +17,125 @@ function setUpDesk() {
     }
   }
 
-  window.desk = {
+  // Waits until the page has drawn what was last done to it.
+  async function settle() {
+    while (!find("#dates")) await nextFrame()
+    await nextFrame()
+    while (reads.length > 0) await reads.shift().then(nextFrame)
+  }
+
+  // Tells how many milliseconds it takes until some work has been drawn.
+  async function timed(work) {
+    const start = performance.now()
+    work()
+    await settle()
+    return performance.now() - start
+  }
+
+  const fields = {
+    "Dates": "#dates",
+    "Count by": ".choosing select",
+    "From": ".choosing input",
+    "Make it last": "#length",
+  }
+
+  const button = (label, within = document) =>
+    [...within.querySelectorAll("button")].find((it) => it.textContent.trim() === label)
+
+  // Waits for the field or the button that has this label.
+  async function control(label) {
+    const found = () => (label in fields ? find(fields[label]) : button(label))
+    while (!found()) await nextFrame()
+    return found()
+  }
+
+  const change = (field) => field.dispatchEvent(new Event("change", { bubbles: true }))
+
+  return {
     async click(label) {
-      while (!button(label)) await settle()
-      button(label).click()
+      const found = await control(label)
+      found.click()
       await settle()
     },
 
-    focus: (label) => (label === "Dates" ? field() : button(label)).focus(),
+    // Clicks a button of the earlier list whose first word is `title`.
+    async clickBeside(title, label) {
+      const row = findAll(".earlier li").find((it) => it.innerText.trim().startsWith(`${title} `))
+      button(label, row).click()
+      await settle()
+    },
 
-    // Selects the field's text from this place to its end.
-    selectFrom(start) {
-      field().focus()
-      field().setSelectionRange(start, field().value.length)
+    focus: async (label) => (await control(label)).focus(),
+
+    // Selects the dates' text from this place to its end.
+    async selectFrom(start) {
+      const field = await control("Dates")
+      field.focus()
+      field.setSelectionRange(start, field.value.length)
+    },
+
+    // Sets a field, and tells how long that took.
+    async set(label, value) {
+      const field = await control(label)
+      return timed(() => {
+        field.value = value
+        change(field)
+      })
     },
 
     // A spreadsheet copies its cells both as text and as a picture.
-    async copy(text, { hasPicture }) {
+    async copy(text, { hasPicture = false } = {}) {
       const canvas = new OffscreenCanvas(1, 1)
       canvas.getContext("2d")
       const picture = hasPicture ? { "image/png": await canvas.convertToBlob() } : {}
       await navigator.clipboard.write([new ClipboardItem({ "text/plain": text, ...picture })])
     },
 
-    // Picks a file for each text in the chooser, or only the first if it takes no more.
+    // Picks a file for each text in the chooser, or only the first if it takes no more, and tells
+    // how long they took to open.
     async choose(texts) {
-      const chooser = document.querySelector("input[type=file]")
+      await settle()
+      const chooser = find("input[type=file]")
       const chosen = new DataTransfer()
       for (const text of chooser.multiple ? texts : texts.slice(0, 1)) {
         chosen.items.add(new File([text], "dates.txt"))
       }
-      chooser.files = chosen.files
-      chooser.dispatchEvent(new Event("change", { bubbles: true }))
-      for (const _ of texts) await this.shown()
+
+      return timed(() => {
+        chooser.files = chosen.files
+        change(chooser)
+      })
     },
 
     // A frame's storage is the page's, and the page hears of its changes as it does another tab's.
     async saveElsewhere(text) {
-      const { localStorage } = document.body.appendChild(document.createElement("iframe")).contentWindow
+      const frame = document.body.appendChild(document.createElement("iframe"))
+      const { localStorage } = frame.contentWindow
       const heard = new Promise((resolve) => addEventListener("storage", resolve))
       localStorage["own-list"] = JSON.stringify({ ...JSON.parse(localStorage["own-list"]), text })
       await heard
     },
 
+    // This waits a frame longer than the others, since it's often expected not to have changed.
     async shown() {
       await settle()
-      await Promise.all(reads)
+      return { dates: await this.value("Dates"), hasError: !!find("[data-kind=error]") }
+    },
+
+    async value(label) {
       await settle()
-      return { dates: field().value, hasError: !!document.querySelector("[data-kind=error]") }
+      return (await control(label)).value
+    },
+
+    async texts(selector) {
+      await settle()
+      return findAll(selector).map((it) => it.textContent)
     },
 
     async tally() {
       await settle()
-      return document.querySelector(".tally").innerText
+      return find(".tally").innerText
     },
-
-    texts: (selector) => [...document.querySelectorAll(selector)].map((it) => it.textContent),
 
     saved: () => ({ ...localStorage }),
 
@@ -81,17 +143,5 @@ function setUpDesk() {
   }
 }
 
-// Runs each test in a page of its own, which has nothing saved.
-export async function runAtDesk(tests) {
-  await withSite(process.env.SITE, async (open) => {
-    for (const [title, test] of Object.entries(tests)) {
-      // Each call of this desk is passed on to the one in the page.
-      const inPage = await open(setUpDesk)
-      const call = (name, args) => window.desk[name](...args)
-      const desk = new Proxy({}, { get: (_, name) => (...args) => inPage(call, name, args) })
-
-      console.log(title)
-      await test(desk, inPage.edit, inPage)
-    }
-  })
-}
+export const runAtDesk = (tests) =>
+  runTests(tests, setUpDesk, (test, desk, page) => test(desk, page.edit, page))

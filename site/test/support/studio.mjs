@@ -49,7 +49,7 @@ export function setUpStudio() {
   const button = (label) =>
     [...document.querySelectorAll("button")].find((it) => it.textContent.trim() === label)
 
-  window.studio = {
+  return {
     async paste(text) {
       while (!button("Clap")) await settle()
       const clipboardData = new DataTransfer()
