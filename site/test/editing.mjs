@@ -1,6 +1,6 @@
 #!/usr/bin/env node
-// Gives the page Chromium's own editing commands, with a real clipboard. A page test can't paste a
-// file or a picture, or choose several files.
+// Pastes from a real clipboard, and uses the file chooser. A page test can't paste a file or a
+// picture, or choose several files.
 import assert from "node:assert/strict"
 import { runAtDesk } from "./support/desk.mjs"
 
@@ -21,16 +21,6 @@ const tests = {
     await desk.choose([])
     assert.deepEqual(await desk.shown(), { dates: cells, hasError: false })
   },
-
-  async "Ctrl+Z on an example doesn't put it in the place of one's own list"(desk, edit) {
-    await desk.click("Your own dates")
-    await desk.copy(cells, { hasPicture: false })
-    await edit("paste")
-    await desk.click("Swims")
-    await edit("undo")
-    await desk.click("Your own dates")
-    assert.equal((await desk.shown()).dates, cells)
-  },
 }
 
 // Wherever the focus is, a paste gives the text that was copied, whatever was copied beside it.
@@ -45,25 +35,6 @@ for (const list of ["Your own dates", "Swims"]) {
         await edit("paste")
         assert.deepEqual(await desk.shown(), { dates: cells, hasError: false })
       }
-    }
-  }
-}
-
-// The browser's history is of edits to one's own list, so it can't be replayed on an example.
-for (const edits of [[], ["deleteBackward"], ["undo", "redo"], ["paste", "undo"]]) {
-  for (const commands of [["undo", "undo"], ["redo"], ["undo", "redo"]]) {
-    const title = `after ${["paste", ...edits]}, ${commands} on an example changes nothing`
-    tests[title] = async (desk, edit) => {
-      await desk.click("Your own dates")
-      await desk.copy(cells, { hasPicture: false })
-      for (const command of ["paste", ...edits]) await edit(command)
-      const own = await desk.shown()
-      await desk.click("Swims")
-      const example = await desk.shown()
-      for (const command of commands) await edit(command)
-      assert.deepEqual(await desk.shown(), example)
-      await desk.click("Your own dates")
-      assert.deepEqual(await desk.shown(), own)
     }
   }
 }

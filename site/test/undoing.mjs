@@ -9,7 +9,7 @@ const firstTwo = "2026-01-01\n2026-01-08"
 const theTwo = "2027-05-05\n2027-06-06"
 
 async function paste(desk, edit, text) {
-  await desk.copy(text, { hasPicture: false })
+  await desk.copy(text)
   await edit("paste")
 }
 
@@ -51,6 +51,15 @@ const tests = {
     await edit("undo")
     assert.equal(await desk.tally(), "90 events")
     await expectOwnList(desk, page, firstTwo)
+  },
+
+  async "Ctrl+Z on an example doesn't put it in the place of one's own list"(desk, edit) {
+    await desk.click("Your own dates")
+    await paste(desk, edit, theTwo)
+    await desk.click("Swims")
+    await edit("undo")
+    await desk.click("Your own dates")
+    assert.equal((await desk.shown()).dates, theTwo)
   },
 
   async "dates that were pasted over don't join the new ones"(desk, edit, page) {
@@ -106,6 +115,25 @@ const tests = {
     await page.press("x")
     assert.equal((await desk.shown()).dates, theTwo)
   },
+}
+
+// The browser's history is of edits to one's own list, so it can't be replayed on an example.
+for (const edits of [[], ["deleteBackward"], ["undo", "redo"], ["paste", "undo"]]) {
+  for (const commands of [["undo", "undo"], ["redo"], ["undo", "redo"]]) {
+    const title = `after ${["paste", ...edits]}, ${commands} on an example changes nothing`
+    tests[title] = async (desk, edit) => {
+      await desk.click("Your own dates")
+      await desk.copy(theTwo)
+      for (const command of ["paste", ...edits]) await edit(command)
+      const own = await desk.shown()
+      await desk.click("Swims")
+      const example = await desk.shown()
+      for (const command of commands) await edit(command)
+      assert.deepEqual(await desk.shown(), example)
+      await desk.click("Your own dates")
+      assert.deepEqual(await desk.shown(), own)
+    }
+  }
 }
 
 // This leaves the first two of my three, with a deletion, a paste and keys both to undo and to redo.
