@@ -10,6 +10,21 @@ pub const pause_seconds = F64(pause_samples) / F64(sample_rate)
 // The loudest that any sample gets, where 1 is all that a speaker takes.
 const ceiling = 0.9
 
+// The claims state these figures for themselves, so that a slip in the code's own can't pass.
+
+// The pause is 0.4 seconds, at 48,000 samples a second.
+const promised_pause = 19_200
+
+// The clap's highest level is played at this share of what a speaker takes.
+const promised_clap_level = 30_000
+const promised_ceiling = 0.9
+
+// Echoes are turned down as if they reached this level at least, so one is at most half a clap.
+const promised_least_peak = 2 * promised_clap_level
+
+// Rounding can take a sample a hair past the ceiling, but never past this.
+const clipping_limit = 0.901
+
 // `loudest` is the highest level in any of the stairways that are being compared. They're all
 // turned down by the same amount to fit it, so a louder echo always means more events.
 pub type Sound {
@@ -44,7 +59,7 @@ fn echo_length(delays: [Int]) -> Int {
 
 // The sample at which the last echo is over.
 pub spec fn Sound.end(self) -> Int {
-  19_200 + ((@delays.last() else 0) + clap_ticks).ceil_div(ticks_per_sample)
+  promised_pause + ((@delays.last() else 0) + clap_ticks).ceil_div(ticks_per_sample)
 }
 
 pub fn Sound.length(self) -> Int {
@@ -63,13 +78,15 @@ pub fn Sound.seconds(self) -> F64 { F64(@length()) / F64(sample_rate) }
 // The listener's own clap starts the sound.
 spec fn Sound.own_level(self, sample: Int) -> Int { level(@clap, [0], sample) }
 
-// The echoes start 0.4 seconds later.
-spec fn Sound.echo_level(self, sample: Int) -> Int { level(@clap, @delays, sample - 19_200) }
+// The echoes start after the pause.
+spec fn Sound.echo_level(self, sample: Int) -> Int {
+  level(@clap, @delays, sample - promised_pause)
+}
 
 // What the speaker should be given at this sample. Every echo gets the same gain.
 spec fn Sound.is_heard_as(self, sample: Int, given: F32) -> Bool {
-  own = F64(@own_level(sample)) * (0.9 / 30_000.0)
-  echoes = F64(@echo_level(sample)) * (0.9 / F64(max(@loudest, 60_000)))
+  own = F64(@own_level(sample)) * (promised_ceiling / F64(promised_clap_level))
+  echoes = F64(@echo_level(sample)) * (promised_ceiling / F64(max(@loudest, promised_least_peak)))
   given == F32(own + echoes)
 }
 
@@ -79,7 +96,7 @@ pub fn Sound.samples(self, first: Int, count: Size) -> List<F32> {
   claim every i in 0..count { @is_heard_as(first + i, result[i]) }
 
   // Nothing clips.
-  claim every given in result { F64(given).abs() <= 0.901 }
+  claim every given in result { F64(given).abs() <= clipping_limit }
 
   // No echo is turned down to nothing, and there's no sound but the clap and its echoes.
   claim every i in 0..count {
@@ -102,10 +119,14 @@ pub fn Sound.samples(self, first: Int, count: Size) -> List<F32> {
 // Rounding never takes a sample past the ceiling by more than a hair, nor down to zero.
 proof fn blend_fits(own: Int, echoes: Int, limit: Int) {
   require own == 0 or echoes == 0
-  require own.abs() <= 30_000, echoes.abs() <= limit, 60_000 <= limit <= Int.max_value()
+  require own.abs() <= promised_clap_level, echoes.abs() <= limit
+  require promised_least_peak <= limit <= Int.max_value()
 
-  spec given = F32(F64(own) * (0.9 / 30_000.0) + F64(echoes) * (0.9 / F64(limit)))
-  claim F64(given).abs() <= 0.901
+  spec given = F32(
+    F64(own) * (promised_ceiling / F64(promised_clap_level))
+      + F64(echoes) * (promised_ceiling / F64(limit))
+  )
+  claim F64(given).abs() <= clipping_limit
   claim (given == 0.0) == (own == 0 and echoes == 0)
 }
 
