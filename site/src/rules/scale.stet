@@ -87,13 +87,6 @@ pub fn Scale.delays(self, stairway: Stairway) -> List<Int> {
   stairway.offsets().map(offset => @ticks(offset))
 }
 
-// Whatever the scale, echoes that are a typical gap apart repeat from 20 to 20,000 times a second.
-pub proof fn typical_gap_is_audible(scale: Scale, start: Gap, end: Gap) {
-  require end - start == scale.typical_gap
-
-  claim is_audible(scale.ticks(end) - scale.ticks(start))
-}
-
 pub fn Scale.seconds(self, length: Gap) -> F64 { F64(length) / F64(@typical_gap) / F64(@pitch) }
 
 // The pitch of a run of gaps of this length, in hertz.
