@@ -1,5 +1,5 @@
 import time
-import ./support/hearing { stairway_of, whens }
+import ./support/hearing { stairway_of, sure_whens, whens }
 
 const day = 86_400_000
 
@@ -193,4 +193,14 @@ test "a date is read the same with a month's name or with spaces, even if it doe
         == outcome("{before}{plain}{after}", choices)
     }
   }
+}
+
+test "the lines that README.md gives as misread are read as it says, with none to check" {
+  expect sure_whens("2026-03-04 12:30 Amélie") == ["4 Mar 2026, 00:30"]
+  expect sure_whens("2026-03-04 12:30, Amélie") == ["4 Mar 2026, 12:30"]
+  expect read_text("2026-03-04 12:30:00 Zürich", Choices {}).events.map(it => it.note) == ["ürich"]
+  expect sure_whens("2026-03-04,Jan,1200") == ["Jan 1200", "4 Mar 2026"]
+  expect sure_whens("2026-03-04 3:00 p. m.") == ["4 Mar 2026, 03:00"]
+  expect sure_whens("3000 BC") == ["3000"] and sure_whens("26-03-04") == ["26 Mar 2004"]
+  expect sure_whens(each("2026-03-04 24:00", "Screenshot 2026-03-04 140509.png")) == ["4 Mar 2026"]
 }
